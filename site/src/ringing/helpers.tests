@@ -1,0 +1,22 @@
+import ./order { Door, Order, home }
+
+// The orders that are met on going through these doors from home, which isn't itself included.
+pub fn walk(doors: [Door]) -> List<Order> {
+  var orders = List<Order>()
+  for door in doors { orders.push((orders.last() else home).through(door)) }
+  orders
+}
+
+pub fn written(orders: [Order]) -> Text { orders.map(order => order.digits()).join(" ") }
+
+// Checks a finished piece against the brief by its digits alone, with none of the page's code.
+pub fn expect_true_piece(rows: [Text]) {
+  expect rows.size > 2 and rows[0] == "123456" and rows[rows.size - 1] == "123456"
+  expect Set.of(rows).size == rows.size - 1
+  for at in 1..rows.size {
+    expect rows[at].bytes.sorted() == "123456".bytes
+    for place, bell in rows[at].bytes {
+      expect rows[at - 1].bytes[max(place - 1, 0)..min(place + 2, 6)].has(bell)
+    }
+  }
+}
