@@ -1,0 +1,101 @@
+// A map of all 720 orders, for finding the way among those that haven't been rung. Its searches
+// run many times for each take, so they go by each order's number.
+import random { Rng }
+import ./order { Order, home }
+
+pub const order_count = 720
+
+const orders = every_order()
+const neighbors = orders.map(order => order.neighbors().map(number_of))
+
+// An order's position in the sorted list of them all.
+fn number_of(order: Order) -> Int {
+  var number = 0
+  for place, bell in order.bells {
+    number = number * (6 - place) + order.bells[place..].count(later => later < bell)
+  }
+
+  number
+}
+
+fn every_order() -> List<Order> {
+  var found: List<Order> = [home], seen = Set.of([home])
+  for at in 0..order_count {
+    for next in found[at].neighbors() {
+      if not seen.has(next) { found.push(next) }
+      seen.add(next)
+    }
+  }
+
+  found.sorted_by(number_of)
+}
+
+fn flags_of(members: [Order]) -> List<Bool> {
+  var flags = List.filled(order_count, false)
+  for order in members { flags[number_of(order)] = true }
+  flags
+}
+
+// How many changes each order is from the nearest of some goals.
+pub type Distances { by_number: List<Int?> }
+
+// No route passes through a blocked order or ends on one. A route may start from one, so an order
+// that has been rung can still look like a short cut.
+pub fn Distances.new(goals: [Order], blocked: [Order]) -> Distances {
+  is_blocked = flags_of(blocked)
+  var by_number: List<Int?> = List.filled(order_count, none)
+  var queue = Deque<(Int, Int)>()
+  for goal in goals {
+    by_number[number_of(goal)] = 0
+    queue.push_back((number_of(goal), 0))
+  }
+
+  while queue.pop_front() is some((number, distance)) {
+    if is_blocked[number] { continue }
+    for next in neighbors[number] {
+      if by_number[next] is none {
+        by_number[next] = distance + 1
+        queue.push_back((next, distance + 1))
+      }
+    }
+  }
+
+  Distances { by_number }
+}
+
+// This is none if the order is cut off from every goal.
+pub fn Distances.from(self, order: Order) -> Int? { @by_number[number_of(order)] }
+
+// The shortest way home from the end of `film` that repeats nothing, or none if it's cut off.
+pub fn way_home(film: [Order]) -> List<Order>? {
+  away = film.filter(order => order != home)
+  distances = Distances([home], away)
+  var way = List<Order>(), here = try film.last()
+  for left in reverse 0..try distances.from(here) {
+    here =
+      try here.neighbors().first_where(next => distances.from(next) == left and not away.has(next))
+    way.push(here)
+  }
+
+  way
+}
+
+// Grows `core` to `size` orders that are closely knit, by adding whichever has the most neighbors
+// among them. Ringing in such a huddle uses up its ways out.
+pub fn huddle(core: [Order], avoided: [Order], size: Int, edit rng: Rng) -> List<Order> {
+  var members: List<Order> = copy core
+  var is_member = flags_of(core)
+  var outsiders =
+    orders.filter(order => not core.has(order) and not avoided.has(order)).map(number_of)
+  rng.shuffle(edit outsiders)
+
+  while members.size < size {
+    closest =
+      outsiders.max_by(number => neighbors[number].count(next => is_member[next])) else break
+    outsiders.retain(number => number != closest)
+    is_member[closest] = true
+    members.push(orders[closest])
+  }
+
+  members
+}

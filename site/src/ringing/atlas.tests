@@ -1,0 +1,34 @@
+import ./helpers { walk, written }
+
+test "the atlas has each of the 720 orders under its own number" {
+  expect orders.size == 720
+  for number, order in orders { expect number_of(order) == number }
+  expect orders[719].digits() == "654321"
+}
+
+test "a route goes round a blocked order, but can start from one" {
+  [gate, beyond] = walk([0, 1]) else panic("two doors lead to two orders")
+  expect Distances([home], []).from(beyond) == 2
+
+  walled_in = Distances([home], home.neighbors())
+  expect walled_in.from(gate) == 1
+  expect walled_in.from(beyond) is none
+}
+
+test "the way home avoids what has been rung" {
+  film = [home] + walk([0, 1])
+  expect written(film) == "123456 213456 231456"
+  expect written(way_home(film) else []) == "213546 123456"
+}
+
+test "there's no way home once every door to it has been used" {
+  expect way_home([home] + home.neighbors() + walk([0, 1])[1..]) is none
+}
+
+test "a huddle has its core, and nothing twice or that it was to avoid" (seed: Int) {
+  var rng = random.new(seed)
+  avoided = home.neighbors()[..5]
+  members = huddle([home], avoided, 20, edit rng)
+  expect members[0] == home and Set.of(members).size == 20
+  expect not members.any(order => avoided.has(order))
+}
