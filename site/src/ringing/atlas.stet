@@ -8,6 +8,9 @@ pub const order_count = 720
 const orders = every_order()
 const neighbors = orders.map(order => order.neighbors().map(number_of))
 
+// The scale rung backward.
+pub const farthest = orders[order_count - 1]
+
 // An order's position in the sorted list of them all.
 fn number_of(order: Order) -> Int {
   var number = 0

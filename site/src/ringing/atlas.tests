@@ -3,7 +3,7 @@ import ./helpers { walk, written }
 test "the atlas has each of the 720 orders under its own number" {
   expect orders.size == 720
   for number, order in orders { expect number_of(order) == number }
-  expect orders[719].digits() == "654321"
+  expect farthest.digits() == "654321"
 }
 
 test "a route goes round a blocked order, but can start from one" {

@@ -1,0 +1,85 @@
+// The conductor composes the piece a scene at a time, by shooting takes until one can be kept.
+import random { Rng }
+import ./atlas
+import ./order { Door, Order, home }
+import ./plot { Plot }
+import ./takes { frames_per_take }
+import ./touch { Touch }
+
+// There's time for this many takes to go wrong in a scene. For the next, the conductor looks
+// through all the old frames before each step.
+pub const hasty_takes = 3
+
+// The newest frames are still on his bench, so even in haste he doesn't repeat those. That also
+// means that a villain is always a frame that has been heard.
+const frames_on_the_bench = frames_per_take + 1
+
+// A take whose last order had already been rung, at the position `villain`.
+pub data DeadEnd { orders: List<Order>, villain: Int }
+
+pub type Conductor { pub readonly touch: Touch, plot: Plot, rng: Rng }
+
+pub fn Conductor.new(seed: Int, planned_length: Int) -> Conductor {
+  var rng = random.new(seed)
+  plot = Plot(planned_length, edit rng)
+  Conductor { touch: Touch(), plot, rng }
+}
+
+spec fn is_real(dead_end: DeadEnd, settled: [Order]) -> Bool {
+  reel = settled + dead_end.orders
+  dead_end.orders.size >= 1
+    and 0 <= dead_end.villain < reel.size - 1
+    and reel[dead_end.villain] == reel[reel.size - 1]
+    and reel[dead_end.villain] != home
+}
+
+// Settles the next few orders, and returns every take that was thrown away on the way to them.
+pub fn Conductor.compose_scene(edit self) -> List<DeadEnd> {
+  claim old @touch.is_home() or @touch.settled_count > old @touch.settled_count
+  claim every dead_end in result { is_real(dead_end, old @touch.settled()) }
+
+  if @touch.is_home() { return [] }
+  (dead_ends, kept) = search(@touch.settled(), @plot, edit @rng)
+
+  // If the search had gone wrong, the touch would refuse this, and go on by its own way home.
+  future = kept + (atlas.way_home(@touch.settled() + kept) else [])
+  _ = @touch.advance(future, frames_per_take)
+  dead_ends
+}
+
+// Returns the takes that failed, and the orders of the first that didn't.
+fn search(settled: [Order], plot: Plot, edit rng: Rng) -> (List<DeadEnd>, List<Order>) {
+  require settled.size >= 1
+  claim every dead_end in result.0 { is_real(dead_end, settled) }
+
+  var dead_ends = List<DeadEnd>()
+  var remembered: List<Order> = copy settled[max(settled.size - frames_on_the_bench, 0)..]
+  for attempt in 0..=hasty_takes {
+    if attempt == hasty_takes { remembered = settled }
+    shot = takes.shoot(
+      settled,
+      film => best_door(plot, film, remembered + film[settled.size..], edit rng),
+    )
+    villain = shot.villain else return (dead_ends, shot.orders)
+    remembered.push(shot.orders[shot.orders.size - 1])
+    dead_ends.push(DeadEnd { orders: shot.orders, villain })
+  }
+
+  (dead_ends, [])
+}
+
+// The door that the conductor likes best, of those that he doesn't remember having used.
+fn best_door(plot: Plot, film: [Order], remembered: [Order], edit rng: Rng) -> Door {
+  var best: Door = 0, best_score = F64.min_value()
+  for door, appeal in plot.appeals(film) {
+    next = film[film.size - 1].through(door)
+    if next != home and remembered.has(next) { continue }
+    score = (appeal else continue) + rng.float()
+    if score > best_score {
+      best = door
+      best_score = score
+    }
+  }
+
+  best
+}

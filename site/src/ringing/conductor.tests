@@ -1,0 +1,46 @@
+import ./helpers { expect_true_piece, written }
+
+fn compose(seed: Int, planned_length: Int) -> List<Order> {
+  var conductor = Conductor(seed, planned_length)
+  while not conductor.touch.is_home() { _ = conductor.compose_scene() }
+  conductor.touch.settled()
+}
+
+test "a piece keeps the rules, and is about as long as was planned" {
+  planned_length = each(60, 160)
+  piece = compose(each(1..=10), planned_length)
+  expect_true_piece(piece.map(order => order.digits()))
+
+  // He goes home a little early if the only way on is into the passage.
+  expect planned_length * 9 / 10 <= piece.size <= planned_length + 20
+}
+
+test "a piece gets home even if more orders were planned than there are" {
+  set_time_limit(120s)
+  expect_true_piece(compose(1, each(0, 1000)).map(order => order.digits()))
+}
+
+test "a seed always gives the same piece, and another seed gives another" {
+  expect written(compose(7, 60)) == written(compose(7, 60))
+  expect written(compose(7, 60)) != written(compose(8, 60))
+}
+
+test "each dead end goes on from the film, to a frame that has left the bench" {
+  var conductor = Conductor(each(1..=10), 60), count = 0
+  while not conductor.touch.is_home() {
+    before = copy conductor.touch.settled()
+    dead_ends = conductor.compose_scene()
+    count += dead_ends.size
+
+    // He never meets the same villain twice in a scene.
+    expect Set.of(dead_ends.map(dead_end => dead_end.villain)).size == dead_ends.size
+    expect dead_ends.size <= 3
+    for dead_end in dead_ends {
+      expect before[before.size - 1].leads_to(dead_end.orders[0])
+      expect dead_end.orders.last() == before[dead_end.villain]
+      expect 0 < dead_end.villain < before.size - 5
+    }
+  }
+
+  expect count >= 10
+}

@@ -1,0 +1,108 @@
+// The plot is the conductor's taste. It decides how good the story is, and no rule depends on it.
+//
+// Left to chance, a short piece would never run out of anything, since there are 720 orders. So the
+// conductor saves one narrow passage home for last, and spends the piece among the orders around
+// it. By the time that he takes the passage, its side doors have really been used up.
+import random { Rng }
+import ./atlas { Distances }
+import ./order { Order, home }
+
+const passage_length = 3
+const outing_length = 8
+
+// How far past the planned length the conductor will go to use up the last side doors.
+const overtime = 12
+
+const last_resort = nearness(2 * atlas.order_count)
+
+pub type Plot {
+  planned_length: Int,
+  // The passage runs from its mouth, through these orders, to home.
+  mouth: Order,
+  passage: List<Order>,
+  side_doors: List<Order>,
+  // Where the bells spend the middle of the piece.
+  haunts: List<Order>,
+}
+
+pub fn Plot.new(planned_length: Int, edit rng: Rng) -> Plot {
+  var passage = dig_from_home(edit rng)
+  mouth = passage.pop() else panic("a passage has a mouth")
+
+  var side_doors = List<Order>()
+  for door in passage.flat_map(order => order.neighbors()) {
+    if door != mouth and not passage.has(door) and not side_doors.has(door) {
+      side_doors.push(door)
+    }
+  }
+
+  // The orders beside the mouth are left alone, so that it can still be reached at the end.
+  size = (planned_length - outing_length) * 9 / 10
+  haunts = atlas.huddle(passage + [mouth] + side_doors, mouth.neighbors(), size, edit rng)
+  Plot { planned_length, mouth, passage, side_doors, haunts }
+}
+
+// A random path out from home, with no short cut between any two of its orders.
+fn dig_from_home(edit rng: Rng) -> List<Order> {
+  var path: List<Order> = [home]
+  for last in 0..passage_length {
+    onward = path[last].neighbors()
+      .filter(next => not path[..last].any(order => order == next or order.leads_to(next)))
+    path.push(rng.choice(onward) else panic("so short a path can always go on"))
+  }
+
+  path
+}
+
+// How well the conductor likes each door at the end of `film`, where more is better. It's none if
+// he'd have no way home from there. He may like a door whose order has been rung.
+pub fn Plot.appeals(self, film: [Order]) -> List<F64?> {
+  doors = film[film.size - 1].neighbors()
+  if film.has(@mouth) {
+    to_home = Distances([home], film[1..])
+    return doors.map(door => nearness(try to_home.from(door)))
+  }
+
+  closed = film + @passage
+  to_mouth = Distances([@mouth], closed)
+  to_open_country = Distances(atlas.farthest.neighbors(), closed + [@mouth])
+  lure = @lure(film, closed + [@mouth])
+  doors.map(door => {
+    if @passage.has(door) { return none }
+    distance = try to_mouth.from(door)
+    goals = lure else return nearness(distance)
+
+    // Any of these could force him into the passage too soon.
+    seals_mouth = door.leads_to(@mouth) and exits(@mouth, closed) == 1
+    if door == @mouth or seals_mouth or to_open_country.from(door) is none { return last_resort }
+    nearness(goals.from(door) else atlas.order_count) + @urgency(door, closed)
+  })
+}
+
+fn exits(order: Order, closed: [Order]) -> Int {
+  order.neighbors().count(next => not closed.has(next))
+}
+
+// One step nearer outweighs the conductor's whim, which is worth less than 1.
+fn nearness(distance: Int) -> F64 { -1.5 * F64(distance) }
+
+// The distances to wherever this part of the story leads, or none when it's time to go home.
+fn Plot.lure(self, film: [Order], closed: [Order]) -> Distances? {
+  if film.size < outing_length { return Distances([atlas.farthest], closed) }
+
+  // It takes about three changes to use up two side doors, and six more to get home.
+  open_doors = @side_doors.filter(door => not film.has(door))
+  if film.size + open_doors.size * 3 / 2 + 6 < @planned_length { return Distances(@haunts, closed) }
+
+  can_reach_one = Distances(open_doors, closed).from(film[film.size - 1]) is not none
+  if can_reach_one and film.size < @planned_length + overtime {
+    Distances(@side_doors, closed)
+  } else {
+    none
+  }
+}
+
+// A side door that's nearly walled in has to be used now, or it never will be.
+fn Plot.urgency(self, door: Order, closed: [Order]) -> F64 {
+  if @side_doors.has(door) and exits(door, closed) <= 3 { 1.0 } else { 0.0 }
+}
