@@ -1,10 +1,4 @@
-import ./helpers { expect_true_piece, written }
-
-fn compose(seed: Int, planned_length: Int) -> List<Order> {
-  var conductor = Conductor(seed, planned_length)
-  while not conductor.touch.is_home() { _ = conductor.compose_scene() }
-  conductor.touch.settled()
-}
+import ./helpers { compose, expect_true_piece, written }
 
 test "a piece keeps the rules, and is about as long as was planned" {
   planned_length = each(60, 160)

@@ -1,3 +1,4 @@
+import ./conductor { Conductor }
 import ./order { Door, Order, home }
 
 // The orders that are met on going through these doors from home, which isn't itself included.
@@ -5,6 +6,12 @@ pub fn walk(doors: [Door]) -> List<Order> {
   var orders = List<Order>()
   for door in doors { orders.push((orders.last() else home).through(door)) }
   orders
+}
+
+pub fn compose(seed: Int, planned_length: Int) -> List<Order> {
+  var conductor = Conductor(seed, planned_length)
+  while not conductor.touch.is_home() { _ = conductor.compose_scene() }
+  conductor.touch.settled()
 }
 
 pub fn written(orders: [Order]) -> Text { orders.map(order => order.digits()).join(" ") }
