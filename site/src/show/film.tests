@@ -1,0 +1,43 @@
+test "the piece is composed as it plays, and each frame is on the strip before it's due" {
+  var film = Film(each(1..=5), 60), time = 0.0
+  while not film.is_over(time) {
+    film.compose_until(time)
+    ringing = tempo.frame_at(time)
+    expect film.frames().size <= ringing + 9
+    if ringing < film.frames().size { expect ringing < film.spliced_count(time) }
+    if ringing >= film.frames().size { expect film.closing_frame() is not none }
+    time += 0.1
+  }
+
+  expect 100.0 < time < 160.0
+}
+
+test "the shots are all of the conductor's takes, in the order that he tried them" {
+  seed = each(1..=5)
+  var film = Film(seed, 60), conductor = Conductor(seed, 60)
+  film.compose_until(1000.0)
+
+  var tried = List<(List<Order>, Int?)>()
+  while not conductor.touch.is_home() {
+    first = conductor.touch.settled_count
+    for dead_end in conductor.compose_scene() { tried.push((dead_end.orders, dead_end.villain)) }
+    tried.push((conductor.touch.settled()[first..], none))
+  }
+
+  expect film.shots.map(shot => (shot.orders, shot.villain)) == tried
+  expect film.burned_count(1000.0) == tried.count(((_, villain)) => villain is not none)
+}
+
+test "shots come one at a time, ahead of the sound, and a villain has already been heard" {
+  var film = Film(each(1..=5), each(60, 160))
+  film.compose_until(1000.0)
+  for at, shot in film.shots {
+    expect shot.number == at + 1
+    expect shot.start >= if at == 0 { 0.0 } else { film.shots[at - 1].end }
+    expect shot.end <= frame_start(shot.first)
+    if shot.villain is some(villain) {
+      expect frame_start(villain + 1) <= shot.start
+      expect shot.end - shot.verdict() > 0.8
+    }
+  }
+}

@@ -1,0 +1,32 @@
+// When each bell strikes. Every time in the show is in seconds from the start of the film.
+
+pub const beat = 0.29
+
+// The opening title is up for this long before the first bell.
+pub const lead_in = 3.2
+
+// A frame holds one order. As in a real tower, there's a beat of rest after every second one.
+pub fn frame_start(frame: Int) -> F64 { lead_in + beat * F64(6 * frame + frame / 2) }
+
+// The last frame to have started. The opening one is already waiting during the lead-in.
+pub fn frame_at(time: F64) -> Int {
+  guess = ((time - lead_in) / (6.5 * beat)).round().to_int_clamped(low: 0)
+  if guess > 0 and frame_start(guess) > time { guess - 1 } else { guess }
+}
+
+// The closing scale takes a breath, and then broadens as it falls.
+pub fn strike_time(frame: Int, place: Int, is_closing: Bool) -> F64 {
+  beats = if is_closing { 0.5 + F64(place) * (1.3 + 0.08 * F64(place)) } else { F64(place) }
+  frame_start(frame) + beat * beats
+}
+
+expect frame_start(1).is_near(3.2 + 6.0 * 0.29, 1e-9)
+expect frame_start(2).is_near(3.2 + 13.0 * 0.29, 1e-9)
+expect frame_at(0.0) == 0
+
+test "a frame lasts from its own start until the next one's" {
+  for frame in 0..=720 {
+    expect frame_at(frame_start(frame)) == frame
+    expect frame_at(frame_start(frame + 1) - 0.001) == frame
+  }
+}
