@@ -1,0 +1,25 @@
+// What the page tests share.
+import test_tabs { BrowserTab, css, open_tab }
+import ./show/film { Film }
+
+// Print 1, just started, with few enough pictures a second that it's quick to sit through.
+pub fn start_film() -> BrowserTab {
+  tab = open_tab("/?print=1")
+  tab.set_frame_rate(4)
+  tab.click("Play")
+  tab
+}
+
+// Print 1, composed to its end.
+pub fn whole_film() -> Film {
+  var film = Film(1, 60)
+  film.compose_until(1000.0)
+  film
+}
+
+// The orders on the frames that match a selector, each as six digits.
+pub fn orders_on(tab: BrowserTab, frames: Str) -> List<Text> {
+  tab.texts(css("{frames} .bell")).chunks(6).map(digits => digits.join(""))
+}
+
+pub fn text_of(tab: BrowserTab, selector: Str) -> Text { tab.texts(css(selector)).join(" ") }

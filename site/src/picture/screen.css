@@ -1,0 +1,11 @@
+.screen {
+  position: relative;
+  overflow: hidden;
+  container-type: inline-size;
+  border-radius: 14px;
+  background: #11100f;
+  box-shadow: 0 0 0 1px #33302c, 0 0 70px #ffffff14;
+  user-select: none;
+}
+
+svg { display: block; width: 100%; height: auto; text-anchor: middle; stroke-linejoin: round }

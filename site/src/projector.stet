@@ -1,0 +1,70 @@
+// The projector holds the page's state: which film is on, and how far it has run.
+import router
+import ./ringing/order { Bell, Order }
+import ./show/film { Film }
+
+// The film is composed this far ahead. A hidden tab's timers may only fire once a second.
+const lookahead = 1.5
+
+// Each print number is the seed of a different piece.
+type Print = Int where 1 <= it <= 999_999
+
+pub type Phase = waiting | rolling | paused | over
+
+pub var phase = Phase.waiting
+pub var print: Print = print_in_address() else any_print()
+pub var film = Film(@print, 60)
+pub var time = 0.0
+
+var last_tick = Clock.monotonic()
+var ready_until = 0.0
+
+pub live frame = @film.frame_at(@time)
+pub live rung: List<Order> = @film.frames()[..@frame + 1]
+live spliced_count = @film.spliced_count(@time)
+pub live spliced: List<Order> = @film.frames()[..@spliced_count]
+
+fn print_in_address() -> Print? { Print.of(try router.query("print")?.to_int()) }
+
+fn any_print() -> Print { 1 + Random.below(999_999) }
+
+// Starts the film, or goes on with it.
+pub fn roll() {
+  @last_tick = Clock.monotonic()
+  @phase = :rolling
+}
+
+pub fn pause() {
+  if @phase == :rolling { @phase = :paused }
+}
+
+// If the device has been asleep, the film goes on from where it was ready to, and skips nothing.
+fn catch_up() {
+  now = Clock.monotonic()
+  @time = min(@time + (now - @last_tick).float_seconds(), @ready_until)
+  @last_tick = now
+}
+
+// This runs on a timer, since a hidden tab gets no animation frames and the bells have to go on.
+task work_ahead {
+  run while @phase == :rolling
+
+  while not @film.is_over(@time) {
+    catch_up()
+    horizon = @time + lookahead
+    if @film.is_scene_due(horizon) { @film.compose_until(horizon) }
+    @ready_until = horizon
+    await sleep(100ms)
+  }
+
+  @phase = :over
+}
+
+task animate {
+  run while @phase == :rolling
+
+  loop {
+    _ = await Window.next_frame()
+    catch_up()
+  }
+}
