@@ -1,8 +1,9 @@
 import test_tabs { wait }
-import ./audience { orders_on, start_film, text_of, whole_film }
+import ./audience { Silence, orders_on, start_film, text_of, whole_film }
 import ./ringing/helpers { expect_true_piece }
+import ./sound/speaker { Speaker }
 
-with test_tabs
+with test_tabs, Speaker = Silence {}
 
 test "the frames that pass through the gate make a true piece, at a steady pace" {
   set_time_limit(120s)

@@ -1,6 +1,19 @@
 // What the page tests share.
 import test_tabs { BrowserTab, css, open_tab }
 import ./show/film { Film }
+import ./ringing/order { Bell }
+import ./sound/score { Note }
+import ./sound/speaker { Speaker }
+
+// A speaker that plays nothing. A test hears it by reading its calls.
+pub data Silence {}
+
+pub Silence is Speaker {
+  fn wake(self) {}
+  fn cue(self, _notes: [Note], _now: F64) {}
+  fn cancel(self, _from: F64) {}
+  fn set_mix(self, _volume: F64, _forward: Bell?) {}
+}
 
 // Print 1, just started, with few enough pictures a second that it's quick to sit through.
 pub fn start_film() -> BrowserTab {

@@ -1,4 +1,5 @@
 // The projectionist's desk, under the screen.
+import icons { Icon }
 import ./projector
 
 pub view Desk() {
@@ -10,6 +11,17 @@ pub view Desk() {
       >
         if projector.phase == :rolling { "Pause" } else { "Play" }
       </button>
+      <label class="volume">
+        <Icon name={icons.volume_2}/>
+        <input
+          type="range"
+          aria-label="Volume"
+          min="0"
+          max="100"
+          value={projector.volume_percent}
+          on.input={projector.set_volume(value)}
+        />
+      </label>
     </div>
     <dl>
       <div><dt>"Changes rung"</dt><dd id="changes">"{projector.frame}"</dd></div>

@@ -2,8 +2,11 @@
 import router
 import ./ringing/order { Bell, Order }
 import ./show/film { Film }
+import ./sound/score
+import ./sound/speaker { Speaker }
 
-// The film is composed this far ahead. A hidden tab's timers may only fire once a second.
+// The film is composed and its notes are cued this far ahead. A hidden tab's timers may only fire
+// once a second.
 const lookahead = 1.5
 
 // Each print number is the seed of a different piece.
@@ -15,6 +18,7 @@ pub var phase = Phase.waiting
 pub var print: Print = print_in_address() else any_print()
 pub var film = Film(@print, 60)
 pub var time = 0.0
+pub var volume_percent = 90
 
 var last_tick = Clock.monotonic()
 var ready_until = 0.0
@@ -30,13 +34,26 @@ fn any_print() -> Print { 1 + Random.below(999_999) }
 
 // Starts the film, or goes on with it.
 pub fn roll() {
+  Speaker.wake()
+  update_mix()
   @last_tick = Clock.monotonic()
   @phase = :rolling
 }
 
 pub fn pause() {
-  if @phase == :rolling { @phase = :paused }
+  if @phase != :rolling { return }
+  catch_up()
+  Speaker.cancel(@time)
+  @ready_until = @time
+  @phase = :paused
 }
+
+pub fn set_volume(percent: Int) {
+  @volume_percent = percent
+  update_mix()
+}
+
+fn update_mix() { Speaker.set_mix(F64(@volume_percent) / 100.0, none) }
 
 // If the device has been asleep, the film goes on from where it was ready to, and skips nothing.
 fn catch_up() {
@@ -53,6 +70,7 @@ task work_ahead {
     catch_up()
     horizon = @time + lookahead
     if @film.is_scene_due(horizon) { @film.compose_until(horizon) }
+    Speaker.cue(score.notes_between(@film, @ready_until, horizon), @time)
     @ready_until = horizon
     await sleep(100ms)
   }

@@ -1,0 +1,33 @@
+// The score says which notes go with each stretch of the film.
+import ../ringing/order { Bell }
+import ../show/film { Film }
+import ./tones { Instrument }
+
+// `bell` is the bell that the note belongs to, if any.
+pub data Note { at: F64, instrument: Instrument, pitch: Int, loudness: F64, bell: Bell? = none }
+
+// The bells run down a major scale to the tonic, which is E flat.
+pub table pitch_of(bell: Bell) -> Int {
+  1    => 72
+  2    => 70
+  3    => 68
+  4    => 67
+  5    => 65
+  else => 63
+}
+
+// The notes from `from`, up to but not including `to`. The film has to be composed that far.
+pub fn notes_between(film: Film, from: F64, to: F64) -> List<Note> {
+  var notes = List<Note>()
+  for frame in film.frame_at(from)..=film.frame_at(to) { notes.append(tower_bells(film, frame)) }
+
+  notes.filter(note => from <= note.at < to).sorted_by(note => note.at)
+}
+
+fn tower_bells(film: Film, frame: Int) -> List<Note> {
+  loudness = if film.closing_frame() == frame { 0.42 } else { 0.3 }
+  film.frames()[frame].bells.map(bell => {
+    at = film.strike_time(frame, bell)
+    Note { at, instrument: :tower_bell, pitch: pitch_of(bell), loudness, bell }
+  })
+}

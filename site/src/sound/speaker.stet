@@ -1,0 +1,166 @@
+// Plays the score through the browser. It's behind a port so that a test can listen.
+import browser
+import ../ringing/order { Bell, all_bells }
+import ./score { Note }
+import ./tones { Instrument }
+
+pub port Speaker {
+  // A browser only allows sound if this is called during a click or a key press.
+  wake()
+
+  // Lines up notes that are still to come. `now` is the film's time.
+  cue(notes: [Note], now: F64)
+
+  // Calls off the notes from the film's time `from`, and lets the others ring out.
+  cancel(from: F64)
+
+  // `volume` is from 0 to 1.
+  set_mix(volume: F64, forward: Bell?)
+}
+
+// Each bell has a channel of its own, and everything meets in the hall.
+data Mixer {
+  context: AudioContext,
+  recordings: List<AudioBuffer>,
+  channels: List<GainNode>,
+  hall: GainNode,
+  master: GainNode,
+}
+
+data Cued { at: F64, source: AudioBufferSourceNode }
+
+var mixer: Mixer? = none
+
+// Notes wait in the backlog until the sound card is running, and are dropped if that's too late.
+var backlog: List<Note> = []
+var cued: List<Cued> = []
+
+// What to add to the film's time to get the sound card's.
+var clock_offset: F64? = none
+
+pub data WebAudio {}
+
+pub WebAudio is Speaker {
+  fn wake(self) { switch_on() }
+  fn cue(self, notes: [Note], now: F64) { cue_notes(notes, now) }
+  fn cancel(self, from: F64) { cancel_notes(from) }
+  fn set_mix(self, volume: F64, forward: Bell?) { move_faders(volume, forward) }
+}
+
+fn switch_on() {
+  if @mixer is none and window.supports("AudioContext") {
+    @mixer = build_mixer(AudioContext(sample_rate: tones.sample_rate))
+  }
+
+  resume()
+}
+
+// If the browser refuses, the film is a truly silent one.
+action resume() {
+  overlap if running
+
+  if @mixer is some(mixer) {
+    await mixer.context.resume() catch _ {}
+  }
+}
+
+fn build_mixer(context: AudioContext) -> Mixer {
+  hall = GainNode(context)
+  echo = ConvolverNode(context, buffer: record([tones.echo(1), tones.echo(2)]))
+  echo_level = GainNode(context, gain: 0.5)
+  limiter = DynamicsCompressorNode(context, threshold: -6, knee: 4, ratio: 12, attack: 0.002)
+  master = GainNode(context)
+  hall.connect(limiter)
+  hall.connect(echo)
+  echo.connect(echo_level)
+  echo_level.connect(limiter)
+  limiter.connect(master)
+  master.connect(context.destination)
+
+  var channels = List<GainNode>()
+  for bell in all_bells {
+    // A bell is heard from where its ringer stands.
+    channel = GainNode(context)
+    position = StereoPannerNode(context, pan: (F64(bell) - 3.5) * 0.22)
+    channel.connect(position)
+    position.connect(hall)
+    channels.push(channel)
+  }
+
+  recordings = Instrument.all.map(instrument => record([instrument.samples()]))
+  Mixer { context, recordings, channels, hall, master }
+}
+
+fn record(tracks: [List<F32>]) -> AudioBuffer {
+  buffer = AudioBuffer(
+    length: tracks[0].size,
+    number_of_channels: tracks.size,
+    sample_rate: tones.sample_rate,
+  )
+  for number, samples in tracks { buffer.copy_to_channel(Float32Array(samples), number) }
+  buffer
+}
+
+fn cue_notes(notes: [Note], now: F64) {
+  desk = @mixer else return
+  @backlog = (@backlog + notes).filter(note => note.at >= now)
+  if desk.context.state != :running { return }
+
+  offset = follow_clock(@clock_offset, desk.context.current_time - now - latency(desk.context))
+  @clock_offset = offset
+
+  @cued.retain(waiting => waiting.at >= now)
+  for note in replace(edit @backlog, []) {
+    @cued.push(Cued { at: note.at, source: desk.play(note, max(note.at + offset, 0.0)) })
+  }
+}
+
+// How long a sound takes to reach the ear, which matters with wireless headphones.
+fn latency(context: AudioContext) -> F64 {
+  if context.supports("outputLatency") { context.output_latency } else { 0.0 }
+}
+
+// The sound card's clock moves in steps, and following each would make the striking uneven. So
+// this drifts toward what was measured, unless one of the clocks has really jumped.
+fn follow_clock(offset: F64?, measured: F64) -> F64 {
+  last = offset else return measured
+  if (measured - last).abs() > 0.2 { measured } else { last + (measured - last) * 0.02 }
+}
+
+expect follow_clock(none, 5.0) == 5.0 and follow_clock(4.0, 5.0) == 5.0
+expect follow_clock(5.0, 5.02).is_near(5.0, 0.001)
+
+fn Mixer.play(self, note: Note, when: F64) -> AudioBufferSourceNode {
+  speed = tones.frequency(note.pitch) / tones.frequency(note.instrument.pitch)
+  source =
+    AudioBufferSourceNode(@context, buffer: @recordings[Int(note.instrument)], playback_rate: speed)
+  level = GainNode(@context, gain: note.loudness)
+  source.connect(level)
+  level.connect(if note.bell is some(bell) { @channels[bell - 1] } else { @hall })
+  source.start(when)
+  source
+}
+
+fn cancel_notes(from: F64) {
+  for waiting in @cued {
+    if waiting.at >= from { waiting.source.stop() }
+  }
+
+  @cued = []
+  @clock_offset = none
+}
+
+fn move_faders(volume: F64, forward: Bell?) {
+  desk = @mixer else return
+  now = desk.context.current_time
+  desk.master.gain.set_target_at_time(volume * volume, now, 0.03)
+  for bell in all_bells {
+    desk.channels[bell - 1].gain.set_target_at_time(channel_level(bell, forward), now, 0.08)
+  }
+}
+
+fn channel_level(bell: Bell, forward: Bell?) -> F64 {
+  if forward is none { 1.0 } else if forward == bell { 1.7 } else { 0.45 }
+}
+
+expect channel_level(2, 2) > channel_level(2, none) > channel_level(2, 3)
