@@ -33,3 +33,9 @@ h1 {
 @media (orientation: portrait) {
   main { width: min(100% - 0.5rem, max((100svh - 12rem) * 600 / 740, 24rem)) }
 }
+
+/* These are the paints that every player is drawn with. */
+svg .black { fill: var(--ink) }
+svg .gray { fill: #4b4843 }
+svg .white { fill: #f7f4ea }
+svg .line { fill: none }

@@ -11,6 +11,7 @@
 dt { color: var(--faded); font-size: 0.72rem; letter-spacing: 0.12em; text-transform: uppercase }
 dd { display: flex; align-items: center; gap: 0.6rem; margin: 0; font: 1.3rem/1.3 var(--font-figures) }
 .volume { display: flex; align-items: center; gap: 0.5rem; width: 8rem; color: var(--faded) }
+.row { align-items: center; gap: 0.8rem }
 .volume input { min-width: 0 }
 button { min-width: 6.5rem }
 
