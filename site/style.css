@@ -31,7 +31,7 @@ h1 {
 }
 
 @media (orientation: portrait) {
-  main { width: min(100% - 0.5rem, max((100svh - 12rem) * 600 / 740, 24rem)) }
+  main { width: min(100% - 0.5rem, max((100svh - 12rem) * 600 / 760, 24rem)) }
 }
 
 /* These are the paints that every player is drawn with. */

@@ -1,5 +1,5 @@
 // What the page tests share.
-import test_tabs { BrowserTab, css, open_tab }
+import test_tabs { BrowserTab, css, open_tab, wait }
 import ./show/film { Film }
 import ./ringing/order { Bell }
 import ./sound/score { Note }
@@ -36,3 +36,7 @@ pub fn orders_on(tab: BrowserTab, frames: Str) -> List<Text> {
 }
 
 pub fn text_of(tab: BrowserTab, selector: Str) -> Text { tab.texts(css(selector)).join(" ") }
+
+pub fn wait_seconds(seconds: F64) {
+  wait(Duration.from_ms((seconds * 1000.0).round().to_int_clamped()))
+}

@@ -25,6 +25,7 @@ pub view Desk() {
     </div>
     <dl>
       <div><dt>"Changes rung"</dt><dd id="changes">"{projector.frame}"</dd></div>
+      <div><dt>"Takes burned"</dt><dd id="burned">"{projector.burned_count}"</dd></div>
     </dl>
   </div>
 }

@@ -1,7 +1,7 @@
 // The projector holds the page's state: which film is on, and how far it has run.
 import router
 import ./ringing/order { Bell, Order }
-import ./show/film { Film }
+import ./show/film { Film, Shot }
 import ./sound/score
 import ./sound/speaker { Speaker }
 
@@ -27,6 +27,11 @@ pub live frame = @film.frame_at(@time)
 pub live rung: List<Order> = @film.frames()[..@frame + 1]
 live spliced_count = @film.spliced_count(@time)
 pub live spliced: List<Order> = @film.frames()[..@spliced_count]
+
+// The take that's on the conductor's bench, and the last one whose fate is known.
+pub live shooting: Shot? = @film.shots.last_where(shot => shot.start <= @time < shot.end)
+pub live judged: Shot? = @film.shots.last_where(shot => shot.verdict() <= @time)
+pub live burned_count = @film.burned_count(@time)
 
 fn print_in_address() -> Print? { Print.of(try router.query("print")?.to_int()) }
 

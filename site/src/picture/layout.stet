@@ -1,8 +1,31 @@
 // Where things go on the screen, in the units of its viewBox.
 
-pub table Layout | width: F64 | height: F64 | frame_width: F64 | gate_x: F64 | ringer_gap: F64 {
-  wide           | 1280.0     | 664.0       | 88.0             | 596.0       | 124.0
-  narrow         | 600.0      | 740.0       | 62.0             | 124.0       | 97.0
+// `podium` is the transform that puts the conductor in his place.
+pub data Layout {
+  width: F64,
+  height: F64,
+  frame_width: F64,
+  gate_x: F64,
+  ringer_gap: F64,
+  podium: Literal,
+}
+
+const wide = Layout {
+  width: 1280.0,
+  height: 664.0,
+  frame_width: 88.0,
+  gate_x: 596.0,
+  ringer_gap: 124.0,
+  podium: "translate(1140 362) scale(1.12)",
+}
+
+const narrow = Layout {
+  width: 600.0,
+  height: 760.0,
+  frame_width: 62.0,
+  gate_x: 120.0,
+  ringer_gap: 97.0,
+  podium: "translate(520 742) scale(0.62)",
 }
 
 pub const belfry_height = 392.0
@@ -13,7 +36,7 @@ pub var current = fitting_the_window()
 
 fn fitting_the_window() -> Layout {
   (width, height) = Window.size()
-  if width < height { :narrow } else { :wide }
+  if width < height { narrow } else { wide }
 }
 
 task follow_the_window {

@@ -1,6 +1,9 @@
 // The cinema's screen, and the order in which its layers are drawn.
 import ../ringing/order { all_bells }
+import ./bench { Bench }
+import ./caption { Caption }
 import ./layout
+import ./maestro { Maestro }
 import ./ringer { Ringer }
 import ./scenery { Scenery }
 import ./strip { Strip }
@@ -18,7 +21,10 @@ pub view Screen() {
       aria-label="Six ringers in a belfry, above a strip of film"
     >
       for bell in all_bells { <Ringer bell={bell}/> }
+      <Maestro/>
       <Strip/>
+      <Bench/>
+      <Caption/>
     </svg>
   </div>
 }

@@ -1,10 +1,13 @@
 // The score says which notes go with each stretch of the film.
 import ../ringing/order { Bell }
-import ../show/film { Film }
+import ../show/film { Film, Shot }
+import ../show/tempo { beat }
 import ./tones { Instrument }
 
 // `bell` is the bell that the note belongs to, if any.
 pub data Note { at: F64, instrument: Instrument, pitch: Int, loudness: F64, bell: Bell? = none }
+
+const octave = 12
 
 // The bells run down a major scale to the tonic, which is E flat.
 pub table pitch_of(bell: Bell) -> Int {
@@ -21,6 +24,10 @@ pub fn notes_between(film: Film, from: F64, to: F64) -> List<Note> {
   var notes = List<Note>()
   for frame in film.frame_at(from)..=film.frame_at(to) { notes.append(tower_bells(film, frame)) }
 
+  for shot in film.shots {
+    if shot.start < to and from < shot.end { notes.append(handbells(shot)) }
+  }
+
   notes.filter(note => from <= note.at < to).sorted_by(note => note.at)
 }
 
@@ -30,4 +37,24 @@ fn tower_bells(film: Film, frame: Int) -> List<Note> {
     at = film.strike_time(frame, bell)
     Note { at, instrument: :tower_bell, pitch: pitch_of(bell), loudness, bell }
   })
+}
+
+// The conductor gets through a whole order in the time of one tower bell.
+fn handbells(shot: Shot) -> List<Note> {
+  var notes = List<Note>()
+  for frame, order in shot.orders {
+    for place, bell in order.bells {
+      at = shot.start + beat * (F64(frame) + F64(place) / 6.0)
+      loudness = if place == 0 { 0.045 } else { 0.032 }
+      notes.push(Note {
+        at,
+        instrument: :handbell,
+        pitch: pitch_of(bell) + 2 * octave,
+        loudness,
+        bell,
+      })
+    }
+  }
+
+  notes
 }

@@ -1,0 +1,1 @@
+text { fill: var(--paper); font: italic 21px var(--font-figures) }

@@ -1,0 +1,29 @@
+fn whole_film() -> Film {
+  var film = Film(1, 60)
+  film.compose_until(1000.0)
+  film
+}
+
+fn part_for(instrument: Instrument, film: Film, from: F64, to: F64) -> List<Note> {
+  notes_between(film, from, to).filter(note => note.instrument == instrument)
+}
+
+test "no note is lost or doubled by composing and cueing a little at a time" {
+  var film = Film(1, 60), notes = List<Note>()
+  for step in 0..400 {
+    film.compose_until(F64(step + 1) * 0.4)
+    notes.append(notes_between(film, F64(step) * 0.4, F64(step + 1) * 0.4))
+  }
+
+  expect notes == notes_between(whole_film(), 0.0, 1000.0)
+}
+
+test "the handbells ring each take's orders, faintly, while it's being tried" {
+  film = whole_film()
+  for shot in film.shots {
+    heard = part_for(:handbell, film, shot.start, shot.verdict())
+    expect heard.map(note => note.pitch - 24)
+      == shot.orders.flat_map(order => order.bells.map(pitch_of))
+    expect heard.all(note => note.loudness < 0.05)
+  }
+}
