@@ -7,6 +7,7 @@
   --ink: #0c0b0a;
   --paper: #f1ede2;
   --faded: #aaa59a;
+  --crimson: #b81d24;
 
   --font-sans: "Iowan Old Style", "Palatino Linotype", Palatino, "Liberation Serif", Georgia, serif;
   --font-heading: var(--font-sans);

@@ -16,8 +16,10 @@ pub type Phase = waiting | rolling | paused | over
 
 pub var phase = Phase.waiting
 pub var print: Print = print_in_address() else any_print()
-pub var film = Film(@print, 60)
+pub var planned_length = 60
+pub var film = Film(@print, @planned_length)
 pub var time = 0.0
+pub var followed: Bell? = none
 pub var volume_percent = 90
 
 var last_tick = Clock.monotonic()
@@ -58,7 +60,12 @@ pub fn set_volume(percent: Int) {
   update_mix()
 }
 
-fn update_mix() { Speaker.set_mix(F64(@volume_percent) / 100.0, none) }
+pub fn toggle_following(bell: Bell) {
+  @followed = if @followed == bell { none } else { bell }
+  update_mix()
+}
+
+fn update_mix() { Speaker.set_mix(F64(@volume_percent) / 100.0, @followed) }
 
 // If the device has been asleep, the film goes on from where it was ready to, and skips nothing.
 fn catch_up() {

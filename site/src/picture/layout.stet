@@ -7,6 +7,8 @@ pub data Layout {
   frame_width: F64,
   gate_x: F64,
   ringer_gap: F64,
+  reel_width: F64,
+  reel_height: F64,
   podium: Literal,
 }
 
@@ -16,6 +18,8 @@ const wide = Layout {
   frame_width: 88.0,
   gate_x: 596.0,
   ringer_gap: 124.0,
+  reel_width: 1224.0,
+  reel_height: 30.0,
   podium: "translate(1140 362) scale(1.12)",
 }
 
@@ -25,6 +29,8 @@ const narrow = Layout {
   frame_width: 62.0,
   gate_x: 120.0,
   ringer_gap: 97.0,
+  reel_width: 410.0,
+  reel_height: 115.0,
   podium: "translate(520 742) scale(0.62)",
 }
 

@@ -16,22 +16,32 @@ pub fn ringer_x(bell: Bell) -> F64 {
 
 pub view Ringer(bell: Bell) {
   live player = cast.player_of(bell)
+  live is_followed = projector.followed == bell
   live stroke = acting.stroke_at(projector.film, bell, projector.time)
 
   // The rope is all the way down as the bell strikes.
   live pull = ease(@stroke.since, -0.45, 0.45) - ease(@stroke.since, 0.05, 0.65)
 
-  <g class="ringer" id="ringer-{bell}" transform="translate({ringer_x(bell)} 0)">
+  <g
+    class="ringer"
+    id="ringer-{bell}"
+    class.forward={@is_followed}
+    class.behind={projector.followed is not none and not @is_followed}
+    transform="translate({ringer_x(bell)} 0)"
+  >
+    <path class="spotlight" d="M -24 108 H 24 L 70 364 A 70 14 0 0 1 -70 364 Z"/>
     <TowerBell bell={bell} stroke={@stroke}/>
-    <g transform="translate(0 {floor_y}) scale({@player.stature})">
-      <Figure player={@player} mood={:calm} pull={@pull} scale={@player.stature}/>
+    <g class="player">
+      <g transform="translate(0 {floor_y}) scale({@player.stature})">
+        <Figure player={@player} mood={:calm} pull={@pull}/>
+      </g>
     </g>
   </g>
 }
 
-view Figure(player: Player, mood: Mood, pull: F64, scale: F64) {
+view Figure(player: Player, mood: Mood, pull: F64) {
   live crouch = 14.0 * pull
-  live rope_x = wheel_radius / scale
+  live rope_x = wheel_radius / player.stature
   live hands_y = mix(-168.0, -68.0, pull)
   live knee = 11.0 + 17.0 * pull
 
@@ -49,7 +59,7 @@ view Figure(player: Player, mood: Mood, pull: F64, scale: F64) {
   </g>
   <path
     class="rope"
-    d="M {@rope_x} {(axle_y - floor_y) / scale} V {@hands_y + 36.0} q {8.0 * pull} 22 {4.0 + 8.0 * pull} 28"
+    d="M {@rope_x} {(axle_y - floor_y) / player.stature} V {@hands_y + 36.0} q {8.0 * pull} 22 {4.0 + 8.0 * pull} 28"
   />
   <g class="grip" transform="translate({@rope_x} {@hands_y})">
     <rect class="sally" x="-4.5" y="-32" width="9" height="66" rx="4.5"/>

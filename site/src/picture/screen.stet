@@ -4,9 +4,11 @@ import ./bench { Bench }
 import ./caption { Caption }
 import ./layout
 import ./maestro { Maestro }
+import ./name_plates { NamePlates }
 import ./ringer { Ringer }
 import ./scenery { Scenery }
 import ./strip { Strip }
+import ./zigzag { Reel }
 
 pub view Screen() {
   live view_box = "0 0 {layout.current.width} {layout.current.height}"
@@ -22,9 +24,11 @@ pub view Screen() {
     >
       for bell in all_bells { <Ringer bell={bell}/> }
       <Maestro/>
+      <Reel/>
       <Strip/>
       <Bench/>
       <Caption/>
     </svg>
+    <NamePlates/>
   </div>
 }

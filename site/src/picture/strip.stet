@@ -5,6 +5,7 @@ import ../show/tempo
 import ./frames { Exposure, Frame }
 import ./layout { strip_height, strip_top }
 import ./motion { ease }
+import ./zigzag { Zigzag }
 
 const pull_time = 0.2
 
@@ -49,6 +50,7 @@ pub view Strip() {
       }
       <Frame number={frame} order={order} exposure={exposure_of(frame)} sounding={sounding}/>
     }
+    if projector.followed is some(bell) { <Zigzag bell={bell} first={@first_shown}/> }
   </g>
   <rect
     class="gate"
