@@ -7,6 +7,7 @@
   --ink: #0c0b0a;
   --paper: #f1ede2;
   --faded: #aaa59a;
+  --amber: #ffb95e;
   --crimson: #b81d24;
 
   --font-sans: "Iowan Old Style", "Palatino Linotype", Palatino, "Liberation Serif", Georgia, serif;
@@ -32,7 +33,7 @@ h1 {
 }
 
 @media (orientation: portrait) {
-  main { width: min(100% - 0.5rem, max((100svh - 12rem) * 600 / 760, 24rem)) }
+  main { width: min(100% - 0.5rem, max((100svh - 12rem) * 600 / 880, 24rem)) }
 }
 
 /* These are the paints that every player is drawn with. */

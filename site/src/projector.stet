@@ -35,6 +35,13 @@ pub live shooting: Shot? = @film.shots.last_where(shot => shot.start <= @time < 
 pub live judged: Shot? = @film.shots.last_where(shot => shot.verdict() <= @time)
 pub live burned_count = @film.burned_count(@time)
 
+// The old frame that's looming, if one is.
+pub live villain: Int? = if @judged is some(shot) and @time < @film.villain_exit(shot) {
+  shot.villain
+} else {
+  none
+}
+
 fn print_in_address() -> Print? { Print.of(try router.query("print")?.to_int()) }
 
 fn any_print() -> Print { 1 + Random.below(999_999) }

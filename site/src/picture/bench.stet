@@ -3,9 +3,10 @@ import ../projector
 import ../ringing/takes { frames_per_take }
 import ../show/film { Shot, splice_time }
 import ../show/tempo { beat }
+import ./fire { Burning }
 import ./frames { Frame, frame_x }
-import ./layout { strip_top }
-import ./motion { ease }
+import ./layout { strip_height, strip_top }
+import ./motion { ease, progress }
 import ./strip
 
 // A take is held this far from the film until it's spliced on.
@@ -21,7 +22,7 @@ pub view Bench() {
       <rect class="blank" x={left + 4.0} y="23" width={@width - 8.0} height="132" rx="5"/>
     }
     if projector.shooting is some(shot) {
-      <KeptTake shot={shot}/>
+      if shot.villain is none { <KeptTake shot={shot}/> } else { <DoomedTake shot={shot}/> }
     }
   </g>
 }
@@ -33,7 +34,13 @@ view Negatives(shot: Shot) {
   for at, order in shot.orders key at {
     if at > @strikes / 6 { continue }
     sounding = if at == @strikes / 6 { some(@strikes % 6) } else { none }
-    <Frame number={shot.first + at} order={order} exposure={:negative} sounding={sounding}/>
+    is_caught = shot.villain is not none and at == shot.orders.size - 1 and sounding is none
+    <Frame
+      number={shot.first + at}
+      order={order}
+      exposure={if is_caught { :guilty } else { :negative }}
+      sounding={sounding}
+    />
   }
 }
 
@@ -42,7 +49,7 @@ view KeptTake(shot: Shot) {
 
   <g transform="translate({-gap * @printed} 0)">
     <Negatives shot={shot}/>
-    if shot.villain is none and @printed > 0.0 {
+    if @printed > 0.0 {
       <g opacity={@printed}>
         for at, order in shot.orders key at {
           <Frame number={shot.first + at} order={order} exposure={:coming}/>
@@ -50,4 +57,32 @@ view KeptTake(shot: Shot) {
       </g>
     }
   </g>
+}
+
+// It's cut off, sags, and burns from its guilty end.
+view DoomedTake(shot: Shot) {
+  live left = frame_x(shot.first) - layout.current.frame_width / 2.0
+  live snipped = progress(projector.time, shot.verdict(), shot.ignition() - shot.verdict())
+  live burned = progress(projector.time, shot.ignition(), shot.end - shot.ignition())
+
+  <g transform="translate({22.0 * @burned} 0) rotate({7.0 * @burned} {@left} {strip_height})">
+    <Burning left={@left} right={@left + frame_x(shot.orders.size)} burned={@burned}>
+      <Negatives shot={shot}/>
+    </Burning>
+  </g>
+  if 0.0 < @snipped < 1.0 { <Scissors x={@left - gap / 2.0} snipped={@snipped}/> }
+}
+
+view Scissors(x: F64, snipped: F64) {
+  live opening = 14.0 + 11.0 * (snipped * 16.0).cos()
+
+  for side in [-1, 1] {
+    <g
+      class="scissors"
+      transform="translate({x} {strip_height * (1.0 - snipped)}) scale({side} 1) rotate({@opening})"
+    >
+      <path class="white" d="M -3 20 V -56 Q 10 -24 3 20 Z"/>
+      <ellipse cx="-3" cy="31" rx="7" ry="11"/>
+    </g>
+  }
 }

@@ -13,7 +13,7 @@ test "every take of the search is shown at the end of the strip, with its true v
     wait_seconds(shot.verdict() + 0.2 - now)
     now = shot.verdict() + 0.2
 
-    tried = orders_on(tab, ".negative")
+    tried = orders_on(tab, ".negative") + orders_on(tab, ".bench .guilty")
     expect tried == shot.orders.map(order => order.digits())
     expect orders_on(tab, ".strip").last() == reel.frames()[shot.first - 1].digits()
 

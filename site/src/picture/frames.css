@@ -2,6 +2,7 @@
 .in_gate { --image: #fffdf6 }
 .coming { --image: #d3cfc4 }
 .negative { --image: #0e0d0c; --figure: var(--paper) }
+.guilty { --image: var(--amber) }
 
 .stock { fill: #2b2926 }
 .negative .stock { fill: #57534d }

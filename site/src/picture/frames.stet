@@ -7,8 +7,9 @@ pub fn place_y(place: Int) -> F64 { 36.0 + 21.0 * F64(place) }
 // Where a frame's middle is, along the whole strip.
 pub fn frame_x(frame: Int) -> F64 { F64(frame) * layout.current.frame_width }
 
-// A frame that has been rung is `past`, and one that's only being tried is a `negative`.
-pub type Exposure = past | in_gate | coming | negative
+// A frame that has been rung is `past`, and one that's only being tried is a `negative`. Two that
+// have the same order are both `guilty`.
+pub type Exposure = past | in_gate | coming | negative | guilty
 
 // `sounding` is the place whose bell has just struck.
 pub view Frame(number: Int, order: Order, exposure: Exposure, sounding: Int? = none) {

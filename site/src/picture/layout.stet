@@ -1,15 +1,15 @@
 // Where things go on the screen, in the units of its viewBox.
 
-// `podium` is the transform that puts the conductor in his place.
 pub data Layout {
   width: F64,
   height: F64,
   frame_width: F64,
   gate_x: F64,
   ringer_gap: F64,
-  reel_width: F64,
-  reel_height: F64,
+  // The transform that puts the conductor in his place.
   podium: Literal,
+  // Where the top of a villain's frame rises to, and its scale there.
+  villain_mark: (F64, F64, F64),
 }
 
 const wide = Layout {
@@ -18,20 +18,19 @@ const wide = Layout {
   frame_width: 88.0,
   gate_x: 596.0,
   ringer_gap: 124.0,
-  reel_width: 1224.0,
-  reel_height: 30.0,
   podium: "translate(1140 362) scale(1.12)",
+  villain_mark: (146.0, 152.0, 1.3),
 }
 
+// There's no room beside the ringers here, so the conductor meets his villains below the film.
 const narrow = Layout {
   width: 600.0,
-  height: 760.0,
+  height: 880.0,
   frame_width: 62.0,
   gate_x: 120.0,
   ringer_gap: 97.0,
-  reel_width: 410.0,
-  reel_height: 115.0,
-  podium: "translate(520 742) scale(0.62)",
+  podium: "translate(470 852) scale(0.94)",
+  villain_mark: (160.0, 712.0, 0.92),
 }
 
 pub const belfry_height = 392.0

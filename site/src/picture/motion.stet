@@ -13,3 +13,8 @@ pub fn ease(time: F64, start: F64, length: F64) -> F64 {
 }
 
 pub fn mix(from: F64, to: F64, share: F64) -> F64 { from + (to - from) * share }
+
+// A number from 0 to 1 that looks random, and is always the same for the same `seed`.
+pub fn noise(seed: Int) -> F64 {
+  ((F64(seed) * 12.9898).sin_full_range() * 43758.5453).floor_mod(1.0)
+}

@@ -14,7 +14,7 @@
 
 /* A ringer steps forward by growing from the top of their rope, which keeps it on its wheel. */
 .player { transform-origin: 34px 50px; transition: scale 0.4s, opacity 0.4s }
-.forward .player { scale: 1.05 }
+.forward .player { scale: 1.035 }
 .behind .player { scale: 0.93; opacity: 0.7 }
 .spotlight { fill: #fffdf6; opacity: 0; transition: opacity 0.4s }
 .forward .spotlight { opacity: 0.55 }

@@ -30,6 +30,15 @@ pub view Scenery() {
     <Lancet x={500.0} has_moon={false}/>
     <Floor/>
     <Loft/>
+    // Only a narrow screen is tall enough to show this.
+    <rect
+      x="-640"
+      y="130"
+      width="1280"
+      height="220"
+      transform="translate(0 538) scale(0.5 1)"
+      fill="url(#lamplight)"
+    />
   </g>
 }
 

@@ -9,4 +9,4 @@
 }
 
 svg { display: block; width: 100%; height: auto; text-anchor: middle; stroke-linejoin: round }
-.action { position: absolute; inset: 0; will-change: transform }
+.action { position: absolute; inset: 0; will-change: opacity }

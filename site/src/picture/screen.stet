@@ -8,6 +8,7 @@ import ./name_plates { NamePlates }
 import ./ringer { Ringer }
 import ./scenery { Scenery }
 import ./strip { Strip }
+import ./villain { Villain }
 import ./zigzag { Reel }
 
 pub view Screen() {
@@ -28,6 +29,7 @@ pub view Screen() {
       <Strip/>
       <Bench/>
       <Caption/>
+      <Villain/>
     </svg>
     <NamePlates/>
   </div>

@@ -29,6 +29,7 @@ fn next_pull() -> F64 {
 }
 
 fn exposure_of(frame: Int) -> Exposure {
+  if projector.villain == frame { return :guilty }
   if frame < projector.frame {
     :past
   } else if frame == projector.frame {

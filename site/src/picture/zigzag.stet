@@ -6,6 +6,9 @@ import ./layout
 
 const reel_left = 28.0
 pub const reel_top = 621.0
+const reel_height = 30.0
+
+live reel_width = layout.current.width - 2.0 * reel_left
 
 // This is drawn over the strip, from frame `first` to its end.
 pub view Zigzag(bell: Bell, first: Int) {
@@ -29,29 +32,21 @@ fn points(corners: [(F64, F64)]) -> Text {
 // The chart has room for the planned length, and is squeezed if the piece runs over.
 live frames_across = max(projector.planned_length + 4, projector.spliced.size - 1)
 
-pub fn reel_x(frame: Int) -> F64 {
-  reel_left + layout.current.reel_width * F64(frame) / F64(@frames_across)
-}
+pub fn reel_x(frame: Int) -> F64 { reel_left + @reel_width * F64(frame) / F64(@frames_across) }
 
 // Everything that has been rung so far.
 pub view Reel() {
   <g class="reel" transform="translate(0 {reel_top})">
-    <rect
-      x={reel_left - 8.0}
-      y="-5"
-      width={layout.current.reel_width + 16.0}
-      height={layout.current.reel_height + 10.0}
-      rx="4"
-    />
+    <rect x={reel_left - 8.0} y="-5" width={@reel_width + 16.0} height={reel_height + 10.0} rx="4"/>
     for bell in all_bells { <Thread bell={bell}/> }
     if projector.followed is some(bell) { <g class="followed"><Thread bell={bell}/></g> }
-    <path class="needle" d="M {reel_x(projector.frame)} -5 v {layout.current.reel_height + 10.0}"/>
+    <path class="needle" d="M {reel_x(projector.frame)} -5 v {reel_height + 10.0}"/>
   </g>
 }
 
 view Thread(bell: Bell) {
   live corners = List.filled_by(projector.rung.size, frame => {
-    (reel_x(frame), layout.current.reel_height / 5.0 * F64(projector.rung[frame].place_of(bell)))
+    (reel_x(frame), reel_height / 5.0 * F64(projector.rung[frame].place_of(bell)))
   })
 
   <polyline points={points(@corners)}/>

@@ -26,6 +26,9 @@ pub data Shot {
 // The moment when its last order has been tried, and its fate is known.
 pub fn Shot.verdict(self) -> F64 { @start + beat * F64(@orders.size) }
 
+// The moment when a doomed take has been cut off, and catches fire.
+pub fn Shot.ignition(self) -> F64 { @verdict() + 0.35 * (@end - @verdict()) }
+
 pub type Film { conductor: Conductor, pub readonly shots: List<Shot> }
 
 pub fn Film.new(seed: Int, planned_length: Int) -> Film {
@@ -96,6 +99,12 @@ pub fn Film.spliced_count(self, time: F64) -> Int {
 
 pub fn Film.burned_count(self, time: F64) -> Int {
   @shots.count(shot => shot.villain is not none and shot.verdict() <= time)
+}
+
+// A villain lingers after his take has burned, but is gone before another could appear.
+pub fn Film.villain_exit(self, shot: Shot) -> F64 {
+  next = @shots.first_where(later => later.number > shot.number) else return shot.end
+  min(shot.end + 0.8, next.verdict())
 }
 
 // The frame of the closing scale, once that has been composed.

@@ -25,7 +25,7 @@ pub fn notes_between(film: Film, from: F64, to: F64) -> List<Note> {
   for frame in film.frame_at(from)..=film.frame_at(to) { notes.append(tower_bells(film, frame)) }
 
   for shot in film.shots {
-    if shot.start < to and from < shot.end { notes.append(handbells(shot)) }
+    if shot.start < to and from < shot.end { notes.append(handbells(shot) + doom(shot)) }
   }
 
   notes.filter(note => from <= note.at < to).sorted_by(note => note.at)
@@ -57,4 +57,26 @@ fn handbells(shot: Shot) -> List<Note> {
   }
 
   notes
+}
+
+// A villain enters to a rolled diminished chord, and then the film catches.
+fn doom(shot: Shot) -> List<Note> {
+  if shot.villain is none { return [] }
+  flames = Note {
+    at: shot.ignition(),
+    instrument: :fire,
+    pitch: 58 + shot.number % 5,
+    loudness: 0.1,
+  }
+
+  rolled_chord([50, 53, 56, 59], shot.verdict(), 0.035) + [flames]
+}
+
+fn rolled_chord(pitches: [Int], start: F64, loudness: F64, step: F64 = 0.03) -> List<Note> {
+  List.filled_by(pitches.size, number => Note {
+    at: start + step * F64(number),
+    instrument: :piano,
+    pitch: pitches[number],
+    loudness,
+  })
 }

@@ -27,3 +27,11 @@ test "the handbells ring each take's orders, faintly, while it's being tried" {
     expect heard.all(note => note.loudness < 0.05)
   }
 }
+
+test "there's a fire for each doomed take, and none for a good one" {
+  film = whole_film()
+  for shot in film.shots {
+    expect part_for(:fire, film, shot.start, shot.end).size
+      == if shot.villain is none { 0 } else { 1 }
+  }
+}

@@ -1,0 +1,36 @@
+import test_tabs { css }
+import ../audience { Silence, orders_on, start_film, text_of, wait_seconds, whole_film }
+import ../sound/speaker { Speaker }
+
+with test_tabs, Speaker = Silence {}
+
+test "a doomed take burns while the frame that it repeated looms, and a good one does neither" {
+  set_time_limit(120s)
+  reel = whole_film()
+  piece = reel.frames().map(order => order.digits())
+  tab = start_film()
+  var now = 0.0
+  for shot in reel.shots {
+    wait_seconds(shot.end - 0.15 - now)
+    now = shot.end - 0.15
+
+    count = if shot.villain is none { 0 } else { 1 }
+    expect tab.count(css(".fire")) == count and tab.count(css(".villain")) == count
+    if shot.villain is none { continue }
+
+    repeated = shot.orders[shot.orders.size - 1].digits()
+    expect orders_on(tab, ".bench .guilty") == [repeated]
+    expect orders_on(tab, ".villain") == [repeated]
+    expect text_of(tab, ".villain .number").to_int() == piece.find(repeated)
+  }
+}
+
+test "a villain wears his frame where it can be read" {
+  set_time_limit(120s)
+  shot = whole_film().shots.first_where(shot => shot.villain is not none) else panic("no villain")
+  tab = start_film()
+  wait_seconds(shot.end - 0.15)
+  figure = tab.bounding_box(css(".villain .frame"))
+  expect figure.overlaps(tab.bounding_box(css(".villain .leer")))
+  expect figure.x > 0.0 and figure.height > tab.bounding_box(css(".in_gate")).height
+}
