@@ -1,5 +1,5 @@
 import test_tabs { css, wait }
-import ../audience { Silence, start_film, text_of }
+import ../audience { Silence, start_film, text_of, whole_film }
 import ../sound/speaker { Speaker }
 
 with test_tabs, Speaker = Silence {}
@@ -8,7 +8,7 @@ test "the ringers haul in the order that's rung, as its bells are marked in the 
   tab = start_film()
   tab.set_frame_rate(30)
   wait(3280ms)
-  for bell in [1, 2, 3, 4, 5, 6, 2, 1, 4, 3, 6, 5] {
+  for bell in whole_film().frames()[..2].flat_map(order => order.bells[..]) {
     lowest_hands = [1, 2, 3, 4, 5, 6].max_by(ringer => {
       position = tab.attribute(css("#ringer-{ringer} .grip"), "transform") else ""
       position.cut(' ').1?.strip_suffix(")")?.to_float() else panic("the hands have no position")

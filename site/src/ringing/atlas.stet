@@ -71,12 +71,16 @@ pub fn Distances.from(self, order: Order) -> Int? { @by_number[number_of(order)]
 
 // The shortest way home from the end of `film` that repeats nothing, or none if it's cut off.
 pub fn way_home(film: [Order]) -> List<Order>? {
-  away = film.filter(order => order != home)
-  distances = Distances([home], away)
-  var way = List<Order>(), here = try film.last()
+  route(try film.last(), home, film.filter(order => order != home))
+}
+
+// The orders after `start` on a shortest route to `goal`, or none if there's no route.
+pub fn route(start: Order, goal: Order, blocked: [Order]) -> List<Order>? {
+  distances = Distances([goal], blocked)
+  var way = List<Order>(), here = start
   for left in reverse 0..try distances.from(here) {
-    here =
-      try here.neighbors().first_where(next => distances.from(next) == left and not away.has(next))
+    here = try here.neighbors()
+      .first_where(next => distances.from(next) == left and not blocked.has(next))
     way.push(here)
   }
 

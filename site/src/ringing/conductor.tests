@@ -38,3 +38,14 @@ test "each dead end goes on from the film, to a frame that has left the bench" {
 
   expect count >= 10
 }
+
+test "most pieces meet a villain in their first four scenes" {
+  var early_count = 0
+  for seed in 1..=20 {
+    var conductor = Conductor(seed, 60), dead_ends = 0
+    for _ in 0..4 { dead_ends += conductor.compose_scene().size }
+    if dead_ends > 0 { early_count += 1 }
+  }
+
+  expect early_count >= 15
+}

@@ -8,7 +8,11 @@ import ./atlas { Distances }
 import ./order { Order, home }
 
 const passage_length = 3
-const outing_length = 8
+
+// The bells begin in a garden so small that they soon meet a villain. Then they make one dash for
+// the far side of the map, before they're drawn back to their haunts.
+const garden_size = 14
+const dash_length = 3
 
 // How far past the planned length the conductor will go to use up the last side doors.
 const overtime = 12
@@ -21,8 +25,12 @@ pub type Plot {
   mouth: Order,
   passage: List<Order>,
   side_doors: List<Order>,
-  // Where the bells spend the middle of the piece.
+  // The lane leads from the mouth to the far side of the map, and is kept clear.
+  lane: List<Order>,
+  garden: List<Order>,
   haunts: List<Order>,
+  // He's a creature of habit, and these tempt him again after they've been rung.
+  favorites: List<Order>,
 }
 
 pub fn Plot.new(planned_length: Int, edit rng: Rng) -> Plot {
@@ -37,9 +45,14 @@ pub fn Plot.new(planned_length: Int, edit rng: Rng) -> Plot {
   }
 
   // The orders beside the mouth are left alone, so that it can still be reached at the end.
-  size = (planned_length - outing_length) * 9 / 10
-  haunts = atlas.huddle(passage + [mouth] + side_doors, mouth.neighbors(), size, edit rng)
-  Plot { planned_length, mouth, passage, side_doors, haunts }
+  size = (planned_length - garden_size - 2 * dash_length) * 9 / 10
+  core = passage + [mouth] + side_doors
+  haunts = atlas.huddle(core, mouth.neighbors(), size, edit rng)
+  gate = rng.sample(home.neighbors().filter(door => side_doors.has(door)), 1)
+  garden = atlas.huddle(gate, core + mouth.neighbors(), garden_size, edit rng)
+  lane = atlas.route(mouth, atlas.farthest, core) else []
+  favorites = (garden + haunts).filter(_ => rng.chance(0.5))
+  Plot { planned_length, mouth, passage, side_doors, lane, garden, haunts, favorites }
 }
 
 // A random path out from home, with no short cut between any two of its orders.
@@ -65,17 +78,18 @@ pub fn Plot.appeals(self, film: [Order]) -> List<F64?> {
 
   closed = film + @passage
   to_mouth = Distances([@mouth], closed)
-  to_open_country = Distances(atlas.farthest.neighbors(), closed + [@mouth])
-  lure = @lure(film, closed + [@mouth])
+  saved = @lane + [@mouth]
+  to_open_country = Distances(atlas.farthest.neighbors(), closed + saved)
+  lure = @lure(film, closed + saved)
   doors.map(door => {
     if @passage.has(door) { return none }
     distance = try to_mouth.from(door)
     goals = lure else return nearness(distance)
 
-    // Any of these could force him into the passage too soon.
-    seals_mouth = door.leads_to(@mouth) and exits(@mouth, closed) == 1
-    if door == @mouth or seals_mouth or to_open_country.from(door) is none { return last_resort }
-    nearness(goals.from(door) else atlas.order_count) + @urgency(door, closed)
+    // Blocking the lane, or going where it's the only way on, would end the piece too soon.
+    if saved.has(door) or to_open_country.from(door) is none { return last_resort }
+    fondness = if @favorites.has(door) { 0.3 } else { 0.0 }
+    nearness(goals.from(door) else atlas.order_count) + fondness + @urgency(door, closed)
   })
 }
 
@@ -88,7 +102,8 @@ fn nearness(distance: Int) -> F64 { -1.5 * F64(distance) }
 
 // The distances to wherever this part of the story leads, or none when it's time to go home.
 fn Plot.lure(self, film: [Order], closed: [Order]) -> Distances? {
-  if film.size < outing_length { return Distances([atlas.farthest], closed) }
+  if film.size < garden_size { return Distances(@garden, closed) }
+  if film.size < garden_size + dash_length { return Distances([atlas.farthest], closed) }
 
   // It takes about three changes to use up two side doors, and six more to get home.
   open_doors = @side_doors.filter(door => not film.has(door))

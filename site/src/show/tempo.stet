@@ -14,10 +14,10 @@ pub fn frame_at(time: F64) -> Int {
   if guess > 0 and frame_start(guess) > time { guess - 1 } else { guess }
 }
 
-// The closing scale takes a breath, and then broadens as it falls.
+// The closing scale has a beat of rest before it even if none was due, and broadens as it falls.
 pub fn strike_time(frame: Int, place: Int, is_closing: Bool) -> F64 {
-  beats = if is_closing { 0.5 + F64(place) * (1.3 + 0.08 * F64(place)) } else { F64(place) }
-  frame_start(frame) + beat * beats
+  if not is_closing { return frame_start(frame) + beat * F64(place) }
+  frame_start(frame) + beat * (F64(frame % 2) + F64(place) * (1.25 + 0.08 * F64(place)))
 }
 
 expect frame_start(1).is_near(3.2 + 6.0 * 0.29, 1e-9)
