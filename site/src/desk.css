@@ -15,7 +15,16 @@ dd { display: flex; align-items: center; gap: 0.6rem; margin: 0; font: 1.3rem/1.
 .volume input { min-width: 0 }
 button { min-width: 6.5rem }
 
+.doors { display: flex; gap: 3px }
+.door { width: 13px; height: 20px; border: 1px solid #57534d; border-radius: 7px 7px 0 0; transition: background 0.3s }
+.door.open { background: var(--paper) }
+.cornered .open { background: var(--amber); box-shadow: 0 0 10px var(--amber) }
+#ways-out { min-width: 2.6em }
+
 @media (orientation: portrait) {
   .desk, .row { justify-content: center }
-  dl { order: -1; width: 100%; column-gap: 1rem }
+  dl { order: -1; width: 100%; column-gap: 0.4rem; text-align: center }
+  dl > :first-child { width: 100% }
+  dt { letter-spacing: 0.04em }
+  dd { justify-content: center }
 }

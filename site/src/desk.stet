@@ -1,6 +1,10 @@
 // The projectionist's desk, under the screen.
 import icons { Icon }
 import ./projector
+import ./ringing/atlas { order_count }
+import ./ringing/peril
+
+live unrung_count = order_count - Set.of(projector.rung).size
 
 pub view Desk() {
   <div class="desk">
@@ -24,8 +28,24 @@ pub view Desk() {
       </label>
     </div>
     <dl>
+      <div><dt>"Ways out"</dt><WaysOut/></div>
       <div><dt>"Changes rung"</dt><dd id="changes">"{projector.frame}"</dd></div>
+      <div><dt>"Orders unrung"</dt><dd id="unrung">"{@unrung_count}"</dd></div>
       <div><dt>"Takes burned"</dt><dd id="burned">"{projector.burned_count}"</dd></div>
     </dl>
   </div>
+}
+
+// A door for each change that could come next. It's lit if its order hasn't been used.
+view WaysOut() {
+  <dd>
+    <span class="doors" class.cornered={projector.is_cornered}>
+      for door, is_open in peril.open_doors(projector.rung) key door {
+        <span class="door" class.open={is_open}></span>
+      }
+    </span>
+    <span id="ways-out">
+      if projector.is_rescued { "Home" } else { "{peril.ways_out(projector.rung)}" }
+    </span>
+  </dd>
 }

@@ -1,6 +1,7 @@
 // The projector holds the page's state: which film is on, and how far it has run.
 import router
 import ./ringing/order { Bell, Order }
+import ./ringing/peril
 import ./show/film { Film, Shot }
 import ./sound/score
 import ./sound/speaker { Speaker }
@@ -27,6 +28,10 @@ var ready_until = 0.0
 
 pub live frame = @film.frame_at(@time)
 pub live rung: List<Order> = @film.frames()[..@frame + 1]
+pub live tension = peril.tension(@rung)
+pub live is_cornered = peril.is_cornered(@rung)
+pub live is_rescued = peril.is_rescued(@rung)
+
 live spliced_count = @film.spliced_count(@time)
 pub live spliced: List<Order> = @film.frames()[..@spliced_count]
 

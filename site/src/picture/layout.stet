@@ -41,7 +41,7 @@ pub var current = fitting_the_window()
 
 fn fitting_the_window() -> Layout {
   (width, height) = Window.size()
-  if width < height { narrow } else { wide }
+  if width <= height { narrow } else { wide }
 }
 
 task follow_the_window {

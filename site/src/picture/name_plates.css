@@ -1,4 +1,4 @@
-div { position: absolute; inset: 0 0 auto; display: flex; margin: 0 auto }
+div { position: absolute; inset: 0 0 auto; display: flex; height: var(--belfry-height); margin: 0 auto }
 
 button { display: flex; flex: 1; align-items: end; justify-content: center; min-width: 0; height: 100%; padding: 0 0 0.3cqw; cursor: pointer }
 button, button:hover, button[aria-pressed="true"] { background: none; box-shadow: none }

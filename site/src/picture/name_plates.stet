@@ -2,14 +2,13 @@
 import ../projector
 import ../ringing/order { all_bells }
 import ./cast
-import ./layout { belfry_height }
+import ./layout
 
 pub view NamePlates() {
   <div
     role="group"
     aria-label="Ringers to follow"
     style.width="{600.0 * layout.current.ringer_gap / layout.current.width}%"
-    style.height="{100.0 * belfry_height / layout.current.height}%"
   >
     for bell in all_bells {
       title = cast.player_of(bell).title

@@ -14,6 +14,14 @@ pub fn ringer_x(bell: Bell) -> F64 {
   layout.current.width / 2.0 + (F64(bell) - 3.5) * layout.current.ringer_gap
 }
 
+live mood: Mood = if projector.is_cornered or projector.villain is not none {
+  :aghast
+} else if projector.tension > 0.35 {
+  :uneasy
+} else {
+  :calm
+}
+
 pub view Ringer(bell: Bell) {
   live player = cast.player_of(bell)
   live is_followed = projector.followed == bell
@@ -33,7 +41,7 @@ pub view Ringer(bell: Bell) {
     <TowerBell bell={bell} stroke={@stroke}/>
     <g class="player">
       <g transform="translate(0 {floor_y}) scale({@player.stature})">
-        <Figure player={@player} mood={:calm} pull={@pull}/>
+        <Figure player={@player} mood={@mood} pull={@pull}/>
       </g>
     </g>
   </g>
@@ -43,7 +51,8 @@ view Figure(player: Player, mood: Mood, pull: F64) {
   live crouch = 14.0 * pull
   live rope_x = wheel_radius / player.stature
   live hands_y = mix(-168.0, -68.0, pull)
-  live knee = 11.0 + 17.0 * pull
+  live tremble = if mood == :aghast { 4.0 * (projector.time * 40.0).sin() } else { 0.0 }
+  live knee = 11.0 + 17.0 * pull + @tremble
 
   <ellipse class="shadow" cy="1" rx="38" ry="6"/>
   <path

@@ -10,3 +10,12 @@
 
 svg { display: block; width: 100%; height: auto; text-anchor: middle; stroke-linejoin: round }
 .action { position: absolute; inset: 0; will-change: opacity }
+
+/* The dark closes in on the ringers as the tension mounts. */
+.gloom {
+  position: absolute;
+  inset: 0 0 auto;
+  height: var(--belfry-height);
+  background: radial-gradient(50% 90% at 50% 68%, #00000014 25%, #000000a8);
+  transition: opacity 1.5s;
+}

@@ -1,8 +1,10 @@
 // The cinema's screen, and the order in which its layers are drawn.
+import ../projector
 import ../ringing/order { all_bells }
 import ./bench { Bench }
 import ./caption { Caption }
-import ./layout
+import ./cards { Cards }
+import ./layout { belfry_height }
 import ./maestro { Maestro }
 import ./name_plates { NamePlates }
 import ./ringer { Ringer }
@@ -14,9 +16,10 @@ import ./zigzag { Reel }
 pub view Screen() {
   live view_box = "0 0 {layout.current.width} {layout.current.height}"
 
-  <div class="screen">
+  <div class="screen" style.--belfry-height="{100.0 * belfry_height / layout.current.height}%">
     // The set has a layer to itself, so that it isn't painted again whenever something moves.
     <svg viewBox={@view_box} aria-hidden="true"><Scenery/></svg>
+    <div class="gloom" style.opacity={projector.tension}></div>
     <svg
       class="action"
       viewBox={@view_box}
@@ -32,5 +35,6 @@ pub view Screen() {
       <Villain/>
     </svg>
     <NamePlates/>
+    <Cards/>
   </div>
 }

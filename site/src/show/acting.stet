@@ -1,8 +1,26 @@
-// What the players are doing at each moment.
+// What the players are doing, and what the title cards say, at each moment.
 import ../ringing/order { Bell }
+import ../ringing/peril
 import ./film { Film }
+import ./tempo
 
 pub type Mood = calm | uneasy | aghast | joyful
+
+pub table Card | words: Str {
+  prologue     | "Six bells leave home, sworn never to ring the same order twice…"
+  gasp         | "“Only one way out!”"
+}
+
+pub fn card_at(film: Film, time: F64) -> Card? {
+  if 0.0 < time < tempo.lead_in - 0.5 { return :prologue }
+
+  // If the bells stay cornered, the card gives way to their faces after one frame.
+  frame = film.frame_at(time)
+  is_newly_cornered = frame > 0
+    and peril.is_cornered(film.frames()[..frame + 1])
+    and not peril.is_cornered(film.frames()[..frame])
+  if is_newly_cornered { :gasp } else { none }
+}
 
 // One pull of a rope. `since` is the time since its bell struck, and is negative until it has.
 pub data Stroke { frame: Int, since: F64 }

@@ -1,13 +1,27 @@
 // The score says which notes go with each stretch of the film.
 import ../ringing/order { Bell }
+import ../ringing/peril
 import ../show/film { Film, Shot }
-import ../show/tempo { beat }
+import ../show/tempo { beat, frame_start }
 import ./tones { Instrument }
 
-// `bell` is the bell that the note belongs to, if any.
-pub data Note { at: F64, instrument: Instrument, pitch: Int, loudness: F64, bell: Bell? = none }
+// `bell` is the bell that the note belongs to, if any. Without a `length`, it rings until it dies.
+pub data Note {
+  at: F64,
+  instrument: Instrument,
+  pitch: Int,
+  loudness: F64,
+  bell: Bell? = none,
+  length: F64? = none,
+}
 
 const octave = 12
+
+// The tremolo hangs on this low B flat, the dominant, until the closing scale resolves it.
+const dominant = 46
+
+// The pianist waits until there's this much tension.
+const first_unease = 0.25
 
 // The bells run down a major scale to the tonic, which is E flat.
 pub table pitch_of(bell: Bell) -> Int {
@@ -22,7 +36,10 @@ pub table pitch_of(bell: Bell) -> Int {
 // The notes from `from`, up to but not including `to`. The film has to be composed that far.
 pub fn notes_between(film: Film, from: F64, to: F64) -> List<Note> {
   var notes = List<Note>()
-  for frame in film.frame_at(from)..=film.frame_at(to) { notes.append(tower_bells(film, frame)) }
+  for frame in film.frame_at(from)..=film.frame_at(to) {
+    notes.append(tower_bells(film, frame))
+    notes.append(tremolo(frame, peril.tension(film.frames()[..frame + 1])))
+  }
 
   for shot in film.shots {
     if shot.start < to and from < shot.end { notes.append(handbells(shot) + doom(shot)) }
@@ -78,5 +95,23 @@ fn rolled_chord(pitches: [Int], start: F64, loudness: F64, step: F64 = 0.03) -> 
     instrument: :piano,
     pitch: pitches[number],
     loudness,
+  })
+}
+
+// Two low notes alternate. They grow quicker and louder, and close from an octave to a semitone.
+fn tremolo(frame: Int, tension: F64) -> List<Note> {
+  if tension < first_unease { return [] }
+  strain = (tension - first_unease) / (1.0 - first_unease)
+  interval = [octave, 10, 7, 6, 3, 1][(strain * 5.0).floor().to_int_clamped(0, 5)]
+  seconds = frame_start(frame + 1) - frame_start(frame)
+  count = 2 * (seconds * (3.0 + 4.5 * strain)).round().to_int_clamped(low: 1)
+  step = seconds / F64(count)
+
+  List.filled_by(count, number => Note {
+    at: frame_start(frame) + step * F64(number),
+    instrument: :piano,
+    pitch: dominant + interval * (number % 2),
+    loudness: 0.025 + 0.07 * strain + 0.08 * strain * strain,
+    length: 1.2 * step,
   })
 }

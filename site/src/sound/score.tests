@@ -35,3 +35,15 @@ test "there's a fire for each doomed take, and none for a good one" {
       == if shot.villain is none { 0 } else { 1 }
   }
 }
+
+test "the tremolo is silent at first, and is tightest when there's one way out" {
+  film = whole_film()
+  expect part_for(:piano, film, 0.0, frame_start(3)).is_empty()
+
+  last_change = film.frames().size - 2
+  cornered = part_for(:piano, film, frame_start(last_change), frame_start(last_change + 1))
+  uneasy = tremolo(last_change, 0.3)
+  expect uneasy[..4].map(note => note.pitch) == [46, 58, 46, 58]
+  expect cornered[..4].map(note => note.pitch) == [46, 47, 46, 47]
+  expect cornered.size > 2 * uneasy.size and cornered[0].loudness > 3.0 * uneasy[0].loudness
+}

@@ -138,6 +138,11 @@ fn Mixer.play(self, note: Note, when: F64) -> AudioBufferSourceNode {
   source.connect(level)
   level.connect(if note.bell is some(bell) { @channels[bell - 1] } else { @hall })
   source.start(when)
+  if note.length is some(length) {
+    level.gain.set_target_at_time(0, when + length, 0.05)
+    source.stop(when + length + 0.4)
+  }
+
   source
 }
 
