@@ -9,7 +9,13 @@ import ./motion { ease }
 live mood: Mood = match projector.shooting {
   some(shot) if projector.time < shot.verdict() => :uneasy
   some(shot) => if shot.villain is none { :joyful } else { :aghast }
-  none => :calm
+  none => if projector.is_rescued {
+    :joyful
+  } else if projector.is_cornered {
+    :aghast
+  } else {
+    :calm
+  }
 }
 
 live flurry = if @mood == :uneasy { (projector.time * 32.0).sin() } else { 0.0 }
@@ -18,7 +24,11 @@ live flurry = if @mood == :uneasy { (projector.time * 32.0).sin() } else { 0.0 }
 live outburst = match projector.shooting {
   some(shot) =>
     ease(projector.time, shot.verdict(), 0.15) - ease(projector.time, shot.end - 0.15, 0.15)
-  none => 0.0
+  none => if projector.film.last_strike() is some(last) {
+    ease(projector.time, last - 0.3, 0.3)
+  } else {
+    0.0
+  }
 }
 
 pub view Maestro() {

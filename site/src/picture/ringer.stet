@@ -1,4 +1,5 @@
 // One ringer, with their rope and their bell.
+import math { pi }
 import ../projector
 import ../ringing/order { Bell }
 import ../show/acting { Mood, Stroke }
@@ -14,9 +15,9 @@ pub fn ringer_x(bell: Bell) -> F64 {
   layout.current.width / 2.0 + (F64(bell) - 3.5) * layout.current.ringer_gap
 }
 
-live mood: Mood = if projector.is_cornered or projector.villain is not none {
+live band_mood: Mood = if projector.is_cornered or projector.villain is not none {
   :aghast
-} else if projector.tension > 0.35 {
+} else if projector.tension > 0.35 or projector.is_rescued {
   :uneasy
 } else {
   :calm
@@ -26,6 +27,14 @@ pub view Ringer(bell: Bell) {
   live player = cast.player_of(bell)
   live is_followed = projector.followed == bell
   live stroke = acting.stroke_at(projector.film, bell, projector.time)
+  live is_saved = projector.film.closing_frame() == @stroke.frame and @stroke.since >= 0.0
+
+  // After their last stroke, the rope carries them off their feet.
+  live leap = if @is_saved {
+    46.0 * (pi * 4.0 * progress(@stroke.since, 0.3, 4.8)).sin().abs()
+  } else {
+    0.0
+  }
 
   // The rope is all the way down as the bell strikes.
   live pull = ease(@stroke.since, -0.45, 0.45) - ease(@stroke.since, 0.05, 0.65)
@@ -40,21 +49,26 @@ pub view Ringer(bell: Bell) {
     <path class="spotlight" d="M -24 108 H 24 L 70 364 A 70 14 0 0 1 -70 364 Z"/>
     <TowerBell bell={bell} stroke={@stroke}/>
     <g class="player">
-      <g transform="translate(0 {floor_y}) scale({@player.stature})">
-        <Figure player={@player} mood={@mood} pull={@pull}/>
+      <g transform="translate(0 {floor_y}) scale({@player.stature}) translate(0 {-@leap})">
+        <Figure
+          player={@player}
+          mood={if @is_saved { :joyful } else { @band_mood }}
+          pull={@pull}
+          leap={@leap}
+        />
       </g>
     </g>
   </g>
 }
 
-view Figure(player: Player, mood: Mood, pull: F64) {
+view Figure(player: Player, mood: Mood, pull: F64, leap: F64) {
   live crouch = 14.0 * pull
   live rope_x = wheel_radius / player.stature
   live hands_y = mix(-168.0, -68.0, pull)
   live tremble = if mood == :aghast { 4.0 * (projector.time * 40.0).sin() } else { 0.0 }
   live knee = 11.0 + 17.0 * pull + @tremble
 
-  <ellipse class="shadow" cy="1" rx="38" ry="6"/>
+  <ellipse class="shadow" cy={leap + 1.0} rx="38" ry="6"/>
   <path
     class="legs"
     d="M -9 {@crouch - 62.0} Q {-@knee} -28 -11 -6 M 9 {@crouch - 62.0} Q {@knee} -28 11 -6"
@@ -68,7 +82,7 @@ view Figure(player: Player, mood: Mood, pull: F64) {
   </g>
   <path
     class="rope"
-    d="M {@rope_x} {(axle_y - floor_y) / player.stature} V {@hands_y + 36.0} q {8.0 * pull} 22 {4.0 + 8.0 * pull} 28"
+    d="M {@rope_x} {(axle_y - floor_y) / player.stature + leap} V {@hands_y + 36.0} q {8.0 * pull} 22 {4.0 + 8.0 * pull} 28"
   />
   <g class="grip" transform="translate({@rope_x} {@hands_y})">
     <rect class="sally" x="-4.5" y="-32" width="9" height="66" rx="4.5"/>

@@ -7,10 +7,11 @@ import ./cards { Cards }
 import ./layout { belfry_height }
 import ./maestro { Maestro }
 import ./name_plates { NamePlates }
+import ./rescue { Dawn, Doves }
 import ./ringer { Ringer }
 import ./scenery { Scenery }
 import ./strip { Strip }
-import ./villain { Villain }
+import ./villain { Shadow, Villain }
 import ./zigzag { Reel }
 
 pub view Screen() {
@@ -20,14 +21,17 @@ pub view Screen() {
     // The set has a layer to itself, so that it isn't painted again whenever something moves.
     <svg viewBox={@view_box} aria-hidden="true"><Scenery/></svg>
     <div class="gloom" style.opacity={projector.tension}></div>
+    <Dawn/>
     <svg
       class="action"
       viewBox={@view_box}
       role="img"
       aria-label="Six ringers in a belfry, above a strip of film"
     >
+      <Shadow/>
       for bell in all_bells { <Ringer bell={bell}/> }
       <Maestro/>
+      <Doves/>
       <Reel/>
       <Strip/>
       <Bench/>

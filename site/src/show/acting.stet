@@ -9,10 +9,12 @@ pub type Mood = calm | uneasy | aghast | joyful
 pub table Card | words: Str {
   prologue     | "Six bells leave home, sworn never to ring the same order twice…"
   gasp         | "“Only one way out!”"
+  saved        | "“Saved!”"
 }
 
 pub fn card_at(film: Film, time: F64) -> Card? {
   if 0.0 < time < tempo.lead_in - 0.5 { return :prologue }
+  if film.last_strike() is some(last) and 2.6 < time - last < 4.4 { return :saved }
 
   // If the bells stay cornered, the card gives way to their faces after one frame.
   frame = film.frame_at(time)

@@ -47,3 +47,14 @@ test "the tremolo is silent at first, and is tightest when there's one way out" 
   expect cornered[..4].map(note => note.pitch) == [46, 47, 46, 47]
   expect cornered.size > 2 * uneasy.size and cornered[0].loudness > 3.0 * uneasy[0].loudness
 }
+
+test "nothing else plays during the closing scale, and then the piano has only the home chord" {
+  film = whole_film()
+  closing = film.frames().size - 1
+  last_strike = film.strike_time(closing, 6)
+  before = notes_between(film, frame_start(closing), last_strike)
+  expect before.map(note => note.pitch) == [72, 70, 68, 67, 65]
+
+  after = part_for(:piano, film, last_strike, 1000.0)
+  expect Set.of(after.map(note => (note.pitch - 63).floor_mod(12))) == Set.of([0, 4, 7])
+}
