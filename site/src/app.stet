@@ -1,12 +1,33 @@
 // The Perils of Six Bells: change ringing, composed as it plays, and shown as a silent melodrama.
+import widgets/shortcuts { Command }
 import ./desk { Desk }
 import ./picture/screen { Screen }
+import ./projector
+import ./ringing/order { Bell, all_bells }
 import ./sound/speaker { Speaker, WebAudio }
 
 with Speaker = WebAudio {}
 
+type Shortcut = play_or_pause | follow(Bell)
+
+const commands = all_bells.map(bell => Command {
+  id: Shortcut.follow(bell),
+  label: "Follow bell {bell}",
+  keys: "{bell}",
+}) + [Command { id: Shortcut.play_or_pause, label: "Play or pause", keys: "p" }]
+
+var listener = shortcuts.Listener()
+
+fn press(event: KeyEvent) {
+  match @listener.press(event, commands) {
+    some(:play_or_pause) => projector.play_or_pause()
+    some(:follow(bell)) => projector.toggle_following(bell)
+    none => {}
+  }
+}
+
 view Page() {
-  <main class="dark">
+  <main class="dark" on.keydown={press(event)}>
     <h1>"The Perils of Six Bells"</h1>
     <Screen/>
     <Desk/>

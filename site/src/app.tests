@@ -1,6 +1,7 @@
-import test_tabs { wait }
+import test_tabs { css, open_tab, wait }
 import ./audience { Silence, orders_on, start_film, text_of, whole_film }
 import ./ringing/helpers { expect_true_piece }
+import ./show/film { Film }
 import ./sound/speaker { Speaker }
 
 with test_tabs, Speaker = Silence {}
@@ -31,4 +32,72 @@ test "a pause holds the film, and it goes on from the same frame" {
   tab.click("Play")
   wait(2s)
   expect text_of(tab, "#changes") == "3"
+}
+
+test "the end gives the true totals, and another film starts afresh with a different piece" {
+  set_time_limit(120s)
+  reel = whole_film()
+  tab = start_film()
+  wait(3m)
+  burned = reel.shots.count(shot => shot.villain is not none)
+  expect tab.is_visible("The End")
+  expect tab.is_visible("Home in {reel.frames().size - 1} changes, with {burned} takes burned.")
+
+  tab.click("Roll another")
+  expect text_of(tab, "#changes") == "0" and text_of(tab, "#burned") == "0"
+  expect not tab.is_visible("The End") and tab.count(css(".dawn")) == 0
+  wait(14s)
+  shown = orders_on(tab, ".strip")
+  expect shown.size == 9 and shown != reel.frames()[..9].map(order => order.digits())
+}
+
+test "a film can be abandoned in the middle of a fire, whether or not it's paused" {
+  shot = whole_film().shots.first_where(shot => shot.villain is not none) else panic("no villain")
+  tab = start_film()
+  audience.wait_seconds(shot.end - 0.2)
+  if each(false, true) { tab.click("Pause") }
+  expect tab.count(css(".villain, .fire")) == 2
+
+  tab.click("New film")
+  wait(10s)
+  expect Speaker.cancel.calls.size == 1 and tab.is_visible("Roll the film")
+  expect tab.count(css(".villain, .fire")) == 0 and orders_on(tab, ".strip") == ["123456"]
+}
+
+test "the length that's chosen is the one that plays, and the address brings that film back" {
+  set_time_limit(120s)
+  var reel = Film(42, 160)
+  reel.compose_until(70.0)
+  expected = reel.frames()[23..33].map(order => order.digits())
+
+  tab = open_tab("/?print=42")
+  tab.set_frame_rate(1)
+  tab.click("5 min")
+  tab.click("Roll the film")
+  expect tab.address() == "/?print=42&length=feature"
+  if each(false, true) {
+    tab.reload()
+    tab.click("Roll the film")
+  }
+
+  wait(60s)
+  expect orders_on(tab, ".strip") == expected
+}
+
+test "a mistyped address still shows a film" {
+  tab = open_tab(each("/", "/?print=0", "/?print=six&length=forever"))
+  tab.click("Roll the film")
+  wait(6s)
+  expect text_of(tab, "#changes") == "1" and tab.address().ends_with("&length=short")
+}
+
+test "P plays and pauses, and a number follows its bell" {
+  tab = open_tab("/")
+  tab.press("4")
+  tab.press("p")
+  wait(6s)
+  tab.press("p")
+  wait(6s)
+  expect text_of(tab, "#changes") == "1"
+  expect tab.attribute("4 The Dowager", "aria-pressed") == "true"
 }

@@ -19,7 +19,7 @@ pub Silence is Speaker {
 pub fn start_film() -> BrowserTab {
   tab = open_tab("/?print=1")
   tab.set_frame_rate(4)
-  tab.click("Play")
+  tab.click("Roll the film")
   tab
 }
 

@@ -9,11 +9,11 @@ live unrung_count = order_count - Set.of(projector.rung).size
 pub view Desk() {
   <div class="desk">
     <div class="row">
-      <button
-        on.click={if projector.phase == :rolling { projector.pause() } else { projector.roll() }}
-        disabled={projector.phase == :over}
-      >
+      <button id="play" on.click={projector.play_or_pause()}>
         if projector.phase == :rolling { "Pause" } else { "Play" }
+      </button>
+      <button disabled={projector.phase == :waiting} on.click={projector.change_film()}>
+        "New film"
       </button>
       <label class="volume">
         <Icon name={icons.volume_2}/>

@@ -15,10 +15,18 @@ type Print = Int where 1 <= it <= 999_999
 
 pub type Phase = waiting | rolling | paused | over
 
+// A film is planned to have about this many changes.
+pub table Length | changes: Int | minutes: Int {
+  short          | 60           | 2
+  feature        | 160          | 5
+  epic           | 360          | 12
+}
+
 pub var phase = Phase.waiting
 pub var print: Print = print_in_address() else any_print()
-pub var planned_length = 60
-pub var film = Film(@print, @planned_length)
+pub var length = length_in_address() else :short
+pub var next_length = length_in_address() else :short
+pub var film = Film(@print, @length.changes)
 pub var time = 0.0
 pub var followed: Bell? = none
 pub var volume_percent = 90
@@ -49,17 +57,45 @@ pub live villain: Int? = if @judged is some(shot) and @time < @film.villain_exit
 
 fn print_in_address() -> Print? { Print.of(try router.query("print")?.to_int()) }
 
+fn length_in_address() -> Length? { Length.from_name(try router.query("length")) }
+
 fn any_print() -> Print { 1 + Random.below(999_999) }
 
-// Starts the film, or goes on with it.
-pub fn roll() {
+pub fn choose(choice: Length) { @next_length = choice }
+
+// Stops the film that's on, and threads a different one.
+pub fn change_film() {
+  pause()
+  @print = any_print()
+  thread()
+}
+
+fn thread() {
+  @length = @next_length
+  @film = Film(@print, @length.changes)
+  @time = 0.0
+  @ready_until = 0.0
+  @phase = :waiting
+
+  // The address names the film, so that it can be seen again or sent to a friend.
+  router.replace("?print={@print}&length={@length.name}")
+}
+
+pub fn play_or_pause() {
+  match @phase {
+    :rolling => return pause()
+    :waiting => thread()
+    :over => change_film()
+    :paused => {}
+  }
+
   Speaker.wake()
   update_mix()
   @last_tick = Clock.monotonic()
   @phase = :rolling
 }
 
-pub fn pause() {
+fn pause() {
   if @phase != :rolling { return }
   catch_up()
   Speaker.cancel(@time)

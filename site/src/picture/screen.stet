@@ -7,12 +7,19 @@ import ./cards { Cards }
 import ./layout { belfry_height }
 import ./maestro { Maestro }
 import ./name_plates { NamePlates }
+import ./playbill { Playbill }
 import ./rescue { Dawn, Doves }
 import ./ringer { Ringer }
 import ./scenery { Scenery }
 import ./strip { Strip }
 import ./villain { Shadow, Villain }
 import ./zigzag { Reel }
+
+// The playbill's button is about to go, so the focus moves to the one that can pause the film.
+fn roll() {
+  projector.play_or_pause()
+  Window.focus("play")
+}
 
 pub view Screen() {
   live view_box = "0 0 {layout.current.width} {layout.current.height}"
@@ -40,5 +47,6 @@ pub view Screen() {
     </svg>
     <NamePlates/>
     <Cards/>
+    if projector.phase is :waiting | :over { <Playbill on.roll={roll()}/> }
   </div>
 }

@@ -30,7 +30,7 @@ fn points(corners: [(F64, F64)]) -> Text {
 }
 
 // The chart has room for the planned length, and is squeezed if the piece runs over.
-live frames_across = max(projector.planned_length + 4, projector.spliced.size - 1)
+live frames_across = max(projector.length.changes + 4, projector.spliced.size - 1)
 
 pub fn reel_x(frame: Int) -> F64 { reel_left + @reel_width * F64(frame) / F64(@frames_across) }
 

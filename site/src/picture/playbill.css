@@ -1,0 +1,24 @@
+.playbill {
+  position: absolute;
+  inset: 60% 0.8% 12.2% 50.8%;
+  display: flex;
+  flex-direction: column;
+  align-items: center;
+  justify-content: center;
+  gap: 0.2em;
+  border: 4px double var(--faded);
+  background: radial-gradient(#24221f, #080707 85%);
+  font-size: 1.4cqw;
+  text-align: center;
+}
+
+h2 { margin: 0; font-size: 1.6em; font-style: italic; font-weight: normal; line-height: 1.15 }
+p { margin: 0 0 0.7em; color: var(--faded) }
+.row { flex-wrap: nowrap; gap: 0.8em }
+button { min-height: 0; height: auto; padding: 0.45em 0.8em; font-size: 1em; white-space: nowrap }
+
+@media (orientation: portrait) {
+  .playbill { inset: 45% 1% 30.4%; font-size: 3.5cqw }
+  h2 { font-size: 1.25em }
+  button { padding: 0.65em 0.6em }
+}

@@ -1,0 +1,33 @@
+// Before and after a film, the playbill stands where its next frames would be.
+import icons { Icon }
+import ../projector { Length }
+
+pub view Playbill(on.roll) {
+  <div class="playbill">
+    if projector.phase == :over {
+      <h2>"The End"</h2>
+      <p>
+        "Home in {projector.frame} changes, with {projector.burned_count.with_noun("take", "takes")} burned."
+      </p>
+    } else {
+      <h2>"Can they get home without repeating an order?"</h2>
+      <p>"Turn your sound on. Click a ringer to follow their bell."</p>
+    }
+    <div class="row">
+      <div class="segmented" role="group" aria-label="Length">
+        for length in Length.all {
+          <button
+            aria-pressed={projector.next_length == length}
+            on.click={projector.choose(length)}
+          >
+            "{length.minutes} min"
+          </button>
+        }
+      </div>
+      <button class="primary" on.click={on.roll()}>
+        <Icon name={icons.play}/>
+        if projector.phase == :over { "Roll another" } else { "Roll the film" }
+      </button>
+    </div>
+  </div>
+}
