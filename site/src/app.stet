@@ -2,6 +2,7 @@
 import widgets/shortcuts { Command }
 import ./desk { Desk }
 import ./picture/screen { Screen }
+import ./program_notes { ProgramNotes }
 import ./projector
 import ./ringing/order { Bell, all_bells }
 import ./sound/speaker { Speaker, WebAudio }
@@ -31,5 +32,6 @@ view Page() {
     <h1>"The Perils of Six Bells"</h1>
     <Screen/>
     <Desk/>
+    <ProgramNotes/>
   </main>
 }

@@ -22,6 +22,10 @@ pub view Scenery() {
       <stop offset="0.55" stop-color="#969288"/>
       <stop offset="1" stop-color="#34322e"/>
     </radialGradient>
+    <filter id="grain">
+      <feTurbulence type="fractalNoise" baseFrequency="0.7" numOctaves="2"/>
+      <feColorMatrix values="0 0 0 0 0  0 0 0 0 0  0 0 0 0 0  0.4 0 0 0 -0.16"/>
+    </filter>
   </defs>
   <g transform="translate({layout.current.width / 2.0} 0)">
     <rect x="-640" width="1280" height={belfry_height} fill="url(#lamplight)"/>
@@ -39,6 +43,7 @@ pub view Scenery() {
       transform="translate(0 538) scale(0.5 1)"
       fill="url(#lamplight)"
     />
+    <rect x="-640" width="1280" height={layout.current.height} filter="url(#grain)"/>
   </g>
 }
 

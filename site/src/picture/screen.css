@@ -8,8 +8,8 @@
   user-select: none;
 }
 
-svg { display: block; width: 100%; height: auto; text-anchor: middle; stroke-linejoin: round }
-.action { position: absolute; inset: 0; will-change: opacity }
+svg { display: block; width: 100%; height: auto; text-anchor: middle; stroke-linejoin: round; will-change: opacity }
+.action { position: absolute; inset: 0 }
 
 /* The dark closes in on the ringers as the tension mounts. */
 .gloom {

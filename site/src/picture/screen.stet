@@ -13,6 +13,7 @@ import ./ringer { Ringer }
 import ./scenery { Scenery }
 import ./strip { Strip }
 import ./villain { Shadow, Villain }
+import ./wear { Wear }
 import ./zigzag { Reel }
 
 // The playbill's button is about to go, so the focus moves to the one that can pause the film.
@@ -44,6 +45,7 @@ pub view Screen() {
       <Bench/>
       <Caption/>
       <Villain/>
+      <Wear/>
     </svg>
     <NamePlates/>
     <Cards/>

@@ -103,7 +103,8 @@ fn record(tracks: [List<F32>]) -> AudioBuffer {
 
 fn cue_notes(notes: [Note], now: F64) {
   desk = @mixer else return
-  @backlog = (@backlog + notes).filter(note => note.at >= now)
+  @backlog.extend(notes)
+  @backlog.retain(note => note.at >= now)
   if desk.context.state != :running { return }
 
   offset = follow_clock(@clock_offset, desk.context.current_time - now - latency(desk.context))

@@ -1,0 +1,36 @@
+import test_tabs { css, open_tab, wait }
+import ../audience { Silence, start_film }
+import ../sound/speaker { Speaker }
+
+with test_tabs, Speaker = Silence {}
+
+test "the film flickers, unless the viewer has asked for less motion" {
+  set_time_limit(120s)
+  tab = start_film()
+  before = tab.attribute(css(".wear rect"), "opacity")
+  wait(500ms)
+  expect tab.is_visible(css(".wear")) and tab.attribute(css(".wear rect"), "opacity") != before
+  tab.set_reduced_motion(true)
+  expect not tab.is_visible(css(".wear"))
+}
+
+test "on any screen, the bench is in view and each ringer is under their own button" {
+  set_time_limit(120s)
+  (width, height) = each((1280, 800), (360, 740), (844, 390))
+  tab = open_tab("/?print=1")
+  tab.set_frame_rate(4)
+  tab.resize(width, height)
+  expect not tab.overflows_horizontally(css("html, .playbill"))
+
+  // The bench is farthest from the gate just as a scene begins.
+  tab.click("Roll the film")
+  wait(5200ms)
+  screen = tab.bounding_box(css(".screen"))
+  expect tab.bounding_boxes(css(".blank"))
+    .all(slot => slot.x + slot.width <= screen.x + screen.width)
+
+  for at, button in tab.bounding_boxes(css("[aria-label='Ringers to follow'] button")) {
+    face = tab.bounding_box(css("#ringer-{at + 1} .face"))
+    expect button.x < face.x and face.x + face.width < button.x + button.width
+  }
+}
