@@ -1,4 +1,5 @@
 // The Perils of Six Bells: change ringing, composed as it plays, and shown as a silent melodrama.
+import site
 import widgets/shortcuts { Command }
 import ./desk { Desk }
 import ./picture/screen { Screen }
@@ -8,6 +9,9 @@ import ./ringing/order { Bell, all_bells }
 import ./sound/speaker { Speaker, WebAudio }
 
 with Speaker = WebAudio {}
+
+// The built site works from any folder.
+const config = site.Config { base: "./" }
 
 type Shortcut = play_or_pause | follow(Bell)
 
