@@ -15,7 +15,9 @@ fn verdict_on(shot: Shot) -> Text {
 
 pub view Caption() {
   <text id="caption" x={layout.current.width / 2.0} y={strip_top + strip_height + 25.0}>
-    if projector.judged is some(shot) {
+    if projector.is_rescued {
+      "Home at last, and no other order was rung twice."
+    } else if projector.judged is some(shot) {
       "Take {shot.number}: {verdict_on(shot)}"
     } else {
       "Each frame is one order of the bells, read from top to bottom."

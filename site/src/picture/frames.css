@@ -6,7 +6,7 @@
 
 .stock { fill: #2b2926 }
 .negative .stock { fill: #57534d }
-.sprockets { stroke: #8d897f; stroke-width: 9 }
+.sprockets { stroke: #8d897f; stroke-width: 9; stroke-linecap: butt }
 .negative .sprockets { stroke: var(--ink) }
 .image { fill: var(--image) }
 .sounding { fill: var(--figure) }

@@ -16,9 +16,11 @@ h2 { margin: 0; font-size: 1.6em; font-style: italic; font-weight: normal; line-
 p { margin: 0 0 0.7em; color: var(--faded) }
 .row { flex-wrap: nowrap; gap: 0.8em }
 button { min-height: 0; height: auto; padding: 0.45em 0.8em; font-size: 1em; white-space: nowrap }
+h2.the-end { font-size: 2.4em }
+.segmented [aria-pressed="true"] { box-shadow: inset 0 0 0 1px var(--paper) }
 
 @media (orientation: portrait) {
-  .playbill { inset: 45% 1% 30.4%; font-size: 3.5cqw }
+  .playbill { inset: 75.5% 0 0; border-radius: 14px; font-size: 3.5cqw }
   h2 { font-size: 1.25em }
   button { padding: 0.65em 0.6em }
 }

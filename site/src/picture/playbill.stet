@@ -1,11 +1,12 @@
-// Before and after a film, the playbill stands where its next frames would be.
+// Before and after a film, the playbill stands where its next frames would be, or on a narrow
+// screen, below them.
 import icons { Icon }
 import ../projector { Length }
 
 pub view Playbill(on.roll) {
   <div class="playbill">
     if projector.phase == :over {
-      <h2>"The End"</h2>
+      <h2 class="the-end">"The End"</h2>
       <p>
         "Home in {projector.frame} changes, with {projector.burned_count.with_noun("take", "takes")} burned."
       </p>

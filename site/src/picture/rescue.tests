@@ -1,5 +1,5 @@
 import test_tabs { css, wait }
-import ../audience { Silence, orders_on, start_film, wait_seconds, whole_film }
+import ../audience { Silence, orders_on, start_film, text_of, wait_seconds, whole_film }
 import ../sound/speaker { Speaker }
 
 with test_tabs, Speaker = Silence {}
@@ -14,6 +14,7 @@ test "the closing scale brings the dawn, cheers the ringers one by one, and ends
   wait(2s)
   expect orders_on(tab, ".in_gate") == ["123456"]
   expect tab.count(css(".dawn")) == 1 and tab.count(css(".ringer .joyful")) == 2
+  expect text_of(tab, "#caption") == "Home at last, and no other order was rung twice."
   expect not tab.is_visible("“Saved!”")
 
   wait(3s)

@@ -43,6 +43,8 @@ pub view Scenery() {
       transform="translate(0 538) scale(0.5 1)"
       fill="url(#lamplight)"
     />
+    <rect x="-640" y="668" width="1280" height="220" fill="url(#stones)"/>
+    <rect class="floor" x="-640" y="846" width="1280" height="40"/>
     <rect x="-640" width="1280" height={layout.current.height} filter="url(#grain)"/>
   </g>
 }

@@ -48,7 +48,7 @@ pub view Shadow() {
   <svg width={layout.current.width} height={belfry_height}>
     <path
       class="shadow"
-      transform="translate({layout.current.width * 0.36} {mix(760.0, 350.0, @risen)}) scale(2.4) rotate({16.0 + @swagger})"
+      transform="translate({layout.current.width * 0.36} {mix(760.0, 312.0, @risen)}) scale(2.1) rotate({16.0 + @swagger})"
       d="M -135 90 L -115 -40 Q -80 10 -36 0 L -44 -34 L -20 -18 L -22 -52 L -42 -62 L -22 -62 L -27 -104 H 27 L 22 -62 L 42 -62 L 22 -52 L 20 -18 L 44 -34 L 36 0 Q 80 10 115 -40 L 135 90 Z"
     />
   </svg>

@@ -112,7 +112,7 @@ fn tremolo(frame: Int, tension: F64) -> List<Note> {
     at: frame_start(frame) + step * F64(number),
     instrument: :piano,
     pitch: dominant + interval * (number % 2),
-    loudness: 0.025 + 0.07 * strain + 0.08 * strain * strain,
+    loudness: 0.035 + 0.1 * strain + 0.1 * strain * strain,
     length: 1.2 * step,
   })
 }

@@ -65,7 +65,7 @@ action resume() {
 }
 
 fn build_mixer(context: AudioContext) -> Mixer {
-  hall = GainNode(context)
+  hall = GainNode(context, gain: 1.6)
   echo = ConvolverNode(context, buffer: record([tones.echo(1), tones.echo(2)]))
   echo_level = GainNode(context, gain: 0.5)
   limiter = DynamicsCompressorNode(context, threshold: -6, knee: 4, ratio: 12, attack: 0.002)
