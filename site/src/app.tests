@@ -101,3 +101,8 @@ test "P plays and pauses, and a number follows its bell" {
   expect text_of(tab, "#changes") == "1"
   expect tab.attribute("4 The Dowager", "aria-pressed") == "true"
 }
+
+test "nothing breaks under random clicks and keys" {
+  set_time_limit(120s)
+  start_film().run_random_steps(40)
+}

@@ -11,7 +11,7 @@ const floor_y = 358.0
 const axle_y = 50.0
 const wheel_radius = 34.0
 
-pub fn ringer_x(bell: Bell) -> F64 {
+fn ringer_x(bell: Bell) -> F64 {
   layout.current.width / 2.0 + (F64(bell) - 3.5) * layout.current.ringer_gap
 }
 

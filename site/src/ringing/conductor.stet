@@ -1,7 +1,7 @@
 // The conductor composes the piece a scene at a time, by shooting takes until one can be kept.
 import random { Rng }
 import ./atlas
-import ./order { Door, Order, home }
+import ./order { Door, Order, home, is_change }
 import ./plot { Plot }
 import ./takes { frames_per_take }
 import ./touch { Touch }
@@ -25,9 +25,11 @@ pub fn Conductor.new(seed: Int, planned_length: Int) -> Conductor {
   Conductor { touch: Touch(), plot, rng }
 }
 
+// A real dead end goes on from the settled orders by fair changes, and ends in a repeat.
 spec fn is_real(dead_end: DeadEnd, settled: [Order]) -> Bool {
   reel = settled + dead_end.orders
   dead_end.orders.size >= 1
+    and (every at in settled.size..reel.size { is_change(reel[at - 1], reel[at]) })
     and 0 <= dead_end.villain < reel.size - 1
     and reel[dead_end.villain] == reel[reel.size - 1]
     and reel[dead_end.villain] != home
@@ -36,6 +38,7 @@ spec fn is_real(dead_end: DeadEnd, settled: [Order]) -> Bool {
 // Settles the next few orders, and returns every take that was thrown away on the way to them.
 pub fn Conductor.compose_scene(edit self) -> List<DeadEnd> {
   claim old @touch.is_home() or @touch.settled_count > old @touch.settled_count
+  claim every at in 0..old @touch.settled_count { @touch.settled()[at] == old @touch.settled()[at] }
   claim every dead_end in result { is_real(dead_end, old @touch.settled()) }
 
   if @touch.is_home() { return [] }

@@ -49,3 +49,15 @@ test "most pieces meet a villain in their first four scenes" {
 
   expect early_count >= 15
 }
+
+test "whatever the seed, what's settled is the take that the search kept" (seed: Int) {
+  set_time_limit(120s)
+  var conductor = Conductor(seed, 60)
+  while not conductor.touch.is_home() {
+    first = conductor.touch.settled_count
+    var rng = copy conductor.rng
+    (_, kept) = search(conductor.touch.settled(), conductor.plot, edit rng)
+    _ = conductor.compose_scene()
+    expect conductor.touch.settled()[first..] == kept
+  }
+}
