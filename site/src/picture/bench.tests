@@ -16,6 +16,7 @@ test "every take of the search is shown at the end of the strip, with its true v
     tried = orders_on(tab, ".negative") + orders_on(tab, ".bench .guilty")
     expect tried == shot.orders.map(order => order.digits())
     expect orders_on(tab, ".strip").last() == reel.frames()[shot.first - 1].digits()
+    expect tab.texts(css(".bench .number")).first() == "{shot.first}"
 
     // This works the verdict out afresh, from the frames that have passed the gate.
     last = tried[tried.size - 1]

@@ -14,7 +14,7 @@ test "the film flickers, unless the viewer has asked for less motion" {
   expect not tab.is_visible(css(".wear"))
 }
 
-test "on any screen, the bench is in view and each ringer is under their own button" {
+test "on any screen, the bench, the gate and the ringers' buttons are where they belong" {
   set_time_limit(120s)
   (width, height) = each((1280, 800), (360, 740), (844, 390))
   tab = open_tab("/?print=1")
@@ -28,6 +28,10 @@ test "on any screen, the bench is in view and each ringer is under their own but
   screen = tab.bounding_box(css(".screen"))
   expect tab.bounding_boxes(css(".blank"))
     .all(slot => slot.x + slot.width <= screen.x + screen.width)
+
+  gate = tab.bounding_box(css(".gate"))
+  ringing = tab.bounding_box(css(".in_gate .image"))
+  expect gate.x < ringing.x and ringing.x + ringing.width < gate.x + gate.width
 
   for at, button in tab.bounding_boxes(css("[aria-label='Ringers to follow'] button")) {
     face = tab.bounding_box(css("#ringer-{at + 1} .face"))

@@ -22,6 +22,10 @@ test "a doomed take burns while the frame that it repeated looms, and a good one
     expect orders_on(tab, ".bench .guilty") == [repeated]
     expect orders_on(tab, ".villain") == [repeated]
     expect text_of(tab, ".villain .number").to_int() == piece.find(repeated)
+
+    // The chart of the reel runs from 28 to 1252, and has room for 64 changes.
+    mark = tab.attribute(css(".lair"), "x")?.to_float() else panic("his frame isn't marked")
+    expect ((mark + 4.0 - 28.0) / 1224.0 * 64.0).round().to_int() == piece.find(repeated)
   }
 }
 
