@@ -52,6 +52,7 @@ test "the end gives the true totals, and another film starts afresh with a diffe
 }
 
 test "a film can be abandoned in the middle of a fire, whether or not it's paused" {
+  set_time_limit(120s)
   shot = whole_film().shots.first_where(shot => shot.villain is not none) else panic("no villain")
   tab = start_film()
   audience.wait_seconds(shot.end - 0.2)

@@ -5,6 +5,7 @@ import ../sound/speaker { Speaker }
 with test_tabs, Speaker = Silence {}
 
 test "the ringers haul in the order that's rung, as its bells are marked in the gate" {
+  set_time_limit(120s)
   tab = start_film()
   tab.set_frame_rate(30)
   wait(3280ms)

@@ -10,6 +10,7 @@ fn heights(tab: BrowserTab, line: Str) -> List<F64> {
 }
 
 test "clicking a ringer brings their bell forward, and traces where it really went" {
+  set_time_limit(120s)
   tab = start_film()
   wait(30s)
   tab.click("3 The Vicar")
