@@ -115,3 +115,38 @@ test("bells are sent early to headphones that lag", async () => {
   const { tape } = await record(4.6, undefined, () => (studio.latency = 0.25))
   assertRung(strikes(tape), "123456", count => due(count) - 0.25)
 })
+
+// In these, the sound card is slow to start, and the recording begins when it does.
+const stallCard = () => studio.stallCard()
+
+test("a late sound card joins in on the beat, and a pause before then doubles nothing", async () => {
+  const plain = await record(1.5, async () => {
+    await studio.wait(3.3)
+    studio.freeCard()
+  }, stallCard)
+  const paused = await record(1.5, async () => {
+    await studio.wait(3.3)
+    await studio.click("Pause")
+    await studio.click("Play")
+    studio.freeCard()
+  }, stallCard)
+
+  for (const { tape } of [plain, paused]) {
+    assertRung(strikes(tape), "23456", count => due(count + 1) - 3.3)
+  }
+  assert.ok(strikes(paused.tape)[0].force < 1.1 * strikes(plain.tape)[0].force)
+})
+
+test("a new film has none of the notes that the old one left waiting", async () => {
+  // A bell fell due just before this, so it isn't enough to call off the notes that are to come.
+  const { tape } = await record(4.9, async () => {
+    await studio.wait(4.38)
+    await studio.click("New film")
+    studio.freeCard()
+    await studio.click("Roll the film")
+  }, stallCard)
+
+  const heard = strikes(tape), plain = strikes((await record(4.9)).tape)
+  assertRung(heard, "123456")
+  assert.ok(heard.every((strike, count) => strike.force < 1.1 * plain[count].force))
+})

@@ -152,6 +152,8 @@ fn cancel_notes(from: F64) {
     if waiting.at >= from { waiting.source.stop() }
   }
 
+  // Even a note from before `from` has to go, since the next film's time starts again from 0.
+  @backlog = []
   @cued = []
   @clock_offset = none
 }
