@@ -1,63 +1,9 @@
 #!/usr/bin/env node
-// Records what the built page sends to the loudspeakers, and listens to it.
+// Listens to the opening of a film, while the controls are used or the sound card misbehaves.
 import assert from "node:assert/strict"
-import { readFile } from "node:fs/promises"
-import { after, test } from "node:test"
-import { launch } from "./chromium.mjs"
+import { test } from "node:test"
 import { level, peak, strikes } from "./ear.mjs"
-
-const preamble = await readFile(new URL("studio.js", import.meta.url), "utf8")
-const browser = await launch(process.env.SITE)
-after(() => browser.close())
-
-// Rolls print 1 and records it. `steps` and `setUp` run in the tab, where `studio` is.
-async function record(seconds, steps = () => {}, setUp = () => {}) {
-  const { tracks, seen } = await browser.evaluate("/?print=1", preamble, `
-    studio.record(${seconds}, async () => {
-      await (${setUp})()
-      await studio.click("Roll the film")
-      return (${steps})()
-    })`)
-  const decode = track => new Float32Array(new Uint8Array(Buffer.from(track, "base64")).buffer)
-  return { tape: tracks.map(decode), seen }
-}
-
-// When the nth bell is due: six to an order, with a beat of rest after every second order.
-const due = count => 3.2 + 0.29 * (count + Math.floor(count / 12))
-
-function assertRung(heard, bells, timeOf = due) {
-  assert.equal(heard.map(strike => strike.bell).join(""), bells.replaceAll(" ", ""))
-  for (const [count, { time }] of heard.entries()) {
-    assert.ok(Math.abs(time - timeOf(count)) < 0.03, `${time} should be ${timeOf(count)}`)
-  }
-}
-
-test("a whole film", async film => {
-  const { tape, seen } = await record(126, async () => {
-    const orders = []
-    await studio.wait(4)
-    while (orders.length < 2 || orders.at(-1) !== orders[0]) {
-      const bells = [...document.querySelectorAll(".in_gate .bell")]
-      orders.push(bells.map(bell => bell.textContent).join(""))
-      await studio.wait(1.885)
-    }
-    return orders
-  })
-  const heard = strikes(tape), closing = heard.slice(-6)
-
-  await film.test("rings the orders in the gate, on the beat, and ends on the scale", () => {
-    assertRung(heard.slice(0, -6), seen.slice(0, -1).join(" "))
-    assert.deepEqual(closing.map(strike => strike.bell), [1, 2, 3, 4, 5, 6])
-  })
-
-  await film.test("has a low tremolo at the last way out, which stops for the rescue", () => {
-    const rumble = from => level(tape, 116.54, from, from + 0.1)
-    const cornered = rumble(heard.at(-12).time)
-    assert.ok(cornered > 10 * rumble(due(6)) && cornered > 10 * rumble(closing[3].time))
-  })
-
-  await film.test("never clips", () => assert.ok(peak(tape) < 0.9))
-})
+import { assertRung, due, record } from "./recorder.mjs"
 
 test("the first take is heard before the tower, on faint handbells two octaves up", async () => {
   const { tape } = await record(5)

@@ -1,0 +1,31 @@
+// Records what the built page sends to the loudspeakers, for the scripts here to listen to.
+import assert from "node:assert/strict"
+import { readFile } from "node:fs/promises"
+import { after } from "node:test"
+import { launch } from "./chromium.mjs"
+
+const preamble = await readFile(new URL("studio.js", import.meta.url), "utf8")
+const browser = await launch(process.env.SITE)
+after(() => browser.close())
+
+// Rolls print 1 and records it. `steps` and `setUp` run in the tab, where `studio` is.
+export async function record(seconds, steps = () => {}, setUp = () => {}) {
+  const { tracks, seen } = await browser.evaluate("/?print=1", preamble, `
+    studio.record(${seconds}, async () => {
+      await (${setUp})()
+      await studio.click("Roll the film")
+      return (${steps})()
+    })`)
+  const decode = track => new Float32Array(new Uint8Array(Buffer.from(track, "base64")).buffer)
+  return { tape: tracks.map(decode), seen }
+}
+
+// When the nth bell is due: six to an order, with a beat of rest after every second order.
+export const due = count => 3.2 + 0.29 * (count + Math.floor(count / 12))
+
+export function assertRung(heard, bells, timeOf = due) {
+  assert.equal(heard.map(strike => strike.bell).join(""), bells.replaceAll(" ", ""))
+  for (const [count, { time }] of heard.entries()) {
+    assert.ok(Math.abs(time - timeOf(count)) < 0.03, `${time} should be ${timeOf(count)}`)
+  }
+}
