@@ -96,3 +96,33 @@ test("a new film has none of the notes that the old one left waiting", async () 
   assertRung(heard, "123456")
   assert.ok(heard.every((strike, count) => strike.force < 1.1 * plain[count].force))
 })
+
+test("after the sound card is interrupted, the bells that it missed aren't rung late", async () => {
+  const { tape } = await record(5.4, async () => {
+    await studio.wait(3.55)
+    studio.stallCard()
+    await studio.wait(3.25)
+    studio.freeCard()
+  })
+  assertRung(strikes(tape), "12 124536", count => (count < 2 ? due(count) : due(count + 10) - 3.25))
+})
+
+test("after the device has slept, the old notes aren't rung on top of the new", async () => {
+  const { tape } = await record(5.4, async () => {
+    await studio.wait(3.6)
+    studio.sleep(60)
+  })
+
+  // The film goes on from as far as it was ready, which is just into its second order.
+  assert.deepEqual(strikes(tape).map(strike => strike.bell), [1, 2, 2, 4, 3, 5, 6])
+})
+
+test("a brief interruption loses none of the bells that come after it", async () => {
+  const { tape } = await record(4.7, async () => {
+    await studio.wait(2.9)
+    studio.stallCard()
+    await studio.wait(0.15)
+    studio.freeCard()
+  })
+  assertRung(strikes(tape), "123456", count => due(count) - 0.15)
+})

@@ -73,6 +73,9 @@ window.studio = (() => {
     stallCard() { isStalled = true },
     freeCard() { isStalled = false },
 
+    // The page's clock jumps ahead, and nothing runs meanwhile.
+    sleep(seconds) { pageSteps += Math.round(seconds / step) },
+
     async wait(seconds) {
       for (let left = Math.round(seconds / step); left > 0; left -= 1) await tick()
     },

@@ -27,7 +27,8 @@ data Mixer {
   master: GainNode,
 }
 
-data Cued { at: F64, source: AudioBufferSourceNode }
+// `when` is by the sound card's clock.
+data Cued { note: Note, when: F64, source: AudioBufferSourceNode }
 
 var mixer: Mixer? = none
 
@@ -103,17 +104,37 @@ fn record(tracks: [List<F32>]) -> AudioBuffer {
 
 fn cue_notes(notes: [Note], now: F64) {
   desk = @mixer else return
+  is_running = desk.context.state == :running
+  measured = desk.context.current_time - now - latency(desk.context)
+  if not is_running or (@clock_offset is some(last) and has_jumped(last, measured)) {
+    take_back(desk.context.current_time)
+  }
+
   @backlog.extend(notes)
   @backlog.retain(note => note.at >= now)
-  if desk.context.state != :running { return }
+  if not is_running { return }
 
-  offset = follow_clock(@clock_offset, desk.context.current_time - now - latency(desk.context))
+  offset = follow_clock(@clock_offset, measured)
   @clock_offset = offset
 
-  @cued.retain(waiting => waiting.at >= now)
+  @cued.retain(waiting => waiting.note.at >= now)
   for note in replace(edit @backlog, []) {
-    @cued.push(Cued { at: note.at, source: desk.play(note, max(note.at + offset, 0.0)) })
+    when = max(note.at + offset, 0.0)
+    @cued.push(Cued { note, when, source: desk.play(note, when) })
   }
+}
+
+// Once the two clocks have parted, the notes that the card hasn't begun would come at the wrong
+// time.
+fn take_back(card_time: F64) {
+  for waiting in replace(edit @cued, []) {
+    if waiting.when >= card_time {
+      waiting.source.stop()
+      @backlog.push(waiting.note)
+    }
+  }
+
+  @clock_offset = none
 }
 
 // How long a sound takes to reach the ear, which matters with wireless headphones.
@@ -125,8 +146,10 @@ fn latency(context: AudioContext) -> F64 {
 // this drifts toward what was measured, unless one of the clocks has really jumped.
 fn follow_clock(offset: F64?, measured: F64) -> F64 {
   last = offset else return measured
-  if (measured - last).abs() > 0.2 { measured } else { last + (measured - last) * 0.02 }
+  if has_jumped(last, measured) { measured } else { last + (measured - last) * 0.02 }
 }
+
+fn has_jumped(offset: F64, measured: F64) -> Bool { (measured - offset).abs() > 0.2 }
 
 expect follow_clock(none, 5.0) == 5.0 and follow_clock(4.0, 5.0) == 5.0
 expect follow_clock(5.0, 5.02).is_near(5.0, 0.001)
@@ -149,7 +172,7 @@ fn Mixer.play(self, note: Note, when: F64) -> AudioBufferSourceNode {
 
 fn cancel_notes(from: F64) {
   for waiting in @cued {
-    if waiting.at >= from { waiting.source.stop() }
+    if waiting.note.at >= from { waiting.source.stop() }
   }
 
   // Even a note from before `from` has to go, since the next film's time starts again from 0.
