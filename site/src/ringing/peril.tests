@@ -22,3 +22,10 @@ test "a short piece grows tense, is cornered at the last, and is rescued" {
   expect is_cornered(piece[..piece.size - 1])
   expect tensions[piece.size - 2..] == [1.0, 0.0]
 }
+
+test "the bells are cornered at one way out, and not at two or none" {
+  here = walk([0, 1, 2])[2]
+  ways = each(0, 1, 2)
+  rung = [home] + here.neighbors()[ways..] + [here]
+  expect ways_out(rung) == ways and is_cornered(rung) == (ways == 1)
+}

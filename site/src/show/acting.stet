@@ -13,6 +13,11 @@ pub table Card | words: Str {
 }
 
 pub fn card_at(film: Film, time: F64) -> Card? {
+  // The card never cries wolf.
+  claim if result == :gasp {
+    peril.has_only_one_way_out(film.frames()[..film.frame_at(time) + 1])
+  }
+
   if 0.0 < time < tempo.lead_in - 0.5 { return :prologue }
   if film.last_strike() is some(last) and 2.6 < time - last < 4.4 { return :saved }
 
