@@ -3,7 +3,7 @@ import random { Rng }
 import ./atlas
 import ./order { Door, Order, home, is_change }
 import ./plot { Plot }
-import ./takes { frames_per_take }
+import ./takes { Take, frames_per_take }
 import ./touch { Touch }
 
 // There's time for this many takes to go wrong in a scene. For the next, the conductor looks
@@ -26,11 +26,12 @@ pub fn Conductor.new(seed: Int, planned_length: Int) -> Conductor {
 }
 
 // A real dead end goes on from the settled orders by fair changes, and ends in a repeat.
-spec fn is_real(dead_end: DeadEnd, settled: [Order]) -> Bool {
+// That's of a settled frame which has left the bench, so it's never one of the take's own.
+pub spec fn is_real(dead_end: DeadEnd, settled: [Order]) -> Bool {
   reel = settled + dead_end.orders
-  dead_end.orders.size >= 1
+  1 <= dead_end.orders.size <= frames_per_take
+    and 0 <= dead_end.villain < settled.size - frames_on_the_bench
     and (every at in settled.size..reel.size { is_change(reel[at - 1], reel[at]) })
-    and 0 <= dead_end.villain < reel.size - 1
     and reel[dead_end.villain] == reel[reel.size - 1]
     and reel[dead_end.villain] != home
 }
@@ -40,6 +41,7 @@ pub fn Conductor.compose_scene(edit self) -> List<DeadEnd> {
   claim old @touch.is_home() or @touch.settled_count > old @touch.settled_count
   claim every at in 0..old @touch.settled_count { @touch.settled()[at] == old @touch.settled()[at] }
   claim every dead_end in result { is_real(dead_end, old @touch.settled()) }
+  claim result.size <= hasty_takes
 
   if @touch.is_home() { return [] }
   (dead_ends, kept) = search(@touch.settled(), @plot, edit @rng)
@@ -54,15 +56,19 @@ pub fn Conductor.compose_scene(edit self) -> List<DeadEnd> {
 fn search(settled: [Order], plot: Plot, edit rng: Rng) -> (List<DeadEnd>, List<Order>) {
   require settled.size >= 1
   claim every dead_end in result.0 { is_real(dead_end, settled) }
+  claim result.0.size <= hasty_takes
 
   var dead_ends = List<DeadEnd>()
   var remembered: List<Order> = copy settled[max(settled.size - frames_on_the_bench, 0)..]
   for attempt in 0..=hasty_takes {
+    invariant dead_ends.size == attempt
+    invariant every dead_end in dead_ends { is_real(dead_end, settled) }
+    invariant every at in max(settled.size - frames_on_the_bench, 0)..settled.size {
+      remembered.has(settled[at])
+    }
+
     if attempt == hasty_takes { remembered = settled }
-    shot = takes.shoot(
-      settled,
-      film => best_door(plot, film, remembered + film[settled.size..], edit rng),
-    )
+    shot = shoot_from_memory(settled, remembered, plot, edit rng) else break
     villain = shot.villain else return (dead_ends, shot.orders)
     remembered.push(shot.orders[shot.orders.size - 1])
     dead_ends.push(DeadEnd { orders: shot.orders, villain })
@@ -71,9 +77,26 @@ fn search(settled: [Order], plot: Plot, edit rng: Rng) -> (List<DeadEnd>, List<O
   (dead_ends, [])
 }
 
+// He can only run into a frame that he has forgotten.
+fn shoot_from_memory(settled: [Order], remembered: [Order], plot: Plot, edit rng: Rng) -> Take? {
+  require settled.size >= 1
+  claim if result is some(shot) { takes.is_fairly_judged(shot, settled) }
+  claim if result is some(shot) and shot.villain is some(at) {
+    0 <= at < settled.size and not remembered.has(settled[at])
+  }
+
+  takes.shoot(settled, film => best_door(plot, film, remembered + film[settled.size..], edit rng))
+}
+
 // The door that the conductor likes best, of those that he doesn't remember having used.
-fn best_door(plot: Plot, film: [Order], remembered: [Order], edit rng: Rng) -> Door {
-  var best: Door = 0, best_score = F64.min_value()
+fn best_door(plot: Plot, film: [Order], remembered: [Order], edit rng: Rng) -> Door? {
+  require film.size >= 1
+  claim if result is some(door) {
+    next = film[film.size - 1].through(door)
+    next == home or not remembered.has(next)
+  }
+
+  var best: Door? = none, best_score = F64.min_value()
   for door, appeal in plot.appeals(film) {
     next = film[film.size - 1].through(door)
     if next != home and remembered.has(next) { continue }

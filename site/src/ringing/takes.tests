@@ -3,7 +3,7 @@ import ./helpers { walk, written }
 // Shoots a take from 123456 213456 213465.
 fn shoot_through(doors: [Door]) -> Take {
   settled = [home] + walk([0, 4])
-  shoot(settled, film => doors[film.size - settled.size])
+  shoot(settled, film => doors[film.size - settled.size]) else panic("there was always a door")
 }
 
 test "a take of four new orders has no villain" {
@@ -22,4 +22,8 @@ test "a take stops at home, which is no villain" {
   shot = shoot_through([0, 4])
   expect written(shot.orders) == "123465 123456"
   expect shot.villain is none
+}
+
+test "a take is given up when there's no door to go through" {
+  expect shoot([home], film => if film.size < 3 { Door.of(film.size) } else { none }) is none
 }
