@@ -8,6 +8,7 @@ fn verdict_on(shot: Shot) -> Text {
   last = shot.orders[shot.orders.size - 1]
   match shot.villain {
     some(frame) => "{last.digits()} was already rung, in frame {frame}. Cut!"
+    none if shot.is_reserve => "no luck, so he falls back on his old way home."
     none if last == home => "home is in sight. Print it!"
     none => "four orders that have never been rung. Print it!"
   }

@@ -17,6 +17,9 @@ const frames_on_the_bench = frames_per_take + 1
 // A take whose last order had already been rung, at the position `villain`.
 pub data DeadEnd { orders: List<Order>, villain: Int }
 
+// The takes of one scene. If none could be kept, the bells go on by the way home that's in reserve.
+pub data Scene { dead_ends: List<DeadEnd>, kept: List<Order>? }
+
 pub type Conductor { pub readonly touch: Touch, plot: Plot, rng: Rng }
 
 pub fn Conductor.new(seed: Int, planned_length: Int) -> Conductor {
@@ -36,27 +39,40 @@ pub spec fn is_real(dead_end: DeadEnd, settled: [Order]) -> Bool {
     and reel[dead_end.villain] != home
 }
 
-// Settles the next few orders, and returns every take that was thrown away on the way to them.
-pub fn Conductor.compose_scene(edit self) -> List<DeadEnd> {
-  claim old @touch.is_home() or @touch.settled_count > old @touch.settled_count
-  claim every at in 0..old @touch.settled_count { @touch.settled()[at] == old @touch.settled()[at] }
-  claim every dead_end in result { is_real(dead_end, old @touch.settled()) }
-  claim result.size <= hasty_takes
+// Settles the next four orders, or those up to home, and returns the takes that were shot for them.
+pub fn Conductor.compose_scene(edit self) -> Scene {
+  spec first = old @touch.settled_count
+  claim old @touch.is_home() or @touch.settled_count > first
+  claim @touch.settled_count <= first + frames_per_take
+  claim @touch.settled_count == first + frames_per_take or @touch.is_home()
+  claim every at in 0..first { @touch.settled()[at] == old @touch.settled()[at] }
+  claim every dead_end in result.dead_ends { is_real(dead_end, old @touch.settled()) }
+  claim result.dead_ends.size <= hasty_takes
 
-  if @touch.is_home() { return [] }
-  (dead_ends, kept) = search(@touch.settled(), @plot, edit @rng)
+  // The reserve is never passed off as a take.
+  claim if result.kept is some(kept) { @touch.settled()[first..] == kept }
+
+  if @touch.is_home() { return Scene { dead_ends: [], kept: none } }
+  var scene = search(@touch.settled(), @plot, edit @rng)
 
   // If the search had gone wrong, the touch would refuse this, and go on by its own way home.
-  future = kept + (atlas.way_home(@touch.settled() + kept) else [])
-  _ = @touch.advance(future, frames_per_take)
-  dead_ends
+  future = match scene.kept {
+    some(kept) => kept + (atlas.way_home(@touch.settled() + kept) else [])
+    none => []
+  }
+
+  if not @touch.advance(future, frames_per_take) { scene.kept = none }
+  scene
 }
 
-// Returns the takes that failed, and the orders of the first that didn't.
-fn search(settled: [Order], plot: Plot, edit rng: Rng) -> (List<DeadEnd>, List<Order>) {
+// Shoots takes until one doesn't fail.
+fn search(settled: [Order], plot: Plot, edit rng: Rng) -> Scene {
   require settled.size >= 1
-  claim every dead_end in result.0 { is_real(dead_end, settled) }
-  claim result.0.size <= hasty_takes
+  claim every dead_end in result.dead_ends { is_real(dead_end, settled) }
+  claim result.dead_ends.size <= hasty_takes
+  claim if result.kept is some(kept) {
+    1 <= kept.size <= frames_per_take and (kept.size == frames_per_take or kept.last() == home)
+  }
 
   var dead_ends = List<DeadEnd>()
   var remembered: List<Order> = copy settled[max(settled.size - frames_on_the_bench, 0)..]
@@ -69,12 +85,12 @@ fn search(settled: [Order], plot: Plot, edit rng: Rng) -> (List<DeadEnd>, List<O
 
     if attempt == hasty_takes { remembered = settled }
     shot = shoot_from_memory(settled, remembered, plot, edit rng) else break
-    villain = shot.villain else return (dead_ends, shot.orders)
+    villain = shot.villain else return Scene { dead_ends, kept: shot.orders }
     remembered.push(shot.orders[shot.orders.size - 1])
     dead_ends.push(DeadEnd { orders: shot.orders, villain })
   }
 
-  (dead_ends, [])
+  Scene { dead_ends, kept: none }
 }
 
 // He can only run into a frame that he has forgotten.

@@ -23,7 +23,7 @@ test "each dead end goes on from the film, to a frame that has left the bench" {
   var conductor = Conductor(each(1..=10), 60), count = 0
   while not conductor.touch.is_home() {
     before = copy conductor.touch.settled()
-    dead_ends = conductor.compose_scene()
+    dead_ends = conductor.compose_scene().dead_ends
     count += dead_ends.size
 
     // He never meets the same villain twice in a scene.
@@ -43,21 +43,49 @@ test "most pieces meet a villain in their first four scenes" {
   var early_count = 0
   for seed in 1..=20 {
     var conductor = Conductor(seed, 60), dead_ends = 0
-    for _ in 0..4 { dead_ends += conductor.compose_scene().size }
+    for _ in 0..4 { dead_ends += conductor.compose_scene().dead_ends.size }
     if dead_ends > 0 { early_count += 1 }
   }
 
   expect early_count >= 15
 }
 
-test "whatever the seed, what's settled is the take that the search kept" (seed: Int) {
+test "whatever the seed and length, what's settled is the take that the search kept" (seed: Int) {
   set_time_limit(120s)
-  var conductor = Conductor(seed, 60)
+  var conductor = Conductor(seed, each(60, 160, 360))
   while not conductor.touch.is_home() {
     first = conductor.touch.settled_count
     var rng = copy conductor.rng
-    (_, kept) = search(conductor.touch.settled(), conductor.plot, edit rng)
-    _ = conductor.compose_scene()
-    expect conductor.touch.settled()[first..] == kept
+    scene = search(conductor.touch.settled(), conductor.plot, edit rng)
+    expect conductor.compose_scene() == scene
+    expect conductor.touch.settled()[first..] == (scene.kept else [])
   }
+}
+
+test "a take that the touch refuses isn't reported as kept, and the bells still get home" {
+  // His passage home is rung behind his back, so his plot now leads him to shut the last door.
+  var conductor = Conductor(1, 60), refused_count = 0
+  passage = compose(1, 60).reversed()[1..3]
+  expect conductor.touch.advance(passage + (atlas.way_home([home] + passage) else []), passage.size)
+
+  while not conductor.touch.is_home() {
+    first = conductor.touch.settled_count
+    match conductor.compose_scene().kept {
+      some(kept) => expect conductor.touch.settled()[first..] == kept
+      none => refused_count += 1
+    }
+  }
+
+  expect refused_count > 0
+  expect_true_piece(conductor.touch.settled().map(order => order.digits()))
+}
+
+test "with every door used, the search gives up, and makes no villain of a recent frame" {
+  var rng = random.new(1)
+  here = atlas.farthest
+  scene = search([home] + here.neighbors() + [here], Conductor(1, 60).plot, edit rng)
+
+  // The hasty takes run into frames that he has forgotten, and the careful one finds no door.
+  expect scene.dead_ends.size == 3 and scene.dead_ends.all(dead_end => dead_end.villain < 9)
+  expect scene.kept is none
 }

@@ -1,6 +1,6 @@
 // The film is the conductor's work, laid out in time. The picture and the sound are both read from
 // it, so they can't disagree.
-import ../ringing/conductor { Conductor, DeadEnd }
+import ../ringing/conductor { Conductor, DeadEnd, Scene }
 import ../ringing/order { Bell, Order }
 import ../ringing/takes { frames_per_take }
 import ./tempo { beat, frame_start }
@@ -19,6 +19,8 @@ pub data Shot {
   first: Int,
   orders: List<Order>,
   villain: Int?,
+  // These orders weren't tried, but come from the way home that was held in reserve.
+  is_reserve: Bool = false,
   start: F64,
   end: F64,
 }
@@ -43,8 +45,8 @@ pub fn Film.frames(self) -> [Order] { @conductor.touch.settled() }
 pub fn Film.compose_until(edit self, time: F64) {
   while @is_scene_due(time) {
     first = @frames().size
-    dead_ends = @conductor.compose_scene()
-    @shots.append(lay_out(@shots.size + 1, first, dead_ends, @frames()[first..]))
+    scene = @conductor.compose_scene()
+    @shots.append(lay_out(@shots.size + 1, first, scene, @frames()[first..]))
   }
 }
 
@@ -62,7 +64,8 @@ fn scene_end(first: Int) -> F64 {
 }
 
 // Fits all of a scene's takes into its time, so that the good one arrives just as it's needed.
-fn lay_out(number: Int, first: Int, dead_ends: [DeadEnd], kept: [Order]) -> List<Shot> {
+fn lay_out(number: Int, first: Int, scene: Scene, kept: [Order]) -> List<Shot> {
+  dead_ends = scene.dead_ends
   kept_start = scene_end(first) - splice_time - beat * F64(kept.size)
   trying = beat * F64(dead_ends.sum(dead_end => dead_end.orders.size))
   spare = kept_start - scene_start(first) - trying
@@ -81,6 +84,7 @@ fn lay_out(number: Int, first: Int, dead_ends: [DeadEnd], kept: [Order]) -> List
     first,
     orders: kept,
     villain: none,
+    is_reserve: scene.kept is none,
     start,
     end: scene_end(first),
   })

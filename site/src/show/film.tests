@@ -1,3 +1,5 @@
+import ../ringing/order { home }
+
 test "the piece is composed as it plays, and each frame is on the strip before it's due" {
   var film = Film(each(1..=5), 60), time = 0.0
   while not film.is_over(time) {
@@ -19,9 +21,9 @@ test "the shots are all of the conductor's takes, in the order that he tried the
 
   var tried = List<(List<Order>, Int?)>()
   while not conductor.touch.is_home() {
-    first = conductor.touch.settled_count
-    for dead_end in conductor.compose_scene() { tried.push((dead_end.orders, dead_end.villain)) }
-    tried.push((conductor.touch.settled()[first..], none))
+    scene = conductor.compose_scene()
+    for dead_end in scene.dead_ends { tried.push((dead_end.orders, dead_end.villain)) }
+    if scene.kept is some(kept) { tried.push((kept, none)) }
   }
 
   expect film.shots.map(shot => (shot.orders, shot.villain)) == tried
@@ -40,4 +42,11 @@ test "shots come one at a time, ahead of the sound, and a villain has already be
       expect shot.end - shot.verdict() > 0.8
     }
   }
+}
+
+test "a scene that kept no take ends with the reserve, which is marked as that" {
+  orders: List<Order> = [home]
+  kept = each(some(orders), none)
+  shots = lay_out(1, 5, Scene { dead_ends: [], kept }, orders)
+  expect shots.map(shot => shot.is_reserve) == [kept is none]
 }
