@@ -10,6 +10,13 @@ pub fn frame_start(frame: Int) -> F64 { lead_in + beat * F64(6 * frame + frame /
 
 // The last frame to have started. The opening one is already waiting during the lead-in.
 pub fn frame_at(time: F64) -> Int {
+  claim result >= 0
+  claim if 0.0 <= time <= 3600.0 {
+    result <= 2000
+      and (result == 0 or frame_start(result) <= time)
+      and time < frame_start(result + 1)
+  }
+
   guess = ((time - lead_in) / (6.5 * beat)).round().to_int_clamped(low: 0)
   if guess > 0 and frame_start(guess) > time { guess - 1 } else { guess }
 }
@@ -18,6 +25,20 @@ pub fn frame_at(time: F64) -> Int {
 pub fn strike_time(frame: Int, place: Int, is_closing: Bool) -> F64 {
   if not is_closing { return frame_start(frame) + beat * F64(place) }
   frame_start(frame) + beat * (F64(frame % 2) + F64(place) * (1.25 + 0.08 * F64(place)))
+}
+
+// The bells never clash or stall: each strikes from one beat to about two after the one before.
+pub proof fn striking_is_steady(frame: Int, place: Int, is_closing: Bool) {
+  require 0 <= frame <= 720, 0 <= place < 5
+  claim 0.28
+    < strike_time(frame, place + 1, is_closing) - strike_time(frame, place, is_closing)
+    < 0.6
+  claim 0.28 < strike_time(frame + 1, 0, is_closing) - strike_time(frame, 5, false) < 0.6
+}
+
+pub proof fn frames_come_in_order(earlier: Int, later: Int) {
+  require 0 <= earlier <= later <= 2001
+  claim frame_start(earlier) <= frame_start(later)
 }
 
 expect frame_start(1).is_near(3.2 + 6.0 * 0.29, 1e-9)
