@@ -55,7 +55,7 @@ test "a film can be abandoned in the middle of a fire, whether or not it's pause
   set_time_limit(120s)
   shot = whole_film().shots.first_where(shot => shot.villain is not none) else panic("no villain")
   tab = start_film()
-  audience.wait_seconds(shot.end - 0.2)
+  audience.wait_seconds(shot.end() - 0.2)
   if each(false, true) { tab.click("Pause") }
   expect tab.count(css(".villain, .fire")) == 2
 

@@ -1,7 +1,7 @@
 // The conductor's bench, at the end of the strip, where each take is tried in negative.
 import ../projector
 import ../ringing/takes { frames_per_take }
-import ../show/film { Shot, splice_time }
+import ../show/film { Shot }
 import ../show/tempo { beat }
 import ./fire { Burning }
 import ./frames { Frame, frame_x }
@@ -29,7 +29,7 @@ pub view Bench() {
 
 // The frames appear one to a beat, and each bell is marked as its handbell sounds.
 view Negatives(shot: Shot) {
-  live strikes = ((projector.time - shot.start) / beat * 6.0).floor().to_int_clamped(low: 0)
+  live strikes = ((projector.time - shot.start()) / beat * 6.0).floor().to_int_clamped(low: 0)
 
   for at, order in shot.orders key at {
     if at > @strikes / 6 { continue }
@@ -45,7 +45,7 @@ view Negatives(shot: Shot) {
 }
 
 view KeptTake(shot: Shot) {
-  live printed = ease(projector.time, shot.verdict(), splice_time)
+  live printed = ease(projector.time, shot.verdict(), shot.end() - shot.verdict())
 
   <g transform="translate({-gap * @printed} 0)">
     <Negatives shot={shot}/>
@@ -63,7 +63,7 @@ view KeptTake(shot: Shot) {
 view DoomedTake(shot: Shot) {
   live left = frame_x(shot.first) - layout.current.frame_width / 2.0
   live snipped = progress(projector.time, shot.verdict(), shot.ignition() - shot.verdict())
-  live burned = progress(projector.time, shot.ignition(), shot.end - shot.ignition())
+  live burned = progress(projector.time, shot.ignition(), shot.end() - shot.ignition())
 
   <g transform="translate({22.0 * @burned} 0) rotate({7.0 * @burned} {@left} {strip_height})">
     <Burning left={@left} right={@left + frame_x(shot.orders.size)} burned={@burned}>

@@ -23,7 +23,7 @@ live flurry = if @mood == :uneasy { (projector.time * 32.0).sin() } else { 0.0 }
 // How far he has thrown up his hands.
 live outburst = match projector.shooting {
   some(shot) =>
-    ease(projector.time, shot.verdict(), 0.15) - ease(projector.time, shot.end - 0.15, 0.15)
+    ease(projector.time, shot.verdict(), 0.15) - ease(projector.time, shot.end() - 0.15, 0.15)
   none => if projector.film.last_strike() is some(last) {
     ease(projector.time, last - 0.3, 0.3)
   } else {

@@ -11,8 +11,8 @@ test "a doomed take burns while the frame that it repeated looms, and a good one
   tab = start_film()
   var now = 0.0
   for shot in reel.shots {
-    wait_seconds(shot.end - 0.15 - now)
-    now = shot.end - 0.15
+    wait_seconds(shot.end() - 0.15 - now)
+    now = shot.end() - 0.15
 
     count = if shot.villain is none { 0 } else { 1 }
     expect tab.count(css(".fire")) == count and tab.count(css(".villain")) == count
@@ -33,7 +33,7 @@ test "a villain wears his frame where it can be read" {
   set_time_limit(120s)
   shot = whole_film().shots.first_where(shot => shot.villain is not none) else panic("no villain")
   tab = start_film()
-  wait_seconds(shot.end - 0.15)
+  wait_seconds(shot.end() - 0.15)
   figure = tab.bounding_box(css(".villain .frame"))
   expect figure.overlaps(tab.bounding_box(css(".villain .leer")))
   expect figure.x > 0.0 and figure.height > tab.bounding_box(css(".in_gate")).height

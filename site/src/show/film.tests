@@ -1,4 +1,5 @@
 import ../ringing/order { home }
+import ./tempo { frame_start }
 
 test "the piece is composed as it plays, and each frame is on the strip before it's due" {
   var film = Film(each(1..=5), 60), time = 0.0
@@ -35,11 +36,11 @@ test "shots come one at a time, ahead of the sound, and a villain has already be
   film.compose_until(1000.0)
   for at, shot in film.shots {
     expect shot.number == at + 1
-    expect shot.start >= if at == 0 { 0.0 } else { film.shots[at - 1].end }
-    expect shot.end <= frame_start(shot.first)
+    expect shot.start() >= if at == 0 { 0.0 } else { film.shots[at - 1].end() }
+    expect shot.end() <= frame_start(shot.first)
     if shot.villain is some(villain) {
-      expect frame_start(villain + 1) <= shot.start
-      expect shot.end - shot.verdict() > 0.8
+      expect frame_start(villain + 1) <= shot.start()
+      expect shot.end() - shot.verdict() > 0.8
     }
   }
 }

@@ -5,8 +5,15 @@ pub const beat = 0.29
 // The opening title is up for this long before the first bell.
 pub const lead_in = 3.2
 
+// The takes are timed in whole ticks from the first bell, so that they fit their scenes exactly.
+pub const ticks_per_beat = 12
+
+pub fn time_of(tick: Int) -> F64 { lead_in + beat * (F64(tick) / F64(ticks_per_beat)) }
+
 // A frame holds one order. As in a real tower, there's a beat of rest after every second one.
-pub fn frame_start(frame: Int) -> F64 { lead_in + beat * F64(6 * frame + frame / 2) }
+pub fn frame_tick(frame: Int) -> Int { ticks_per_beat * (6 * frame + frame / 2) }
+
+pub fn frame_start(frame: Int) -> F64 { time_of(frame_tick(frame)) }
 
 // The last frame to have started. The opening one is already waiting during the lead-in.
 pub fn frame_at(time: F64) -> Int {

@@ -42,7 +42,7 @@ pub fn notes_between(film: Film, from: F64, to: F64) -> List<Note> {
   }
 
   for shot in film.shots {
-    if shot.start < to and from < shot.end { notes.append(handbells(shot) + doom(shot)) }
+    if shot.start() < to and from < shot.end() { notes.append(handbells(shot) + doom(shot)) }
   }
 
   if film.last_strike() is some(last) { notes.append(fanfare(last)) }
@@ -62,7 +62,7 @@ fn handbells(shot: Shot) -> List<Note> {
   var notes = List<Note>()
   for frame, order in shot.orders {
     for place, bell in order.bells {
-      at = shot.start + beat * (F64(frame) + F64(place) / 6.0)
+      at = shot.start() + beat * (F64(frame) + F64(place) / 6.0)
       loudness = if place == 0 { 0.045 } else { 0.032 }
       notes.push(Note {
         at,

@@ -21,7 +21,7 @@ test "no note is lost or doubled by composing and cueing a little at a time" {
 test "the handbells ring each take's orders, faintly, while it's being tried" {
   film = whole_film()
   for shot in film.shots {
-    heard = part_for(:handbell, film, shot.start, shot.verdict())
+    heard = part_for(:handbell, film, shot.start(), shot.verdict())
     expect heard.map(note => note.pitch - 24)
       == shot.orders.flat_map(order => order.bells.map(pitch_of))
     expect heard.all(note => note.loudness < 0.05)
@@ -31,7 +31,7 @@ test "the handbells ring each take's orders, faintly, while it's being tried" {
 test "there's a fire for each doomed take, and none for a good one" {
   film = whole_film()
   for shot in film.shots {
-    expect part_for(:fire, film, shot.start, shot.end).size
+    expect part_for(:fire, film, shot.start(), shot.end()).size
       == if shot.villain is none { 0 } else { 1 }
   }
 }
