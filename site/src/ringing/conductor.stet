@@ -23,6 +23,8 @@ pub data Scene { dead_ends: List<DeadEnd>, kept: List<Order>? }
 pub type Conductor { pub readonly touch: Touch, plot: Plot, rng: Rng }
 
 pub fn Conductor.new(seed: Int, planned_length: Int) -> Conductor {
+  claim result.touch.settled_count == 1
+
   var rng = random.new(seed)
   plot = Plot(planned_length, edit rng)
   Conductor { touch: Touch(), plot, rng }

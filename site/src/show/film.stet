@@ -1,6 +1,6 @@
 // The film is the conductor's work, laid out in time. The picture and the sound are both read from
 // it, so they can't disagree.
-import ../ringing/conductor { Conductor, DeadEnd, Scene }
+import ../ringing/conductor { Conductor, DeadEnd, Scene, hasty_takes }
 import ../ringing/order { Bell, Order }
 import ../ringing/takes { frames_per_take }
 import ./tempo { frame_tick, ticks_per_beat, time_of }
@@ -35,7 +35,45 @@ pub fn Shot.verdict(self) -> F64 { time_of(@start_tick + ticks_per_beat * @order
 // The moment when a doomed take has been cut off, and catches fire.
 pub fn Shot.ignition(self) -> F64 { @verdict() + 0.35 * (@end() - @verdict()) }
 
+// A shot lies within its scene. After its verdict it has a beat to be spliced on, or two to burn.
+spec fn plays_out(shot: Shot) -> Bool {
+  beats = shot.orders.size + if shot.villain is none { 1 } else { 2 }
+  1 <= shot.first <= 720
+    and scene_start(shot.first) <= shot.start_tick
+    and shot.start_tick + ticks_per_beat * beats <= shot.end_tick
+    and shot.end_tick <= scene_end(shot.first)
+}
+
+// A good shot has the frames that are rung, and a doomed one ends with a frame that has been heard.
+spec fn is_truthful(shot: Shot, frames: [Order]) -> Bool {
+  1 <= shot.first < frames.size and shot.orders.size >= 1 and match shot.villain {
+    some(villain) => 0 <= villain < shot.first <= 720
+      and frames[villain] == shot.orders[shot.orders.size - 1]
+      and frame_tick(villain + 1) <= shot.start_tick
+    none => shot.first + shot.orders.size <= frames.size
+      and every at, order in shot.orders { frames[shot.first + at] == order }
+  }
+}
+
+// How many frames are on the strip once a shot is over.
+spec fn frames_after(shot: Shot) -> Int {
+  shot.first + if shot.villain is none { shot.orders.size } else { 0 }
+}
+
 pub type Film { conductor: Conductor, pub readonly shots: List<Shot> }
+  claim every shot in @shots { plays_out(shot) }
+  claim every shot in @shots { is_truthful(shot, @conductor.touch.settled()) }
+  // The shots come one at a time, and each goes on from the one before, up to the newest frame.
+  claim every at in 1..@shots.size {
+    @shots[at - 1].end_tick <= @shots[at].start_tick
+      and frames_after(@shots[at - 1]) == @shots[at].first
+  }
+  claim match @shots.last() {
+    some(shot) => shot.villain is none
+      and frames_after(shot) == @conductor.touch.settled_count
+      and (shot.orders.size == frames_per_take or @conductor.touch.is_home())
+    none => @conductor.touch.settled_count == 1
+  }
 
 pub fn Film.new(seed: Int, planned_length: Int) -> Film {
   Film { conductor: Conductor(seed, planned_length), shots: [] }
@@ -47,11 +85,18 @@ pub fn Film.frames(self) -> [Order] { @conductor.touch.settled() }
 // Composes each scene that is due to be shown by `time`, and no more. A scene is shown while the
 // frames of the one before are being rung.
 pub fn Film.compose_until(edit self, time: F64) {
-  while @is_scene_due(time) {
-    first = @frames().size
-    scene = @conductor.compose_scene()
-    @shots.append(lay_out(@shots.size + 1, first, scene, @frames()[first..]))
-  }
+  while @is_scene_due(time) { @add_scene() }
+}
+
+fn Film.add_scene(edit self) {
+  proved require not @conductor.touch.is_home()
+  claim Conductor.compose_scene.calls.size == 1
+  claim last Conductor.compose_scene returned scene
+    and shows_every_take(@shots[old @shots.size..], scene)
+
+  first = @frames().size
+  scene = @conductor.compose_scene()
+  @shots.append(lay_out(@shots.size + 1, first, scene, @conductor.touch.settled()[first..]))
 }
 
 pub fn Film.is_scene_due(self, time: F64) -> Bool {
@@ -67,8 +112,30 @@ fn scene_end(first: Int) -> Int {
   if first > frames_per_take { frame_tick(first) } else { 0 }
 }
 
+// Each of a scene's takes has a shot, in the order that they were tried.
+spec fn shows_every_take(shots: [Shot], scene: Scene) -> Bool {
+  last = scene.dead_ends.size
+  shots.size == last + 1
+    and shots[last].villain is none
+    and shots[last].is_reserve == (scene.kept is none)
+    and (scene.kept is none or scene.kept == shots[last].orders)
+    and every at, dead_end in scene.dead_ends {
+      shots[at].orders == dead_end.orders and shots[at].villain == dead_end.villain
+    }
+}
+
 // Fits all of a scene's takes into its time, so that the good one arrives just as it's needed.
 fn lay_out(number: Int, first: Int, scene: Scene, kept: [Order]) -> List<Shot> {
+  proved require 1 <= first <= 720 and 1 <= kept.size <= frames_per_take
+  proved require if scene.kept is some(orders) { orders == kept }
+  proved require scene.dead_ends.size <= if first > frames_per_take { hasty_takes } else { 0 }
+  proved require every dead_end in scene.dead_ends { 1 <= dead_end.orders.size <= frames_per_take }
+
+  claim shows_every_take(result, scene) and result[result.size - 1].orders == kept
+  claim every at, shot in result { shot.number == number + at and shot.first == first }
+  claim every at in 1..result.size { result[at - 1].end_tick <= result[at].start_tick }
+  claim every shot in result { plays_out(shot) }
+
   dead_ends = scene.dead_ends
   kept_start = scene_end(first) - splice_ticks - ticks_per_beat * kept.size
   trying = ticks_per_beat * dead_ends.sum(dead_end => dead_end.orders.size)
