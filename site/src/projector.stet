@@ -44,7 +44,7 @@ live spliced_count = @film.spliced_count(@time)
 pub live spliced: List<Order> = @film.frames()[..@spliced_count]
 
 // The take that's on the conductor's bench, and the last one whose fate is known.
-pub live shooting: Shot? = @film.shots.last_where(shot => shot.start() <= @time < shot.end())
+pub live shooting: Shot? = @film.shot_at(@time)
 pub live judged: Shot? = @film.shots.last_where(shot => shot.verdict() <= @time)
 pub live burned_count = @film.burned_count(@time)
 

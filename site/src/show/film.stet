@@ -3,7 +3,7 @@
 import ../ringing/conductor { Conductor, DeadEnd, Scene, hasty_takes }
 import ../ringing/order { Bell, Order }
 import ../ringing/takes { frames_per_take }
-import ./tempo { frame_tick, ticks_per_beat, time_of }
+import ./tempo { frame_tick, frame_start, ticks_per_beat, time_follows_ticks, time_of }
 
 // How many ticks it takes to splice a good take on, and the most that a doomed one is dwelt on.
 const splice_ticks = 3 * ticks_per_beat / 2
@@ -64,6 +64,7 @@ pub type Film { conductor: Conductor, pub readonly shots: List<Shot> }
   claim every shot in @shots { plays_out(shot) }
   claim every shot in @shots { is_truthful(shot, @conductor.touch.settled()) }
   // The shots come one at a time, and each goes on from the one before, up to the newest frame.
+  claim @shots.is_empty() or @shots[0].first == 1
   claim every at in 1..@shots.size {
     @shots[at - 1].end_tick <= @shots[at].start_tick
       and frames_after(@shots[at - 1]) == @shots[at].first
@@ -85,7 +86,17 @@ pub fn Film.frames(self) -> [Order] { @conductor.touch.settled() }
 // Composes each scene that is due to be shown by `time`, and no more. A scene is shown while the
 // frames of the one before are being rung.
 pub fn Film.compose_until(edit self, time: F64) {
-  while @is_scene_due(time) { @add_scene() }
+  // The bells never run out of frames, and none is changed once it's there.
+  claim @closing_frame() is not none or not (frame_start(@frames().size) <= time)
+  claim @frames().size >= old @frames().size
+  claim every at in 0..old @frames().size { @frames()[at] == old @frames()[at] }
+
+  while @is_scene_due(time) {
+    invariant @frames().size >= old @frames().size
+    invariant every at in 0..old @frames().size { @frames()[at] == old @frames()[at] }
+
+    @add_scene()
+  }
 }
 
 fn Film.add_scene(edit self) {
@@ -168,8 +179,28 @@ pub fn Film.frame_at(self, time: F64) -> Int { min(tempo.frame_at(time), @frames
 
 // How many frames are on the strip, which leaves out a good take until it has been spliced on.
 pub fn Film.spliced_count(self, time: F64) -> Int {
-  shot = @shots.last_where(shot => shot.villain is none and shot.end() <= time) else return 1
+  // Each frame is on the strip by the time that it's due.
+  claim 1 <= result <= @frames().size
+  claim result == @frames().size or not (frame_start(result) <= time)
+
+  spliced = @shots.find_last_where(shot => shot.villain is none and shot.end() <= time)
+  proof unspliced_frames_are_not_due(self, (spliced else -1) + 1, time)
+  shot = @shots[spliced else return 1]
   shot.first + shot.orders.size
+}
+
+// The take that's on the conductor's bench.
+pub fn Film.shot_at(self, time: F64) -> Shot? {
+  // No take is hidden by another.
+  claim every shot in @shots { (result == shot) == (shot.start() <= time < shot.end()) }
+
+  prove every later in 0..@shots.size {
+    every earlier in 0..later { @shots[earlier].end() <= @shots[later].start() }
+  } by {
+    shots_never_overlap(self, earlier, later)
+  }
+
+  @shots.last_where(shot => shot.start() <= time < shot.end())
 }
 
 pub fn Film.burned_count(self, time: F64) -> Int {
@@ -196,4 +227,41 @@ pub fn Film.last_strike(self) -> F64? { @strike_time(try @closing_frame(), 6) }
 
 pub fn Film.is_over(self, time: F64) -> Bool {
   @last_strike() is some(last) and time >= last + curtain_time
+}
+
+// Each take is judged and done with before its first frame is due. If it has a villain, the last
+// bell of that frame struck before the take began, so it really "was already rung".
+pub proof fn takes_are_timely(film: Film, at: Int) {
+  require 0 <= at < film.shots.size
+
+  spec shot = film.shots[at]
+  claim 0.0 < shot.start() < shot.verdict() < shot.end() <= frame_start(shot.first)
+  claim if shot.villain is some(frame) { tempo.strike_time(frame, 5, false) < shot.start() }
+}
+
+proof fn shots_never_overlap(film: Film, earlier: Int, later: Int) {
+  require 0 <= earlier < later < film.shots.size
+  claim film.shots[earlier].end() <= film.shots[later].start()
+
+  prove every at in earlier + 1..later + 1 {
+    film.shots[earlier].end_tick <= film.shots[at].start_tick
+  }
+
+  time_follows_ticks(film.shots[earlier].end_tick, film.shots[later].start_tick)
+}
+
+// If no good take from shot `from` onward is over, the frame that it's trying for isn't due yet.
+proof fn unspliced_frames_are_not_due(film: Film, from: Int, time: F64) {
+  require 0 <= from <= film.shots.size
+  require every at in from..film.shots.size {
+    not (film.shots[at].villain is none and film.shots[at].end() <= time)
+  }
+
+  decreases film.shots.size - from
+  claim from == film.shots.size or not (frame_start(film.shots[from].first) <= time)
+
+  if from < film.shots.size {
+    takes_are_timely(film, from)
+    unspliced_frames_are_not_due(film, from + 1, time)
+  }
 }

@@ -1,5 +1,4 @@
 import ../ringing/order { home }
-import ./tempo { frame_start }
 
 test "the piece is composed as it plays, and each frame is on the strip before it's due" {
   var film = Film(each(1..=5), 60), time = 0.0

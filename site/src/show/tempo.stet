@@ -43,9 +43,10 @@ pub proof fn striking_is_steady(frame: Int, place: Int, is_closing: Bool) {
   claim 0.28 < strike_time(frame + 1, 0, is_closing) - strike_time(frame, 5, false) < 0.6
 }
 
-pub proof fn frames_come_in_order(earlier: Int, later: Int) {
-  require 0 <= earlier <= later <= 2001
-  claim frame_start(earlier) <= frame_start(later)
+pub proof fn time_follows_ticks(earlier: Int, later: Int) {
+  require -1000 <= earlier <= later <= 200_000
+  claim time_of(earlier) <= time_of(later)
+  claim if earlier < later { time_of(earlier) < time_of(later) }
 }
 
 expect frame_start(1).is_near(3.2 + 6.0 * 0.29, 1e-9)
