@@ -69,6 +69,8 @@ pub fn Order.leads_to(self, next: Order) -> Bool {
 
 // Places count from 0.
 pub fn Order.place_of(self, bell: Bell) -> Int {
+  claim 0 <= result < 6 and every place in 0..6 { (@bells[place] == bell) == (place == result) }
+
   @bells.find(bell) else panic("every order has every bell")
 }
 

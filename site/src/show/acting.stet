@@ -18,11 +18,24 @@ pub fn card_at(film: Film, time: F64) -> Card? {
     peril.has_only_one_way_out(film.frames()[..film.frame_at(time) + 1])
   }
 
+  // Nor does it miss the moment when the ways out fall to one.
+  spec rung = film.frames()[..film.frame_at(time) + 1]
+  claim if 0.0 <= time <= tempo.hour and rung.size > 1 and peril.has_only_one_way_out(rung) {
+    result == :gasp or peril.has_only_one_way_out(film.frames()[..rung.size - 1])
+  }
+
+  frame = film.frame_at(time)
   if 0.0 < time < tempo.lead_in - 0.5 { return :prologue }
-  if film.last_strike() is some(last) and 2.6 < time - last < 4.4 { return :saved }
+  if film.last_strike() is some(last) and 2.6 < time - last < 4.4 {
+    prove last <= time
+    prove if 0.0 <= time <= tempo.hour { rung.size == film.frames().size } by {
+      tempo.bells_strike_in_their_frame(film.frames().size - 1, 5, true, time)
+    }
+
+    return :saved
+  }
 
   // If the bells stay cornered, the card gives way to their faces after one frame.
-  frame = film.frame_at(time)
   is_newly_cornered = frame > 0
     and peril.is_cornered(film.frames()[..frame + 1])
     and not peril.is_cornered(film.frames()[..frame])

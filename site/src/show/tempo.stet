@@ -5,6 +5,9 @@ pub const beat = 0.29
 // The opening title is up for this long before the first bell.
 pub const lead_in = 3.2
 
+// Claims about a moment go up to this. Even all 720 orders would take under 23 minutes.
+pub const hour = 3600.0
+
 // The takes are timed in whole ticks from the first bell, so that they fit their scenes exactly.
 pub const ticks_per_beat = 12
 
@@ -18,7 +21,7 @@ pub fn frame_start(frame: Int) -> F64 { time_of(frame_tick(frame)) }
 // The last frame to have started. The opening one is already waiting during the lead-in.
 pub fn frame_at(time: F64) -> Int {
   claim result >= 0
-  claim if 0.0 <= time <= 3600.0 {
+  claim if 0.0 <= time <= hour {
     result <= 2000
       and (result == 0 or frame_start(result) <= time)
       and time < frame_start(result + 1)
@@ -41,6 +44,19 @@ pub proof fn striking_is_steady(frame: Int, place: Int, is_closing: Bool) {
     < strike_time(frame, place + 1, is_closing) - strike_time(frame, place, is_closing)
     < 0.6
   claim 0.28 < strike_time(frame + 1, 0, is_closing) - strike_time(frame, 5, false) < 0.6
+}
+
+// A bell strikes while its own frame is in the gate, though the closing scale may run over.
+pub proof fn bells_strike_in_their_frame(frame: Int, place: Int, is_closing: Bool, time: F64) {
+  require 0 <= frame <= 720, 0 <= place < 6, 0.0 <= time <= hour
+  claim if strike_time(frame, place, is_closing) <= time { frame <= frame_at(time) }
+  claim if time <= strike_time(frame, place, false) { frame_at(time) <= frame }
+
+  prove frame_start(frame) <= strike_time(frame, place, is_closing) by { cases place }
+
+  if frame_at(time) < frame {
+    time_follows_ticks(frame_tick(frame_at(time) + 1), frame_tick(frame))
+  }
 }
 
 pub proof fn time_follows_ticks(earlier: Int, later: Int) {

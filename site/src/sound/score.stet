@@ -33,23 +33,79 @@ pub table pitch_of(bell: Bell) -> Int {
   else => 63
 }
 
+spec fn due(film: Film, frame: Int, place: Int) -> F64 {
+  require 0 <= frame < film.frames().size, 0 <= place < 6
+
+  tempo.strike_time(frame, place, film.closing_frame() == frame)
+}
+
+spec fn is_strike(note: Note, film: Film, frame: Int, place: Int) -> Bool {
+  opaque
+
+  claim if result {
+    0 <= frame < film.frames().size
+      and 0 <= place < 6
+      and identical(note.at, due(film, frame, place))
+  }
+
+  0 <= frame < film.frames().size
+    and 0 <= place < 6
+    and note.instrument == :tower_bell
+    and identical(note.at, due(film, frame, place))
+    and note.pitch == pitch_of(film.frames()[frame].bells[place])
+}
+
 // The notes from `from`, up to but not including `to`. The film has to be composed that far.
 pub fn notes_between(film: Film, from: F64, to: F64) -> List<Note> {
-  var notes = List<Note>()
-  for frame in film.frame_at(from)..=film.frame_at(to) {
-    notes.append(tower_bells(film, frame))
-    notes.append(tremolo(frame, peril.tension(film.frames()[..frame + 1])))
+  claim every note in result { from <= note.at < to }
+
+  // No tower bell that's due is left out.
+  claim every frame in 0..film.frames().size {
+    every place in 0..6 {
+      if 0.0 <= from <= due(film, frame, place) < to <= tempo.hour {
+        any note in result { is_strike(note, film, frame, place) }
+      }
+    }
+  } by {
+    tempo.bells_strike_in_their_frame(frame, place, film.closing_frame() == frame, from)
+    tempo.bells_strike_in_their_frame(frame, place, film.closing_frame() == frame, to)
+    prove film.frame_at(from) <= frame <= film.frame_at(to)
   }
 
-  for shot in film.shots {
-    if shot.start() < to and from < shot.end() { notes.append(handbells(shot) + doom(shot)) }
-  }
-
+  var notes = ringing(film, film.frame_at(from), film.frame_at(to))
+  notes.append(conducting(film, from, to))
   if film.last_strike() is some(last) { notes.append(fanfare(last)) }
   notes.filter(note => from <= note.at < to).sorted_by(note => note.at)
 }
 
+fn ringing(film: Film, first: Int, last: Int) -> List<Note> {
+  claim every frame in first..last + 1 {
+    every place in 0..6 {
+      any note in result { is_strike(note, film, frame, place) }
+    }
+  }
+
+  var notes = List<Note>()
+  for frame in first..last + 1 {
+    notes.append(tower_bells(film, frame))
+    notes.append(tremolo(frame, peril.tension(film.frames()[..frame + 1])))
+  }
+
+  notes
+}
+
+fn conducting(film: Film, from: F64, to: F64) -> List<Note> {
+  var notes = List<Note>()
+  for shot in film.shots {
+    if shot.start() < to and from < shot.end() { notes.append(handbells(shot) + doom(shot)) }
+  }
+
+  notes
+}
+
 fn tower_bells(film: Film, frame: Int) -> List<Note> {
+  claim result.size == 6 and every place in 0..6 { is_strike(result[place], film, frame, place) }
+
   loudness = if film.closing_frame() == frame { 0.42 } else { 0.3 }
   film.frames()[frame].bells.map(bell => {
     at = film.strike_time(frame, bell)
