@@ -6,13 +6,15 @@ import ./order { Order, home }
 pub const order_count = 720
 
 const orders = every_order()
-const neighbors = orders.map(order => order.neighbors().map(number_of))
+const neighbors: List<List<Number>> = orders.map(order => order.neighbors().map(number_of))
 
 // The scale rung backward.
 pub const farthest = orders[order_count - 1]
 
 // An order's position in the sorted list of them all.
-fn number_of(order: Order) -> Int {
+type Number = Int where 0 <= it < order_count
+
+fn number_of(order: Order) -> Number {
   var number = 0
   for place, bell in order.bells {
     number = number * (6 - place) + order.bells[place..].count(later => later < bell)
@@ -41,21 +43,34 @@ fn flags_of(members: [Order]) -> List<Bool> {
 
 // How many changes each order is from the nearest of some goals.
 pub type Distances { by_number: List<Int?> }
+  claim @by_number.size == order_count
 
 // No route passes through a blocked order or ends on one. A route may start from one, so an order
 // that has been rung can still look like a short cut.
 pub fn Distances.new(goals: [Order], blocked: [Order]) -> Distances {
+  claim terminates
+  claim never panics
+
   is_blocked = flags_of(blocked)
   var by_number: List<Int?> = List.filled(order_count, none)
-  var queue = Deque<(Int, Int)>()
+  var queue = Deque<(Number, Int)>()
   for goal in goals {
     by_number[number_of(goal)] = 0
     queue.push_back((number_of(goal), 0))
   }
 
   while queue.pop_front() is some((number, distance)) {
+    // An order only joins the queue when it's first reached.
+    invariant every (_, far) in queue.items() { far + unreached_count(by_number) <= order_count }
+    decreases unreached_count(by_number) + queue.size
+
     if is_blocked[number] { continue }
+    spec work_left = unreached_count(by_number) + queue.size
     for next in neighbors[number] {
+      invariant unreached_count(by_number) + queue.size == work_left
+      invariant distance + unreached_count(by_number) <= order_count
+      invariant every (_, far) in queue.items() { far + unreached_count(by_number) <= order_count }
+
       if by_number[next] is none {
         by_number[next] = distance + 1
         queue.push_back((next, distance + 1))
@@ -65,6 +80,8 @@ pub fn Distances.new(goals: [Order], blocked: [Order]) -> Distances {
 
   Distances { by_number }
 }
+
+spec fn unreached_count(by_number: [Int?]) -> Int { by_number.count(distance => distance is none) }
 
 // This is none if the order is cut off from every goal.
 pub fn Distances.from(self, order: Order) -> Int? { @by_number[number_of(order)] }

@@ -24,6 +24,7 @@ pub type Conductor { pub readonly touch: Touch, plot: Plot, rng: Rng }
 
 pub fn Conductor.new(seed: Int, planned_length: Int) -> Conductor {
   claim result.touch.settled_count == 1
+  claim terminates
 
   var rng = random.new(seed)
   plot = Plot(planned_length, edit rng)
@@ -50,6 +51,9 @@ pub fn Conductor.compose_scene(edit self) -> Scene {
   claim every at in 0..first { @touch.settled()[at] == old @touch.settled()[at] }
   claim every dead_end in result.dead_ends { is_real(dead_end, old @touch.settled()) }
   claim result.dead_ends.size <= hasty_takes
+
+  claim terminates
+  claim never panics
 
   // The reserve is never passed off as a take.
   claim if result.kept is some(kept) { @touch.settled()[first..] == kept }

@@ -5,7 +5,7 @@
 // it. By the time that he takes the passage, its side doors have really been used up.
 import random { Rng }
 import ./atlas { Distances }
-import ./order { Order, home }
+import ./order { Order, door_count, home }
 
 const passage_length = 3
 
@@ -70,6 +70,8 @@ fn dig_from_home(edit rng: Rng) -> List<Order> {
 // How well the conductor likes each door at the end of `film`, where more is better. It's none if
 // he'd have no way home from there. He may like a door whose order has been rung.
 pub fn Plot.appeals(self, film: [Order]) -> List<F64?> {
+  claim result.size == door_count
+
   doors = film[film.size - 1].neighbors()
   if film.has(@mouth) {
     to_home = Distances([home], film[1..])

@@ -91,7 +91,12 @@ pub fn Film.compose_until(edit self, time: F64) {
   claim @frames().size >= old @frames().size
   claim every at in 0..old @frames().size { @frames()[at] == old @frames()[at] }
 
+  // Nor can the search hang or crash.
+  claim terminates
+  claim never panics
+
   while @is_scene_due(time) {
+    decreases 721 - @frames().size
     invariant @frames().size >= old @frames().size
     invariant every at in 0..old @frames().size { @frames()[at] == old @frames()[at] }
 
@@ -101,6 +106,9 @@ pub fn Film.compose_until(edit self, time: F64) {
 
 fn Film.add_scene(edit self) {
   proved require not @conductor.touch.is_home()
+  claim old @frames().size < @frames().size <= 721
+
+  // The conductor composes one scene, and all its takes go in the film.
   claim Conductor.compose_scene.calls.size == 1
   claim last Conductor.compose_scene returned scene
     and shows_every_take(@shots[old @shots.size..], scene)
