@@ -1,5 +1,5 @@
-import test_tabs { wait }
-import ./audience { Silence, start_film, whole_film }
+import test_tabs { open_tab, wait }
+import ./audience { Silence, start_film, text_of, whole_film }
 import ./ringing/helpers { expect_true_piece }
 import ./sound/score { Note }
 
@@ -12,22 +12,41 @@ fn strikes_cued(first_call: Int = 0) -> List<Note> {
   )
 }
 
-test "the bells that are heard ring the whole piece without a stall, even in a hidden tab" {
-  set_time_limit(120s)
-  tab = start_film()
-  if each(false, true) { tab.hide() }
-  wait(3m)
-
+fn expect_rung_without_a_stall(reel: Film) {
   strikes = strikes_cued()
   scale = [72, 70, 68, 67, 65, 63]
   bells = strikes.map(note => "{1 + (scale.find(note.pitch) else panic("it's out of the scale"))}")
   heard = bells.chunks(6).map(digits => digits.join(""))
   expect_true_piece(heard)
-  expect heard == whole_film().frames().map(order => order.digits())
+  expect heard == reel.frames().map(order => order.digits())
 
   // No gap is shorter than a beat, or much longer than the two at the end of every second order.
   for at in 1..strikes.size { expect 0.289 < strikes[at].at - strikes[at - 1].at < 0.6 }
   for call in Speaker.cue.calls { expect call.args.notes.all(note => note.at >= call.args.now) }
+}
+
+test "the bells that are heard ring the whole piece without a stall, even in a hidden tab" {
+  set_time_limit(120s)
+  tab = start_film()
+  if each(false, true) { tab.hide() }
+  wait(3m)
+  expect_rung_without_a_stall(whole_film())
+}
+
+test "a 12-minute film rings to its end without a stall" {
+  set_time_limit(5m)
+  var reel = Film(2, 360)
+  reel.compose_until(1000.0)
+
+  tab = open_tab("/?print=2&length=epic")
+  tab.click("Roll the film")
+  tab.hide()
+  wait(13m)
+  tab.show()
+
+  expect_rung_without_a_stall(reel)
+  expect tab.is_visible("The End") and text_of(tab, "#changes") == "{reel.frames().size - 1}"
+  expect text_of(tab, "#burned") == "{reel.shots.count(shot => shot.villain is not none)}"
 }
 
 test "a pause calls off the notes to come, and just those are cued again" {
@@ -51,4 +70,28 @@ test "the slider sets the volume" {
   tab = start_film()
   tab.type("Volume", "25")
   expect Speaker.set_mix.calls.last()?.args.volume == 0.25
+}
+
+test "however quickly the film is stopped and started, each note is played once" {
+  set_time_limit(120s)
+  tab = start_film()
+  var played = List<Note>(), calls_so_far = 0
+
+  // The projector works every 100 ms, so these fall before, on and after its turns.
+  stretches = [0ms, 1ms, 99ms, 100ms, 101ms, 290ms, 1500ms, 2s]
+  for paused in [0ms, 50ms, 3s] {
+    for stretch in stretches {
+      wait(stretch)
+      tab.click("Pause")
+      for call in Speaker.cue.calls[calls_so_far..] { played.extend(call.args.notes) }
+      calls_so_far = Speaker.cue.calls.size
+      paused_at = Speaker.cancel.calls.last()?.args.from else panic("nothing was called off")
+      played.retain(note => note.at < paused_at)
+      wait(paused)
+      tab.click("Play")
+    }
+  }
+
+  // The stretches add up to 4.091 seconds.
+  expect played == score.notes_between(whole_film(), 0.0, 3.0 * 4.091)
 }

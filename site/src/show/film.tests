@@ -31,7 +31,8 @@ test "the shots are all of the conductor's takes, in the order that he tried the
 }
 
 test "shots come one at a time, ahead of the sound, and a villain has already been heard" {
-  var film = Film(each(1..=5), each(60, 160))
+  set_time_limit(120s)
+  var film = Film(each(1..=5), each(60, 160, 360))
   film.compose_until(1000.0)
   for at, shot in film.shots {
     expect shot.number == at + 1
@@ -49,4 +50,14 @@ test "a scene that kept no take ends with the reserve, which is marked as that" 
   kept = each(some(orders), none)
   shots = lay_out(1, 5, Scene { dead_ends: [], kept }, orders)
   expect shots.map(shot => shot.is_reserve) == [kept is none]
+}
+
+test "any print lasts about as long as the playbill says, and isn't cut short" (seed: Int) {
+  set_time_limit(120s)
+  (changes, minutes) = each((60, 2.0), (160, 5.0), (360, 12.0))
+  var film = Film(seed, changes)
+  film.compose_until(1000.0)
+  last_strike = film.last_strike() else panic("it never got home")
+  expect (last_strike / 60.0).is_near(minutes, 0.25 * minutes)
+  expect not film.is_over(last_strike + 5.0) and film.is_over(last_strike + 6.0)
 }

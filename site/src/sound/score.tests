@@ -9,13 +9,16 @@ fn part_for(instrument: Instrument, film: Film, from: F64, to: F64) -> List<Note
 }
 
 test "no note is lost or doubled by composing and cueing a little at a time" {
-  var film = Film(1, 60), notes = List<Note>()
-  for step in 0..400 {
+  set_time_limit(120s)
+  (changes, step_count) = each((60, 400), (360, 2000))
+  var film = Film(1, changes), whole = Film(1, changes), notes = List<Note>()
+  whole.compose_until(1000.0)
+  for step in 0..step_count {
     film.compose_until(F64(step + 1) * 0.4)
     notes.append(notes_between(film, F64(step) * 0.4, F64(step + 1) * 0.4))
   }
 
-  expect notes == notes_between(whole_film(), 0.0, 1000.0)
+  expect notes == notes_between(whole, 0.0, 1000.0)
 }
 
 test "the handbells ring each take's orders, faintly, while it's being tried" {
