@@ -62,7 +62,12 @@ test("bells are sent early to headphones that lag", async () => {
   assertRung(strikes(tape), "123456", count => due(count) - 0.25)
 })
 
-// In these, the sound card is slow to start, and the recording begins when it does.
+test("the bells keep time in a hidden tab", async () => {
+  const { tape } = await record(10.5, () => studio.hide())
+  assertRung(strikes(tape), "123456 124356 124536 125436")
+})
+
+// In the next two, the sound card is slow to start, and the recording begins when it does.
 const stallCard = () => studio.stallCard()
 
 test("a late sound card joins in on the beat, and a pause before then doubles nothing", async () => {

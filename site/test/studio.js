@@ -6,7 +6,7 @@ window.studio = (() => {
   const step = 512 / sampleRate
 
   let tapeSeconds, card, rendering
-  let isAwake = false, isStalled = false, isClicking = false
+  let isAwake = false, isStalled = false, isClicking = false, isHidden = false
   let pageSteps = 0, cardSteps = 0, lastTimer = 0
   const timers = new Map(), errors = []
 
@@ -16,10 +16,12 @@ window.studio = (() => {
 
   performance.now = () => 1000 * step * pageSteps
   window.setTimeout = (run, delay = 0) => {
-    timers.set(++lastTimer, { run, due: performance.now() + delay })
+    timers.set(++lastTimer, { run, due: performance.now() + Math.max(delay, isHidden ? 1000 : 0) })
     return lastTimer
   }
-  window.requestAnimationFrame = draw => setTimeout(() => draw(performance.now()), 250)
+  window.requestAnimationFrame = draw => {
+    return setTimeout(() => draw(performance.now()), isHidden ? Infinity : 250)
+  }
   window.clearTimeout = window.cancelAnimationFrame = id => timers.delete(id)
 
   window.AudioContext = class extends OfflineAudioContext {
@@ -72,6 +74,9 @@ window.studio = (() => {
     // A stalled card's clock stands still, so that time is left off the recording.
     stallCard() { isStalled = true },
     freeCard() { isStalled = false },
+
+    // A hidden tab gets no frames, and its timers only fire once a second.
+    hide() { isHidden = true },
 
     // The page's clock jumps ahead, and nothing runs meanwhile.
     sleep(seconds) { pageSteps += Math.round(seconds / step) },
