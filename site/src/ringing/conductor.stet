@@ -80,6 +80,9 @@ fn search(settled: [Order], plot: Plot, edit rng: Rng) -> Scene {
     1 <= kept.size <= frames_per_take and (kept.size == frames_per_take or kept.last() == home)
   }
 
+  // Every take but the last is reported as a dead end.
+  claim result.dead_ends.size == shoot_from_memory.calls.size - 1
+
   var dead_ends = List<DeadEnd>()
   var remembered: List<Order> = copy settled[max(settled.size - frames_on_the_bench, 0)..]
   for attempt in 0..=hasty_takes {

@@ -3,7 +3,7 @@
 import ../ringing/conductor { Conductor, DeadEnd, Scene, hasty_takes }
 import ../ringing/order { Bell, Order }
 import ../ringing/takes { frames_per_take }
-import ./tempo { frame_tick, frame_start, ticks_per_beat, time_follows_ticks, time_of }
+import ./tempo { frame_start, frame_tick, ticks_per_beat, time_follows_ticks, time_of }
 
 // How many ticks it takes to splice a good take on, and the most that a doomed one is dwelt on.
 const splice_ticks = 3 * ticks_per_beat / 2
@@ -108,7 +108,8 @@ fn Film.add_scene(edit self) {
   proved require not @conductor.touch.is_home()
   claim old @frames().size < @frames().size <= 721
 
-  // The conductor composes one scene, and all its takes go in the film.
+  // The conductor composes one scene, and all its takes go in the film after those that are there.
+  claim old @shots.size < @shots.size and @shots[..old @shots.size] == old @shots
   claim Conductor.compose_scene.calls.size == 1
   claim last Conductor.compose_scene returned scene
     and shows_every_take(@shots[old @shots.size..], scene)
@@ -245,6 +246,15 @@ pub proof fn takes_are_timely(film: Film, at: Int) {
   spec shot = film.shots[at]
   claim 0.0 < shot.start() < shot.verdict() < shot.end() <= frame_start(shot.first)
   claim if shot.villain is some(frame) { tempo.strike_time(frame, 5, false) < shot.start() }
+
+  // The film's own claims say all this in ticks.
+  spec verdict_tick = shot.start_tick + ticks_per_beat * shot.orders.size
+  prove plays_out(shot) and is_truthful(shot, film.frames())
+  prove scene_start(1) <= shot.start_tick < verdict_tick < shot.end_tick <= frame_tick(shot.first)
+  time_follows_ticks(scene_start(1), shot.start_tick)
+  time_follows_ticks(shot.start_tick, verdict_tick)
+  time_follows_ticks(verdict_tick, shot.end_tick)
+  time_follows_ticks(shot.end_tick, frame_tick(shot.first))
 }
 
 proof fn shots_never_overlap(film: Film, earlier: Int, later: Int) {
