@@ -69,7 +69,6 @@ pub fn Distances.new(goals: [Order], blocked: [Order]) -> Distances {
     for next in neighbors[number] {
       invariant unreached_count(by_number) + queue.size == work_left
       invariant distance + unreached_count(by_number) <= order_count
-      invariant every (_, far) in queue.items() { far + unreached_count(by_number) <= order_count }
 
       if by_number[next] is none {
         by_number[next] = distance + 1

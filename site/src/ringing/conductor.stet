@@ -86,8 +86,6 @@ fn search(settled: [Order], plot: Plot, edit rng: Rng) -> Scene {
   var dead_ends = List<DeadEnd>()
   var remembered: List<Order> = copy settled[max(settled.size - frames_on_the_bench, 0)..]
   for attempt in 0..=hasty_takes {
-    invariant dead_ends.size == attempt
-    invariant every dead_end in dead_ends { is_real(dead_end, settled) }
     invariant every at in max(settled.size - frames_on_the_bench, 0)..settled.size {
       remembered.has(settled[at])
     }

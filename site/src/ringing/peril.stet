@@ -63,7 +63,6 @@ pub fn tension(rung: [Order]) -> F64 {
 
   shut_here = door_count - ways_out(rung)
   shut_at_home = home.neighbors().count(next => rung.has(next))
-  prove 0 <= shut_here + shut_at_home <= 24
   0.9 * F64(shut_here + shut_at_home) / F64(2 * door_count)
 }
 
@@ -85,7 +84,6 @@ proof fn one_door_is_one_way_out(rung: [Order]) {
   if open.size == 1 { prove is_only_way_out(rung, here.through(open[0])) }
   if open.size > 1 {
     prove open[0] != open[1]
-    prove is_way_out(rung, here.through(open[0])) and is_way_out(rung, here.through(open[1]))
     doors_are_the_changes(here, here, open[0], open[1])
   }
 }

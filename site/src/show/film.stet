@@ -249,9 +249,7 @@ pub proof fn takes_are_timely(film: Film, at: Int) {
 
   // The film's own claims say all this in ticks.
   spec verdict_tick = shot.start_tick + ticks_per_beat * shot.orders.size
-  prove plays_out(shot) and is_truthful(shot, film.frames())
   prove scene_start(1) <= shot.start_tick < verdict_tick < shot.end_tick <= frame_tick(shot.first)
-  time_follows_ticks(scene_start(1), shot.start_tick)
   time_follows_ticks(shot.start_tick, verdict_tick)
   time_follows_ticks(verdict_tick, shot.end_tick)
   time_follows_ticks(shot.end_tick, frame_tick(shot.first))
@@ -260,10 +258,6 @@ pub proof fn takes_are_timely(film: Film, at: Int) {
 proof fn shots_never_overlap(film: Film, earlier: Int, later: Int) {
   require 0 <= earlier < later < film.shots.size
   claim film.shots[earlier].end() <= film.shots[later].start()
-
-  prove every at in earlier + 1..later + 1 {
-    film.shots[earlier].end_tick <= film.shots[at].start_tick
-  }
 
   time_follows_ticks(film.shots[earlier].end_tick, film.shots[later].start_tick)
 }

@@ -52,7 +52,7 @@ pub proof fn bells_strike_in_their_frame(frame: Int, place: Int, is_closing: Boo
   claim if strike_time(frame, place, is_closing) <= time { frame <= frame_at(time) }
   claim if time <= strike_time(frame, place, false) { frame_at(time) <= frame }
 
-  prove frame_start(frame) <= strike_time(frame, place, is_closing) by { cases place }
+  prove frame_start(frame) <= strike_time(frame, place, is_closing)
 
   if frame_at(time) < frame {
     time_follows_ticks(frame_tick(frame_at(time) + 1), frame_tick(frame))
