@@ -35,36 +35,58 @@ changes lead to orders that have been rung. Nearly every film has that moment, b
 
 ## The rules, and how they're checked
 
-**Proved,** for every piece:
+**Proved of every piece:**
 
 - Every order has each bell once, and no bell moves more than one place between orders.
 - The piece opens with the plain scale. Only that order ever returns, and its return ends the piece.
 - Each scene adds at least one order and alters none before it, and the piece is home within 720
-  changes. That holds whatever the search proposes.
-- Each dead end that the conductor reports goes on from the piece by legal changes, and ends by
-  repeating the frame that it names.
-- The twelve doors are exactly the legal changes, and one counts as open just when its order is
+  changes. That holds whatever the search proposes. Composing a scene never hangs or panics.
+- Each dead end goes on from the piece by legal changes, and ends by repeating the frame that it
+  names. That frame is part of the piece, and its last bell is due before the take begins.
+- The twelve doors are exactly the legal changes, and one counts as a way out just when its order is
   unused or is home.
+- The card only says "Only one way out!" when just one order could come next, and says it on each
+  frame where that has become so. The tension is at its height just while there's one way out.
 
-These proofs are about calls that return. That the search never panics or hangs is only tested.
+**Proved of every film's timetable:**
+
+- Composing up to a moment provides every frame that's due by then, and each is on the strip in time.
+- Each tower bell is due between 0.28 and 0.6 seconds after the one before. The score for a stretch of
+  the film has every one that's due in it, at its own time and pitch.
+- Each dead end and each kept take has the bench to itself, in order, and is over before the frames
+  that it tried for are due. A kept take is just what's rung, and if a scene has to use the reserve,
+  that's marked, so that the caption can say so.
+
+**Where the proofs stop.** They end at the film, the score and the choice of card. They say nothing of
+the projector's clock, the drawings or the speaker, or of how long composing takes. Those about the
+score's bells and the card's cue cover a film's first hour, and none lasts 23 minutes. Apart from
+composing, they're about calls that return.
 
 **Only tested:**
 
-- The ringing never stalls. Each frame is ready before it's due, and no more than a beat is missed
-  between bells, even in a hidden tab.
-- The notes that are cued, the frames, the zigzags and the figures all match the piece.
-- Every take is shown, each villain has already been heard, and the kept take is what's rung.
-- The card gasps just when the ways out fall to one, and the tremolo is tightest then.
-- The instruments' tuning, the films' lengths, the controls, and the layout on three screens.
+- The search always finds a take to keep, so none is given up and the reserve is never needed. That's
+  tried on generated prints of all three lengths, as is choosing a plot without a panic.
+- The projector cues each note once and in time, through pauses, and to the end of a 12-minute film.
+- The frames, takes, villains, cards, zigzags and figures that are drawn match the film.
+- The handbells, the fire and the tremolo follow the takes and the tension.
+- The sound itself. The scripts in site/test record the built page through Chromium's Web Audio, and
+  pick the bells out of the samples. They hear a whole short film, a pause, a new film, the volume, a
+  followed bell, a hidden tab, a device that sleeps, and a sound card that's late or interrupted. The
+  sound is rendered offline on a clock of their own, so no test hears a real sound card.
+- The instruments' tuning, the films' lengths, the controls, and the layout on three screens. The
+  lengths are rough: a rare 12-minute print gets home in nine.
 
-No test listens to the browser's real output.
+To check it all, run these. The scripts need `chromium` on the PATH.
+
+    stet prove --thorough
+    stet test --thorough --scripts
 
 ## The code
 
 | In site/src | |
 |-|-|
-| ringing/ | The rules and the search, with all the claims. Start with touch.stet |
-| show/ | When each bell, take and title card comes |
+| ringing/ | The rules and the search. Start with touch.stet |
+| show/ | When each bell, take and title card comes. Its claims start in film.stet |
 | sound/ | The instruments, the score, and the speaker that plays it |
 | picture/ | The drawings |
 | projector.stet | The page's state and its clock |
