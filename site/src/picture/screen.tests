@@ -38,3 +38,11 @@ test "on any screen, the bench, the gate and the ringers' buttons are where they
     expect button.x < face.x and face.x + face.width < button.x + button.width
   }
 }
+
+test "on a phone whose desk is below the fold, rolling the film leaves the ringers in sight" {
+  set_time_limit(120s)
+  tab = open_tab("/?print=1")
+  tab.resize(390, 664)
+  tab.click("Roll the film")
+  expect tab.bounding_box(css("#ringer-1 .face")).y >= 0.0
+}
