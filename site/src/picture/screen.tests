@@ -46,3 +46,19 @@ test "on a phone whose desk is below the fold, rolling the film leaves the ringe
   tab.click("Roll the film")
   expect tab.bounding_box(css("#ringer-1 .face")).y >= 0.0
 }
+
+test "in any window, rolling the film shows as much of it as fits" {
+  set_time_limit(120s)
+  tab = open_tab("/?print=1")
+  width = each(300, 390, 667, 844, 1400)
+  for height in 300..1000 by 70 {
+    tab.resize(width, height)
+    tab.click("Roll the film")
+
+    screen = tab.bounding_box(css(".screen"))
+    in_sight = min(screen.y + screen.height, F64(height)) - max(screen.y, 0.0)
+    expect in_sight.is_near(min(screen.height, F64(height)), 1.0)
+    expect tab.is_focused("Pause")
+    tab.click("New film")
+  }
+}
