@@ -20,12 +20,19 @@ import ./zigzag { Reel }
 fn roll() {
   projector.play_or_pause()
   Window.focus("play")
+
+  // In a small window, the browser scrolls away from the film to show what has the focus.
+  Window.scroll_into_view("screen")
 }
 
 pub view Screen() {
   live view_box = "0 0 {layout.current.width} {layout.current.height}"
 
-  <div class="screen" style.--belfry-height="{100.0 * belfry_height / layout.current.height}%">
+  <div
+    id="screen"
+    class="screen"
+    style.--belfry-height="{100.0 * belfry_height / layout.current.height}%"
+  >
     // The set has a layer to itself, so that it isn't painted again whenever something moves.
     <svg viewBox={@view_box} aria-hidden="true"><Scenery/></svg>
     <div class="gloom" style.opacity={projector.tension}></div>
