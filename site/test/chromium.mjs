@@ -57,11 +57,13 @@ export async function launch(siteFolder) {
 
   return {
     // Opens a tab in which `preamble` runs before the page does, and works out `expression` there.
-    async evaluate(address, preamble, expression) {
+    async evaluate(address, preamble, expression, [width, height] = [800, 600]) {
       const url = `http://127.0.0.1:${server.address().port}${address}`
       const { targetId } = await send("Target.createTarget", { url: "about:blank" })
       const { sessionId: tab } = await send("Target.attachToTarget", { targetId, flatten: true })
       await send("Page.enable", {}, tab)
+      const device = { width, height, deviceScaleFactor: 1, mobile: false }
+      await send("Emulation.setDeviceMetricsOverride", device, tab)
       await send("Page.addScriptToEvaluateOnNewDocument", { source: preamble }, tab)
       await send("Page.navigate", { url }, tab, { until: "Page.loadEventFired" })
       const options = { expression, awaitPromise: true, returnByValue: true }

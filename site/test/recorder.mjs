@@ -1,10 +1,11 @@
-// Records what the built page sends to the loudspeakers, for the scripts here to listen to.
+// Plays the built page, for the scripts here to listen to or watch.
 import assert from "node:assert/strict"
 import { readFile } from "node:fs/promises"
 import { after } from "node:test"
 import { launch } from "./chromium.mjs"
 
 const preamble = await readFile(new URL("studio.js", import.meta.url), "utf8")
+const eye = await readFile(new URL("eye.js", import.meta.url), "utf8")
 const browser = await launch(process.env.SITE)
 after(() => browser.close())
 
@@ -18,6 +19,12 @@ export async function record(seconds, steps = () => {}, setUp = () => {}) {
     })`)
   const decode = track => new Float32Array(new Uint8Array(Buffer.from(track, "base64")).buffer)
   return { tape: tracks.map(decode), seen }
+}
+
+// Rolls a film without its sound, and returns what `steps` saw. They have `studio` and `eye`.
+export function watch(address, windowSize, steps) {
+  const silent = [preamble, eye, "delete window.AudioContext"].join("\n")
+  return browser.evaluate(address, silent, `studio.click("Roll the film").then(${steps})`, windowSize)
 }
 
 // When the nth bell is due: six to an order, with a beat of rest after every second order.
