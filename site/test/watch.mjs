@@ -11,3 +11,31 @@ test("a villain who comes during a gasp isn't hidden by its card", async () => {
   })
   assert.deepEqual(seen, ["“Only one way out!”", "213654"])
 })
+
+for (const windowSize of [[1280, 800], [390, 800]]) {
+  test(`every villain and card of a film can be read, at ${windowSize.join(" by ")}`, async () => {
+    const pictures = await watch("/?print=2&length=feature", windowSize, async () => {
+      const text = selector => document.querySelector(selector)?.textContent ?? ""
+      const seen = []
+      while (text(".the-end") === "") {
+        await studio.wait(0.25)
+        seen.push({
+          caption: text("#caption"),
+          villain: eye.read(".villain .bell"),
+          card: { words: text(".title-card p"), read: eye.read(".title-card p") },
+        })
+      }
+      return seen
+    })
+
+    for (const { card } of pictures) assert.equal(card.read, card.words)
+
+    // A villain takes two pictures to rise, and one or two to sink.
+    const villains = pictures.filter(picture => picture.villain !== "")
+    for (const [caption, visit] of Map.groupBy(villains, picture => picture.caption)) {
+      for (const { villain } of visit.slice(2, -2)) assert.equal(villain, caption.match(/\d{6}/)[0])
+    }
+
+    assert.ok(villains.some(picture => picture.card.words !== ""), "no card came with a villain")
+  })
+}
