@@ -23,6 +23,11 @@ p { margin: 0; font-style: italic; line-height: 1.2; text-shadow: 0 0 0.4em #fff
 
 @keyframes fade-in { from { opacity: 0 } }
 
+/* This leaves room for a villain beside the words. */
+@media (orientation: landscape) {
+  .gasp { max-width: 46cqw }
+}
+
 @media (orientation: portrait) {
   .cards { font-size: 2.7cqw }
 }

@@ -9,7 +9,8 @@
 }
 
 svg { display: block; width: 100%; height: auto; text-anchor: middle; stroke-linejoin: round; will-change: opacity }
-.action { position: absolute; inset: 0 }
+.action, .foreground { position: absolute; inset: 0 }
+.foreground { pointer-events: none }
 
 /* The dark closes in on the ringers as the tension mounts. */
 .gloom {

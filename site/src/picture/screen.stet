@@ -51,11 +51,12 @@ pub view Screen() {
       <Strip/>
       <Bench/>
       <Caption/>
-      <Villain/>
       <Wear/>
     </svg>
     <NamePlates/>
     <Cards/>
+    // A villain may come during a gasp, so he's in front of the cards.
+    <svg class="foreground" viewBox={@view_box} aria-hidden="true"><Villain/></svg>
     if projector.phase is :waiting | :over { <Playbill on.roll={roll()}/> }
   </div>
 }
