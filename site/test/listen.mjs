@@ -62,6 +62,16 @@ test("bells are sent early to headphones that lag", async () => {
   assertRung(strikes(tape), "123456", count => due(count) - 0.25)
 })
 
+test("with headphones that lag, a pause doesn't ring a bell twice", async () => {
+  const { tape } = await record(6.1, async () => {
+    await studio.wait(3.7)
+    await studio.click("Pause")
+    await studio.wait(1.5)
+    await studio.click("Play")
+  }, () => (studio.latency = 0.25))
+  assertRung(strikes(tape), "123456", count => due(count) - 0.25 + (count < 3 ? 0 : 1.5))
+})
+
 test("the bells keep time in a hidden tab", async () => {
   const { tape } = await record(10.5, () => studio.hide())
   assertRung(strikes(tape), "123456 124356 124536 125436")
