@@ -11,7 +11,8 @@ pub data Silence {}
 pub Silence is Speaker {
   fn wake(self) {}
   fn cue(self, _notes: [Note], _now: F64) {}
-  fn cancel(self, _from: F64) {}
+  fn latency(self) -> F64 { 0.0 }
+  fn cancel(self, from: F64) -> F64? { from }
   fn set_mix(self, _volume: F64, _forward: Bell?) {}
 }
 

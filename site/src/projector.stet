@@ -6,8 +6,8 @@ import ./show/film { Film, Shot }
 import ./sound/score
 import ./sound/speaker { Speaker }
 
-// The film is composed and its notes are cued this far ahead. A hidden tab's timers may only fire
-// once a second.
+// The film is composed and its notes are cued this long before they have to be sent. A hidden tab's
+// timers may only fire once a second.
 const lookahead = 1.5
 
 // Each print number is the seed of a different piece.
@@ -86,7 +86,7 @@ pub fn play_or_pause() {
     :rolling => return pause()
     :waiting => thread()
     :over => change_film()
-    :paused => {}
+    :paused => take_a_run_up()
   }
 
   Speaker.wake()
@@ -95,11 +95,13 @@ pub fn play_or_pause() {
   @phase = :rolling
 }
 
+// If slower headphones were put on during the pause, the next note needs longer to reach them.
+fn take_a_run_up() { @time = (@ready_until - Speaker.latency()).clamp(0.0, @time) }
+
 fn pause() {
   if @phase != :rolling { return }
   catch_up()
-  Speaker.cancel(@time)
-  @ready_until = @time
+  @ready_until = Speaker.cancel(@time) else @ready_until
   @phase = :paused
 }
 
@@ -128,7 +130,7 @@ task work_ahead {
 
   while not @film.is_over(@time) {
     catch_up()
-    horizon = @time + lookahead
+    horizon = max(@time + Speaker.latency() + lookahead, @ready_until)
     if @film.is_scene_due(horizon) { @film.compose_until(horizon) }
     Speaker.cue(score.notes_between(@film, @ready_until, horizon), @time)
     @ready_until = horizon

@@ -4,6 +4,9 @@ import ../ringing/order { Bell, all_bells }
 import ./score { Note }
 import ./tones { Instrument }
 
+// A note that isn't due yet is still sent if it would reach the ear this late.
+const grace = 0.1
+
 pub port Speaker {
   // A browser only allows sound if this is called during a click or a key press.
   wake()
@@ -11,8 +14,13 @@ pub port Speaker {
   // Lines up notes that are still to come. `now` is the film's time.
   cue(notes: [Note], now: F64)
 
-  // Calls off the notes from the film's time `from`, and lets the others ring out.
-  cancel(from: F64)
+  // How long a sound takes to reach the ear, which matters with wireless headphones. Each note is
+  // sent that much before it's due.
+  latency() -> F64
+
+  // Calls off the notes from the film's time `from`, apart from any that have been sent, and lets
+  // the others ring out. Returns the time of the first that it called off.
+  cancel(from: F64) -> F64?
 
   // `volume` is from 0 to 1.
   set_mix(volume: F64, forward: Bell?)
@@ -44,7 +52,8 @@ pub data WebAudio {}
 pub WebAudio is Speaker {
   fn wake(self) { switch_on() }
   fn cue(self, notes: [Note], now: F64) { cue_notes(notes, now) }
-  fn cancel(self, from: F64) { cancel_notes(from) }
+  fn latency(self) -> F64 { output_latency() }
+  fn cancel(self, from: F64) -> F64? { cancel_notes(from) }
   fn set_mix(self, volume: F64, forward: Bell?) { move_faders(volume, forward) }
 }
 
@@ -105,13 +114,15 @@ fn record(tracks: [List<F32>]) -> AudioBuffer {
 fn cue_notes(notes: [Note], now: F64) {
   desk = @mixer else return
   is_running = desk.context.state == :running
-  measured = desk.context.current_time - now - latency(desk.context)
+  measured = desk.context.current_time - now - output_latency()
+
+  // Once the two clocks have parted, the notes that are cued would come at the wrong time.
   if not is_running or (@clock_offset is some(last) and has_jumped(last, measured)) {
     take_back(desk.context.current_time)
   }
 
   @backlog.extend(notes)
-  @backlog.retain(note => note.at >= now)
+  @backlog.retain(note => note.at >= now + max(output_latency() - grace, 0.0))
   if not is_running { return }
 
   offset = follow_clock(@clock_offset, measured)
@@ -124,8 +135,7 @@ fn cue_notes(notes: [Note], now: F64) {
   }
 }
 
-// Once the two clocks have parted, the notes that the card hasn't begun would come at the wrong
-// time.
+// Returns the notes that the card hasn't begun to the backlog.
 fn take_back(card_time: F64) {
   for waiting in replace(edit @cued, []) {
     if waiting.when >= card_time {
@@ -137,9 +147,9 @@ fn take_back(card_time: F64) {
   @clock_offset = none
 }
 
-// How long a sound takes to reach the ear, which matters with wireless headphones.
-fn latency(context: AudioContext) -> F64 {
-  if context.supports("outputLatency") { context.output_latency } else { 0.0 }
+fn output_latency() -> F64 {
+  desk = @mixer else return 0.0
+  if desk.context.supports("outputLatency") { desk.context.output_latency } else { 0.0 }
 }
 
 // The sound card's clock moves in steps, and following each would make the striking uneven. So
@@ -170,15 +180,13 @@ fn Mixer.play(self, note: Note, when: F64) -> AudioBufferSourceNode {
   source
 }
 
-fn cancel_notes(from: F64) {
-  for waiting in @cued {
-    if waiting.note.at >= from { waiting.source.stop() }
-  }
+fn cancel_notes(from: F64) -> F64? {
+  desk = try @mixer
+  @cued.retain(waiting => waiting.note.at >= from)
+  take_back(desk.context.current_time)
 
   // Even a note from before `from` has to go, since the next film's time starts again from 0.
-  @backlog = []
-  @cued = []
-  @clock_offset = none
+  replace(edit @backlog, []).map(note => note.at).filter(at => at >= from).min()
 }
 
 fn move_faders(volume: F64, forward: Bell?) {
