@@ -107,3 +107,11 @@ test "nothing breaks under random clicks and keys" {
   set_time_limit(120s)
   start_film().run_random_steps(40)
 }
+
+test "holding P a little too long still pauses the film" {
+  tab = start_film()
+  tab.key_down("p")
+  tab.key_repeat("p")
+  tab.key_up("p")
+  expect text_of(tab, "#play") == "Play"
+}
