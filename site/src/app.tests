@@ -115,3 +115,17 @@ test "holding P a little too long still pauses the film" {
   tab.key_up("p")
   expect text_of(tab, "#play") == "Play"
 }
+
+test "every shortcut acts once, however long its key is held" {
+  set_time_limit(120s)
+  key = each(commands).keys
+  tab = start_film()
+  before = tab.screen()
+  tab.key_down(key)
+  after = tab.screen()
+  expect after != before
+  for _ in 0..3 {
+    tab.key_repeat(key)
+    expect tab.screen() == after
+  }
+}
