@@ -24,6 +24,9 @@ const commands = all_bells.map(bell => Command {
 var listener = shortcuts.Listener()
 
 fn press(event: KeyEvent) {
+  // Every shortcut is a toggle, so a held key would flip it back and forth.
+  if event.repeat { return }
+
   match @listener.press(event, commands) {
     some(:play_or_pause) => projector.play_or_pause()
     some(:follow(bell)) => projector.toggle_following(bell)
