@@ -29,3 +29,13 @@ test "the bells are cornered at one way out, and not at two or none" {
   rung = [home] + here.neighbors()[ways..] + [here]
   expect ways_out(rung) == ways and is_cornered(rung) == (ways == 1)
 }
+
+fn fewest_ways_out(piece: [Order]) -> Int? {
+  List.filled_by(piece.size - 1, at => ways_out(piece[..at + 1])).min()
+}
+
+test "a piece that comes to its passage with a side door still open is cornered all the same" {
+  set_time_limit(120s)
+  (seed, planned_length) = each((896, 60), (5203, 160), (11753, 360))
+  expect fewest_ways_out(compose(seed, planned_length)) == 1
+}
