@@ -39,3 +39,11 @@ test "a piece that comes to its passage with a side door still open is cornered 
   (seed, planned_length) = each((896, 60), (5203, 160), (11753, 360))
   expect fewest_ways_out(compose(seed, planned_length)) == 1
 }
+
+// The shorter the plan, the more side doors are left open, which is rare at the page's lengths.
+type ShortPlan = Int where 0 <= it <= 60
+
+test "every piece comes down to one way out" (seed: Int, planned_length: ShortPlan) {
+  set_time_limit(120s)
+  expect fewest_ways_out(compose(seed, planned_length)) == 1
+}
