@@ -1,11 +1,13 @@
-// The plot is the conductor's taste. It decides how good the story is, and no rule depends on it.
+// The plot is the conductor's taste. It decides how good the story is, and can't break the oath.
 //
 // Left to chance, a short piece would never run out of anything, since there are 720 orders. So the
 // conductor saves one narrow passage home for last, and spends the piece among the orders around
-// it. By the time that he takes the passage, its side doors have really been used up.
+// it. By the time that he takes the passage, its side doors have really been used up. If he has
+// missed some, he looks for another tight corner before he goes home.
 import random { Rng }
 import ./atlas { Distances }
 import ./order { Order, door_count, home }
+import ./peril
 
 const passage_length = 3
 
@@ -16,6 +18,9 @@ const dash_length = 3
 
 // How far past the planned length the conductor will go to use up the last side doors.
 const overtime = 12
+
+// How many changes ahead he looks for a tight corner, if he has yet to meet one at the mouth.
+const longest_dive = 4
 
 const last_resort = nearness(2 * atlas.order_count)
 
@@ -75,7 +80,10 @@ pub fn Plot.appeals(self, film: [Order]) -> List<F64?> {
   doors = film[film.size - 1].neighbors()
   if film.has(@mouth) {
     to_home = Distances([home], film[1..])
-    return doors.map(door => nearness(try to_home.from(door)))
+    may_go_home = was_cornered(film)
+    return doors.map(door => {
+      nearness(try to_home.from(door)) + if may_go_home { 0.0 } else { thrill(film, door) }
+    })
   }
 
   closed = film + @passage
@@ -93,6 +101,36 @@ pub fn Plot.appeals(self, film: [Order]) -> List<F64?> {
     fondness = if @favorites.has(door) { 0.3 } else { 0.0 }
     nearness(goals.from(door) else atlas.order_count) + fondness + @urgency(door, closed)
   })
+}
+
+fn was_cornered(film: [Order]) -> Bool {
+  for last in 0..film.size {
+    if peril.is_cornered(film[..last + 1]) { return true }
+  }
+
+  false
+}
+
+// The sooner a door leads to a narrow escape, the better. If none is in sight, he keeps away from
+// home, and saves the doors to it.
+fn thrill(film: [Order], door: Order) -> F64 {
+  if door == home { return 3.0 * last_resort }
+  if film.has(door) { return 0.0 }
+  if changes_to_a_corner(film, door) is some(changes) { return nearness(changes) }
+  if door.leads_to(home) { 2.0 * last_resort } else { last_resort }
+}
+
+// Goes through `door`, and then always into the order with the fewest exits, until the bells are
+// cornered. It's none if that doesn't happen soon, or leaves them no way home.
+fn changes_to_a_corner(film: [Order], door: Order) -> Int? {
+  var dive: List<Order> = copy film, here = door
+  for changes in 0..longest_dive {
+    dive.push(here)
+    if peril.is_cornered(dive) { return atlas.way_home(dive).map(_ => changes) }
+    here = try here.neighbors().filter(next => not dive.has(next)).min_by(next => exits(next, dive))
+  }
+
+  none
 }
 
 fn exits(order: Order, closed: [Order]) -> Int {
