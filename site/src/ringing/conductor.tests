@@ -9,6 +9,11 @@ test "a piece keeps the rules, and is about as long as was planned" {
   expect planned_length * 9 / 10 <= piece.size <= planned_length + 20
 }
 
+test "a long piece isn't cut short when the far side of the map has been used up" {
+  set_time_limit(120s)
+  expect compose(each(16957, 150), 360).size >= 360 * 9 / 10
+}
+
 test "a piece gets home even if more orders were planned than there are" {
   set_time_limit(120s)
   expect_true_piece(compose(1, each(0, 1000)).map(order => order.digits()))
