@@ -85,6 +85,27 @@ spec fn unreached_count(by_number: [Int?]) -> Int { by_number.count(distance => 
 // This is none if the order is cut off from every goal.
 pub fn Distances.from(self, order: Order) -> Int? { @by_number[number_of(order)] }
 
+// The distances to whichever of `goals` has the most unblocked orders in its reach.
+pub fn roomiest(goals: [Order], blocked: [Order]) -> Distances {
+  is_blocked = flags_of(blocked)
+  var best = Distances([], []), most_room = 0
+  for goal in goals {
+    if is_blocked[number_of(goal)] or best.from(goal) is not none { continue }
+    distances = Distances([goal], blocked)
+    var room = 0
+    for number, distance in distances.by_number {
+      if distance is not none and not is_blocked[number] { room += 1 }
+    }
+
+    if room > most_room {
+      best = distances
+      most_room = room
+    }
+  }
+
+  best
+}
+
 // The shortest way home from the end of `film` that repeats nothing, or none if it's cut off.
 pub fn way_home(film: [Order]) -> List<Order>? {
   route(try film.last(), home, film.filter(order => order != home))

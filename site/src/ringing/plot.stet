@@ -89,7 +89,8 @@ pub fn Plot.appeals(self, film: [Order]) -> List<F64?> {
   closed = film + @passage
   to_mouth = Distances([@mouth], closed)
   saved = @lane + [@mouth]
-  to_open_country = Distances(atlas.farthest.neighbors(), closed + saved)
+  onward = doors.filter(door => to_mouth.from(door) is not none)
+  to_open_country = atlas.roomiest(onward, closed + saved)
   lure = @lure(film, closed + saved)
   doors.map(door => {
     if @passage.has(door) { return none }
