@@ -40,6 +40,10 @@ pub spec fn is_real(dead_end: DeadEnd, settled: [Order]) -> Bool {
     and (every at in settled.size..reel.size { is_change(reel[at - 1], reel[at]) })
     and reel[dead_end.villain] == reel[reel.size - 1]
     and reel[dead_end.villain] != home
+    // It's cut at its first repeat, so it hasn't passed through home either.
+    and every later in settled.size..reel.size - 1 {
+      every earlier in 0..later { reel[earlier] != reel[later] }
+    }
 }
 
 // Settles the next four orders, or those up to home, and returns the takes that were shot for them.
