@@ -55,9 +55,17 @@ spec fn is_strike(note: Note, film: Film, frame: Int, place: Int) -> Bool {
     and note.pitch == pitch_of(film.frames()[frame].bells[place])
 }
 
+// A tower bell that the piece doesn't call for.
+spec fn is_stray(note: Note, film: Film) -> Bool {
+  note.instrument == :tower_bell and every frame in 0..film.frames().size {
+    every place in 0..6 { not is_strike(note, film, frame, place) }
+  }
+}
+
 // The notes from `from`, up to but not including `to`. The film has to be composed that far.
 pub fn notes_between(film: Film, from: F64, to: F64) -> List<Note> {
   claim every note in result { from <= note.at < to }
+  claim every note in result { not is_stray(note, film) }
 
   // No tower bell that's due is left out.
   claim every frame in 0..film.frames().size {
@@ -79,6 +87,7 @@ pub fn notes_between(film: Film, from: F64, to: F64) -> List<Note> {
 }
 
 fn ringing(film: Film, first: Int, last: Int) -> List<Note> {
+  claim every note in result { not is_stray(note, film) }
   claim every frame in first..last + 1 {
     every place in 0..6 {
       any note in result { is_strike(note, film, frame, place) }
@@ -95,6 +104,8 @@ fn ringing(film: Film, first: Int, last: Int) -> List<Note> {
 }
 
 fn conducting(film: Film, from: F64, to: F64) -> List<Note> {
+  claim every note in result { note.instrument != :tower_bell }
+
   var notes = List<Note>()
   for shot in film.shots {
     if shot.start() < to and from < shot.end() { notes.append(handbells(shot) + doom(shot)) }
@@ -115,6 +126,8 @@ fn tower_bells(film: Film, frame: Int) -> List<Note> {
 
 // The conductor gets through a whole order in the time of one tower bell.
 fn handbells(shot: Shot) -> List<Note> {
+  claim every note in result { note.instrument == :handbell }
+
   var notes = List<Note>()
   for frame, order in shot.orders {
     for place, bell in order.bells {
@@ -176,6 +189,8 @@ fn tremolo(frame: Int, tension: F64) -> List<Note> {
 // The closing scale is heard by itself. On its last bell the piano lands on the home chord at last,
 // runs up the keyboard, and signs off under the final card.
 fn fanfare(start: F64) -> List<Note> {
+  claim every note in result { note.instrument != :tower_bell }
+
   rolled_chord([27, 39, 46, 55], start, 0.16)
     + rolled_chord([51, 55, 58, 63, 67, 70, 75, 79, 82, 87], start + 0.7, 0.11, step: 0.11)
     + rolled_chord([39, 51, 58, 63, 67, 75], start + 2.6, 0.13)
