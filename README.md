@@ -9,6 +9,18 @@ It's written in Stet, whose pages are experimental. It has only been tried in Ch
     stet run --watch    # serves it at http://127.0.0.1:8080
     stet release        # writes the site to site/dist
 
+## Questions for the owner
+
+- **Is the search real enough?** Each dead end is a take that the conductor made and had to throw
+  away. But he's made forgetful on purpose, while the same search sees every old frame in order to
+  keep a way home. One that never forgot would only meet a villain when it was walled in.
+- **Must every film gasp, and keep to its length?** Both are sought, and neither is guaranteed. All of
+  170,000 prints gasped. About one 12-minute print in 8,000 is over a tenth short, and the worst found
+  lasts nine minutes (No. 12623). The longest 2-minute one lasts 2:31 (No. 42869), which is a second
+  more than the test of lengths allows. To be sure, he'd have to plan a whole piece before it began.
+- **Should the film wait for its sound?** If the sound card is interrupted, or the device sleeps, the
+  bells that it missed are left out. The film could pause itself, or go back to the last bell heard.
+
 ## Watching it
 
 Choose a length, turn your sound on, and press **Roll the film**.
@@ -31,7 +43,8 @@ in reserve, and is only replaced by another that keeps the rules.
 There are 720 orders, so a short piece would never run low by chance. The conductor therefore picks
 his last three changes at the start, and spends the piece using up the orders around them. The
 trouble is sought, but it's real: "Only one way out!" means that eleven of the twelve possible
-changes lead to orders that have been rung. Nearly every film has that moment, but it isn't promised.
+changes lead to orders that have been rung. If that hasn't happened by the end, he looks for another
+tight corner before he goes home.
 
 ## The rules, and how they're checked
 
@@ -41,8 +54,8 @@ changes lead to orders that have been rung. Nearly every film has that moment, b
 - The piece opens with the plain scale. Only that order ever returns, and its return ends the piece.
 - Each scene adds at least one order and alters none before it, and the piece is home within 720
   changes. That holds whatever the search proposes. Composing a scene never hangs or panics.
-- Each dead end goes on from the piece by legal changes, and ends by repeating the frame that it
-  names. That frame is part of the piece, and its last bell is due before the take begins.
+- Each dead end goes on from the piece by legal changes, and ends at its first repeat, which is of
+  the frame that it names. That's part of the piece, and its last bell is due before the take begins.
 - The twelve doors are exactly the legal changes, and one counts as a way out just when its order is
   unused or is home.
 - The card only says "Only one way out!" when just one order could come next, and says it on each
@@ -52,7 +65,7 @@ changes lead to orders that have been rung. Nearly every film has that moment, b
 
 - Composing up to a moment provides every frame that's due by then, and each is on the strip in time.
 - Each tower bell is due between 0.28 and 0.6 seconds after the one before. The score for a stretch of
-  the film has every one that's due in it, at its own time and pitch.
+  the film has every one that's due in it, at its own time and pitch, and no other.
 - Each dead end and each kept take has the bench to itself, in order, and is over before the frames
   that it tried for are due. A kept take is just what's rung, and if a scene has to use the reserve,
   that's marked, so that the caption can say so.
@@ -60,21 +73,25 @@ changes lead to orders that have been rung. Nearly every film has that moment, b
 **Where the proofs stop.** They end at the film, the score and the choice of card. They say nothing of
 the projector's clock, the drawings or the speaker, or of how long composing takes. Those about the
 score's bells and the card's cue cover a film's first hour, and none lasts 23 minutes. Apart from
-composing, they're about calls that return.
+composing, they're about calls that return. They'd allow a piece of two changes with no villain or
+gasp, a tension that stayed at nothing until the last way out, and a score that had a bell twice.
 
 **Only tested:**
 
 - The search always finds a take to keep, so none is given up and the reserve is never needed. That's
   tried on generated prints of all three lengths, as is choosing a plot without a panic.
+- A piece comes down to one way out, and a short one meets villains and grows tense on the way.
 - The projector cues each note once and in time, through pauses, and to the end of a 12-minute film.
-- The frames, takes, villains, cards, zigzags and figures that are drawn match the film.
+- The frames, takes, villains, cards, zigzags and figures that are drawn match the film. A script
+  watches a whole film on both layouts, to see that no villain or card is covered up.
 - The handbells, the fire and the tremolo follow the takes and the tension.
 - The sound itself. The scripts in site/test record the built page through Chromium's Web Audio, and
   pick the bells out of the samples. They hear a whole short film, a pause, a new film, the volume, a
-  followed bell, a hidden tab, a device that sleeps, and a sound card that's late or interrupted. The
-  sound is rendered offline on a clock of their own, so no test hears a real sound card.
-- The instruments' tuning, the films' lengths, the controls, and the layout on three screens. The
-  lengths are rough: a rare 12-minute print gets home in nine.
+  followed bell, a hidden tab, a device that sleeps, a sound card that's late or interrupted, and
+  headphones that lag by up to two seconds. The sound is rendered offline on a clock of their own, so
+  no test hears a real sound card.
+- The instruments' tuning, the films' lengths, the controls, and the layout on three screens. A film
+  that's rolled is in sight, in fifty sizes of window.
 
 To check it all, run these. The scripts need `chromium` on the PATH.
 

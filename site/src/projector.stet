@@ -117,7 +117,8 @@ pub fn toggle_following(bell: Bell) {
 
 fn update_mix() { Speaker.set_mix(F64(@volume_percent) / 100.0, @followed) }
 
-// If the device has been asleep, the film goes on from where it was ready to, and skips nothing.
+// If the device has been asleep, the film goes on from where it was ready to. So it only skips the
+// notes that had been cued.
 fn catch_up() {
   now = Clock.monotonic()
   @time = min(@time + (now - @last_tick).float_seconds(), @ready_until)
