@@ -113,7 +113,7 @@ fn was_cornered(film: [Order]) -> Bool {
 }
 
 // The sooner a door leads to a narrow escape, the better. If none is in sight, he keeps away from
-// home, and saves the doors to it.
+// home, and saves the doors to it. An order that has been rung tempts him as much as ever.
 fn thrill(film: [Order], door: Order) -> F64 {
   if door == home { return 3.0 * last_resort }
   if film.has(door) { return 0.0 }
