@@ -9,18 +9,6 @@ It's written in Stet, whose pages are experimental. It has only been tried in Ch
     stet run --watch    # serves it at http://127.0.0.1:8080
     stet release        # writes the site to site/dist
 
-## Questions for the owner
-
-- **Is the search real enough?** Each dead end is a take that the conductor made and had to throw
-  away. But he's made forgetful on purpose, while the same search sees every old frame in order to
-  keep a way home. One that never forgot would only meet a villain when it was walled in.
-- **Must every film gasp, and keep to its length?** Both are sought, and neither is guaranteed. All of
-  170,000 prints gasped. About one 12-minute print in 8,000 is over a tenth short, and the worst found
-  lasts nine minutes (No. 12623). The longest 2-minute one lasts 2:31 (No. 42869), which is a second
-  more than the test of lengths allows. To be sure, he'd have to plan a whole piece before it began.
-- **Should the film wait for its sound?** If the sound card is interrupted, or the device sleeps, the
-  bells that it missed are left out. The film could pause itself, or go back to the last bell heard.
-
 ## Watching it
 
 Choose a length, turn your sound on, and press **Roll the film**.
@@ -32,6 +20,41 @@ Choose a length, turn your sound on, and press **Roll the film**.
   unused. As they go dark the piano tightens, and when one is left, a card gasps.
 - Click a ringer, or press 1 to 6, to bring that bell forward and trace its zigzag. P pauses.
 - The address names the film, as in `?print=1&length=short`, so it can be seen again.
+
+## Requests
+
+While a film is rolling or paused, type any order under the screen, or press Queens (135246), Kings
+(531246), Tittums (142536) or Back Rounds (654321). The conductor gives the first answer that fits:
+
+1. Refused, with a hint, if it isn't the six bells once each (ignoring spaces), or is the plain scale.
+2. Refused if another request is open. One is open from being accepted until its frame is in the gate.
+3. Refused if it has been rung or is being rung. He names the frame.
+4. Accepted if it's among the frames already composed. The piece stays as it was.
+5. Refused as too late if home is already composed.
+6. Refused as walled off if no way leads from the last composed frame, through it, and on to home.
+7. Accepted, even if it spoils his plot.
+
+A refusal changes nothing else, and an accepted request is always rung before home. What has been
+composed stays, and he makes straight for the order from there. He only goes round if a shortest way
+would leave no way home. Afterward he carries on to about the planned length, and still seeks his gasp.
+
+An open request is posted on the screen. When it's rung it gets a title card, unless the gasp needs
+that frame, and a mark on the strip and the overview. The End lists the requests.
+
+The address records each accepted request, so opening it, or **Watch again**, gives the same frames,
+takes and requests on any device. If your own request is accepted during a replay, the recorded ones
+that are still to be made are dropped. One that's garbled, or that he'd refuse, is ignored. A new
+film starts with none.
+
+## Limits
+
+- **The conductor is forgetful on purpose.** Each dead end is a take that he made and had to throw
+  away, but the same search sees every old frame in order to keep a way home.
+- **The gasp and the length are sought, and not promised.** All of 170,000 prints gasped. About one
+  12-minute print in 8,000 is over a tenth short, and the worst found lasts nine minutes (No. 12623).
+  The longest 2-minute one lasts 2:31 (No. 42869).
+- **The film doesn't wait for its sound.** If the sound card is interrupted, or the device sleeps, the
+  bells that it missed are left out.
 
 ## How it composes
 
