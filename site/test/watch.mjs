@@ -17,10 +17,12 @@ for (const windowSize of [[1280, 800], [390, 800]]) {
     const pictures = await watch("/?print=2&length=feature", windowSize, async () => {
       const text = selector => document.querySelector(selector)?.textContent ?? ""
       const seen = []
+      let verdict = ""
       while (text(".the-end") === "") {
         await studio.wait(0.25)
+        if (!text("#caption").includes("trying")) verdict = text("#caption")
         seen.push({
-          caption: text("#caption"),
+          verdict,
           villain: eye.read(".villain .bell"),
           card: { words: text(".title-card p"), read: eye.read(".title-card p") },
         })
@@ -32,8 +34,8 @@ for (const windowSize of [[1280, 800], [390, 800]]) {
 
     // A villain takes two pictures to rise, and one or two to sink.
     const villains = pictures.filter(picture => picture.villain !== "")
-    for (const [caption, visit] of Map.groupBy(villains, picture => picture.caption)) {
-      for (const { villain } of visit.slice(2, -2)) assert.equal(villain, caption.match(/\d{6}/)[0])
+    for (const [verdict, visit] of Map.groupBy(villains, picture => picture.verdict)) {
+      for (const { villain } of visit.slice(2, -2)) assert.equal(villain, verdict.match(/\d{6}/)[0])
     }
 
     assert.ok(villains.some(picture => picture.card.words !== ""), "no card came with a villain")

@@ -10,7 +10,10 @@ test "every take of the search is shown at the end of the strip, with its true v
   tab = start_film()
   var now = 0.0, burned = 0
   for shot in reel.shots {
-    wait_seconds(shot.verdict() + 0.2 - now)
+    wait_seconds(shot.verdict() - 0.03 - now)
+    expect text_of(tab, "#caption") == "Take {shot.number}: the conductor is trying a way on…"
+
+    wait_seconds(0.23)
     now = shot.verdict() + 0.2
 
     tried = orders_on(tab, ".negative") + orders_on(tab, ".bench .guilty")

@@ -1,4 +1,4 @@
-// The line under the strip, which says what became of the last take.
+// The line under the strip, which says that a take is being tried, or what became of the last one.
 import ../projector
 import ../ringing/order { home }
 import ../show/film { Shot }
@@ -18,6 +18,8 @@ pub view Caption() {
   <text id="caption" x={layout.current.width / 2.0} y={strip_top + strip_height + 25.0}>
     if projector.is_rescued {
       "Home at last, and no other order was rung twice."
+    } else if projector.shooting is some(shot) and projector.time < shot.verdict() {
+      "Take {shot.number}: the conductor is trying a way on…"
     } else if projector.judged is some(shot) {
       "Take {shot.number}: {verdict_on(shot)}"
     } else {
