@@ -30,7 +30,7 @@ const narrow = Layout {
   gate_x: 120.0,
   ringer_gap: 97.0,
   podium: "translate(470 852) scale(0.94)",
-  villain_mark: (160.0, 712.0, 0.92),
+  villain_mark: (110.0, 746.0, 0.75),
 }
 
 pub const belfry_height = 392.0

@@ -38,3 +38,21 @@ test "a villain wears his frame where it can be read" {
   expect figure.overlaps(tab.bounding_box(css(".villain .leer")))
   expect figure.x > 0.0 and figure.height > tab.bounding_box(css(".in_gate")).height
 }
+
+test "a villain stands clear of the overview, and his frame is on the screen" {
+  set_time_limit(120s)
+  shot = whole_film().shots.first_where(shot => shot.villain is not none) else panic("no villain")
+  (width, height) = each((390, 800), (1280, 800))
+  tab = start_film()
+  tab.resize(width, height)
+  wait_seconds(shot.verdict() + 0.6)
+
+  // He sways from side to side in under two seconds.
+  for _ in 0..4 {
+    screen = tab.bounding_box(css(".screen"))
+    number = tab.bounding_box(css(".villain .number"))
+    expect not tab.bounding_box(css(".villain .leer")).overlaps(tab.bounding_box(css(".reel")))
+    expect number.y + number.height <= screen.y + screen.height
+    wait_seconds(0.5)
+  }
+}
