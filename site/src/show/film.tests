@@ -1,3 +1,5 @@
+import crc
+import ../ringing/helpers { written }
 import ../ringing/order { home }
 
 test "the piece is composed as it plays, and each frame is on the strip before it's due" {
@@ -68,4 +70,26 @@ test "any print gets home, and is over soon after its last bell" (seed: Int) {
   film.compose_until(tempo.hour)
   last_strike = film.last_strike() else panic("it never got home")
   expect not film.is_over(last_strike + 5.0) and film.is_over(last_strike + 6.0)
+}
+
+fn fingerprint(film: Film) -> u32 {
+  takes = film.shots.map(shot => "{written(shot.orders)} at {shot.start_tick}")
+  crc.crc32(0, takes.join(", "))
+}
+
+// People have kept these films' addresses, from before there were requests.
+test "a print that nobody asks anything of is the film that it always was" {
+  set_time_limit(120s)
+  (print, changes, expected) = each(
+    (1, 60, 893869115),
+    (77, 60, 213897391),
+    (896, 60, 4172511745),
+    (1, 160, 3124962660),
+    (5203, 160, 2033698389),
+    (16957, 360, 660633293),
+  )
+
+  var film = Film(print, changes)
+  film.compose_until(tempo.hour)
+  expect Int(fingerprint(film)) == expected
 }
