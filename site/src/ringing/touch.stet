@@ -5,7 +5,7 @@ import ./order { Order, home, is_change }
 // Six bells have 720 orders, and home is rung twice.
 const longest = 721
 
-spec fn is_true_touch(orders: [Order]) -> Bool {
+pub spec fn is_true_touch(orders: [Order]) -> Bool {
   3 <= orders.size <= longest
     and orders[0] == home
     and orders[orders.size - 1] == home
@@ -15,11 +15,20 @@ spec fn is_true_touch(orders: [Order]) -> Bool {
     }
 }
 
+spec fn is_faithful(orders: [Order], promised: [Order]) -> Bool {
+  is_true_touch(orders) and every order in promised { orders.has(order) }
+}
+
 // The first `settled_count` orders will be rung, and can't be changed. The rest are a way home that
-// is held in reserve, so the bells always have somewhere to go.
-pub type Touch { orders: List<Order>, pub readonly settled_count: Int }
+// is held in reserve, so the bells always have somewhere to go, and to every promised order.
+pub type Touch {
+  orders: List<Order>,
+  pub readonly settled_count: Int,
+  pub readonly promised: List<Order> = [],
+}
   claim is_true_touch(@orders)
   claim 1 <= @settled_count <= @orders.size
+  claim every order in @promised { @orders.has(order) }
 
 // Only the opening scale is settled.
 pub fn Touch.new() -> Touch {
@@ -42,6 +51,10 @@ pub fn Touch.settled(self) -> [Order] {
     }
   }
 
+  claim if @is_home() {
+    every order in @promised { result.has(order) }
+  }
+
   @orders[..@settled_count]
 }
 
@@ -52,11 +65,12 @@ pub fn Touch.is_home(self) -> Bool {
   @settled_count == @orders.size
 }
 
-// Makes `future` the rest of the piece, if that keeps the rules. Either way it settles the next
-// `count` orders, or as many as are left. Returns whether `future` was accepted.
+// Makes `future` the rest of the piece, if that keeps the rules and the promises. Either way it
+// settles the next `count` orders, or as many as are left. Returns whether `future` was accepted.
 pub fn Touch.advance(edit self, future: [Order], count: Size) -> Bool {
   require count >= 1
-  claim result == is_true_touch(old @settled() + future)
+  claim result == is_faithful(old @settled() + future, old @promised)
+  claim @promised == old @promised
   claim @orders == if result { old @settled() + future } else { old @orders }
   claim @settled_count == min(old @settled_count + count, @orders.size)
 
@@ -65,14 +79,28 @@ pub fn Touch.advance(edit self, future: [Order], count: Size) -> Bool {
   claim old @is_home() or @settled_count > old @settled_count
 
   proposed = @settled() + future
-  is_accepted = keeps_the_rules(proposed)
+  is_accepted = keeps_the_rules(proposed, @promised)
   if is_accepted { @orders = proposed }
   @settled_count = min(@settled_count + count, @orders.size)
   is_accepted
 }
 
-fn keeps_the_rules(orders: [Order]) -> Bool {
-  claim result == is_true_touch(orders)
+// Promises that `order` will be rung, if `future` is a way to do that and keep the other promises.
+pub fn Touch.promise(edit self, order: Order, future: [Order]) -> Bool {
+  claim result == is_faithful(old @settled() + future, old @promised + [order])
+  claim if result { @promised == old @promised + [order] } else { identical(self, old self) }
+  claim @settled() == old @settled() and @is_home() == old @is_home()
+
+  proposed = @settled() + future
+  promised = @promised + [order]
+  if not keeps_the_rules(proposed, promised) { return false }
+  @orders = proposed
+  @promised = promised
+  true
+}
+
+fn keeps_the_rules(orders: [Order], promised: [Order]) -> Bool {
+  claim result == is_faithful(orders, promised)
 
   if not (3 <= orders.size <= longest) { return false }
   if orders[0] != home or orders[orders.size - 1] != home { return false }
@@ -82,5 +110,5 @@ fn keeps_the_rules(orders: [Order]) -> Bool {
     if orders[..at].has(orders[at]) { return false }
   }
 
-  true
+  promised.all(order => orders.has(order))
 }

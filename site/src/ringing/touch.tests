@@ -29,3 +29,19 @@ test "the bells get home whatever is proposed" (proposals: List<List<Door>>) {
   while not touch.is_home() { _ = touch.advance([], 1) }
   expect_true_piece(touch.settled().map(order => order.digits()))
 }
+
+test "a promise needs a true way through its order" {
+  way = walk([0, 4, 0, 4])
+  var touch = Touch()
+  expect not touch.promise(way[1], each(walk([4, 4]), way[..2]))
+  expect touch == Touch()
+}
+
+test "a promised order is rung before home, whatever is proposed" (proposals: List<List<Door>>) {
+  way = walk([0, 4, 0, 4])
+  var touch = Touch()
+  expect touch.promise(way[1], way)
+  for doors in proposals { _ = touch.advance(walk(doors) + [home], 1) }
+  while not touch.is_home() { _ = touch.advance([home], 1) }
+  expect touch.settled().has(way[1])
+}
