@@ -106,14 +106,25 @@ pub fn roomiest(goals: [Order], blocked: [Order]) -> Distances {
   best
 }
 
-// The shortest way home from the end of `film` that repeats nothing, or none if it's cut off.
-pub fn way_home(film: [Order]) -> List<Order>? {
-  route(try film.last(), home, film.filter(order => order != home))
+// The unblocked orders that have a route to `goal`, sorted by their digits.
+pub fn within_reach(goal: Order, blocked: [Order]) -> List<Order> {
+  is_blocked = flags_of(blocked)
+  var found = List<Order>()
+  for number, distance in Distances([goal], blocked).by_number {
+    if distance is not none and not is_blocked[number] { found.push(orders[number]) }
+  }
+
+  found
 }
 
-// The orders after `start` on a shortest route to `goal`, or none if there's no route.
-pub fn route(start: Order, goal: Order, blocked: [Order]) -> List<Order>? {
-  distances = Distances([goal], blocked)
+// The shortest way home from the end of `film` that repeats nothing, or none if it's cut off.
+pub fn way_home(film: [Order]) -> List<Order>? {
+  route(try film.last(), [home], film.filter(order => order != home))
+}
+
+// The orders after `start` on a shortest route to one of `goals`, or none if there's no route.
+pub fn route(start: Order, goals: [Order], blocked: [Order]) -> List<Order>? {
+  distances = Distances(goals, blocked)
   var way = List<Order>(), here = start
   for left in reverse 0..try distances.from(here) {
     here = try here.neighbors()

@@ -1,3 +1,4 @@
+import ./atlas
 import ./conductor { Conductor }
 import ./order { Door, Order, home }
 
@@ -12,6 +13,12 @@ pub fn compose(seed: Int, planned_length: Int) -> List<Order> {
   var conductor = Conductor(seed, planned_length)
   while not conductor.touch.is_home() { _ = conductor.compose_scene() }
   conductor.touch.settled()
+}
+
+pub fn all_orders() -> List<Order> { atlas.within_reach(home, []) }
+
+pub fn named(digits: Str) -> Order {
+  all_orders().first_where(order => order.digits() == digits) else panic("no such order")
 }
 
 pub fn written(orders: [Order]) -> Text { orders.map(order => order.digits()).join(" ") }

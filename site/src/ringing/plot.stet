@@ -55,7 +55,7 @@ pub fn Plot.new(planned_length: Int, edit rng: Rng) -> Plot {
   haunts = atlas.huddle(core, mouth.neighbors(), size, edit rng)
   gate = rng.sample(home.neighbors().filter(door => side_doors.has(door)), 1)
   garden = atlas.huddle(gate, core + mouth.neighbors(), garden_size, edit rng)
-  lane = atlas.route(mouth, atlas.farthest, core) else []
+  lane = atlas.route(mouth, [atlas.farthest], core) else []
   favorites = (garden + haunts).filter(_ => rng.chance(0.5))
   Plot { planned_length, mouth, passage, side_doors, lane, garden, haunts, favorites }
 }
