@@ -1,6 +1,7 @@
 // The conductor composes the piece a scene at a time, by shooting takes until one can be kept.
 import random { Rng }
 import ./atlas
+import ./detour
 import ./order { Door, Order, home, is_change }
 import ./plot { Plot }
 import ./takes { Take, frames_per_take }
@@ -67,12 +68,40 @@ pub fn Conductor.compose_scene(edit self) -> Scene {
 
   // If the search had gone wrong, the touch would refuse this, and go on by its own way home.
   future = match scene.kept {
-    some(kept) => kept + (atlas.way_home(@touch.settled() + kept) else [])
+    some(kept) => kept + way_on(@plot, @touch.settled() + kept)
     none => []
   }
 
   if not @touch.advance(future, frames_per_take) { scene.kept = none }
   scene
+}
+
+// Promises to ring `order`, and sets out for it. Returns false if it's walled off.
+pub fn Conductor.take_request(edit self, order: Order) -> Bool {
+  proved require not @touch.is_home() and not @touch.settled().has(order)
+  claim if result {
+    @touch.promised == old @touch.promised + [order]
+  } else {
+    identical(self, old self) and detour.is_out_of_reach(@touch.settled(), order)
+  }
+
+  claim @touch.settled() == old @touch.settled() and not @touch.is_home()
+
+  if detour.is_walled_off(@touch.settled(), order) { return false }
+  plot = @plot.with_request(@touch.settled(), order) else no_way_and_no_wall()
+  if not @touch.promise(order, way_on(plot, @touch.settled())) { no_way_and_no_wall() }
+  @plot = plot
+  true
+}
+
+pub fn no_way_and_no_wall() -> never {
+  panic("an order that isn't walled off has a way through it")
+}
+
+// The rest of any errand, and then the shortest way home.
+fn way_on(plot: Plot, film: [Order]) -> List<Order> {
+  errand = plot.errand_after(film)
+  errand + (atlas.way_home(film + errand) else [])
 }
 
 // Shoots takes until one doesn't fail.

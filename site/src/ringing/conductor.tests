@@ -1,4 +1,5 @@
-import ./helpers { compose, expect_true_piece, written }
+import ./helpers { compose, expect_true_piece, named, written }
+import ./peril
 
 test "a piece keeps the rules, and is about as long as was planned" {
   planned_length = each(60, 160)
@@ -93,4 +94,107 @@ test "with every door used, the search gives up, and makes no villain of a recen
   // The hasty takes run into frames that he has forgotten, and the careful one finds no door.
   expect scene.dead_ends.size == 3 and scene.dead_ends.all(dead_end => dead_end.villain < 9)
   expect scene.kept is none
+}
+
+fn composed_to(frame: Int, seed: Int, planned_length: Int) -> Conductor {
+  var conductor = Conductor(seed, planned_length)
+  while conductor.touch.settled_count <= frame { _ = conductor.compose_scene() }
+  conductor
+}
+
+// Composes the rest of the piece, which mustn't need the reserve.
+fn finish(take conductor: Conductor) -> List<Order> {
+  while not conductor.touch.is_home() { expect conductor.compose_scene().kept is not none }
+  expect_true_piece(conductor.touch.settled().map(order => order.digits()))
+  conductor.touch.settled()
+}
+
+test "he makes straight for a request, and carries on to the planned length and a gasp" {
+  (last, digits, frame) = each((16, "654321", 22), (16, "135246", 20), (8, "142536", 11))
+  var conductor = composed_to(last, 77, 60)
+  expect conductor.take_request(named(digits))
+
+  piece = finish(conductor)
+  expect piece[..=last] == compose(77, 60)[..=last] and piece[frame].digits() == digits
+  expect 54 <= piece.size <= 80 and peril.is_cornered(piece[..piece.size - 1])
+}
+
+test "he goes round if the shortest way would use up the way home" {
+  (last, digits, too_soon) = each((56, "531246", 62), (48, "214536", 50))
+  var conductor = composed_to(last, 77, 60)
+  expect conductor.take_request(named(digits))
+  expect (finish(conductor).find(named(digits)) else 0) > too_soon
+}
+
+test "a request that's walled off leaves the piece as it was" {
+  var conductor = composed_to(52, 1, 160)
+  expect not conductor.take_request(named("512643"))
+  expect finish(conductor) == compose(1, 160)
+}
+
+test "a request that spoils his passage or his lane doesn't cut the piece short" {
+  set_time_limit(120s)
+  seed = each(1..=3)
+  var conductor = composed_to(each(4, 40), seed, 160)
+
+  // Left alone, he'd end with these.
+  order = compose(seed, 160).reversed()[each(1..=4)]
+  expect conductor.take_request(order)
+
+  piece = finish(conductor)
+  expect 144 <= piece.size <= 180 and piece.has(order)
+  expect List.filled_by(piece.size, at => peril.is_cornered(piece[..=at])).has(true)
+}
+
+test "on his way to a request among old frames, he still runs into villains" {
+  var count = 0
+  for seed in 1..=10 {
+    var conductor = composed_to(40, seed, 60)
+    order = compose(seed, 60)[50]
+    expect conductor.take_request(order)
+    count += conductor.compose_scene().dead_ends.count(dead_end => not dead_end.orders.has(order))
+  }
+
+  expect count > 0
+}
+
+// Every shortest way from the end of `film` to `goal`, through unused orders.
+fn shortest_ways(film: [Order], goal: Order) -> List<List<Order>> {
+  var ways: List<List<Order>> = [[film[film.size - 1]]], seen = Set.of(film)
+  while not ways.is_empty() and not seen.has(goal) {
+    ways = ways.flat_map(way => {
+      way[way.size - 1].neighbors().filter(next => not seen.has(next)).map(next => way + [next])
+    })
+
+    for way in ways { seen.add(way[way.size - 1]) }
+  }
+
+  ways.filter(way => way.last() == goal).map(way => way[1..].map(order => order))
+}
+
+test "whatever is asked, he takes a shortest way if they all leave a way home" (seed: Int) {
+  set_time_limit(120s)
+  var rng = random.new(seed), conductor = Conductor(seed, 60)
+
+  // It's near home that ways get used up.
+  choices = atlas.huddle([home], [], each(70, 720), edit rng)
+  while conductor.touch.settled_count < 90 and not conductor.touch.is_home() {
+    film = copy conductor.touch.settled()
+    order = rng.choice(choices.filter(order => not film.has(order))) else break
+    if rng.chance(0.5) or not conductor.take_request(order) {
+      expect conductor.compose_scene().kept is not none
+      continue
+    }
+
+    while not conductor.touch.settled().has(order) {
+      expect conductor.compose_scene().kept is not none
+    }
+
+    ways = shortest_ways(film, order)
+    if conductor.touch.settled().find(order) != film.size - 1 + ways[0].size {
+      expect ways.any(way => atlas.way_home(film + way) is none)
+    }
+  }
+
+  _ = finish(conductor)
 }

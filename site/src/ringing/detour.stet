@@ -3,8 +3,8 @@ import ./atlas { route }
 import ./order { Order, doors_are_the_changes, home, is_change }
 import ./touch { is_true_touch }
 
-// Two ways that don't cross: one out to the place where he turns, and the other on from there.
-pub data Detour { out: List<Order>, back: List<Order> }
+// Two ways that don't cross: one out to the order `turn`, and the other on from there.
+pub data Detour { out: List<Order>, turn: Order, back: List<Order> }
 
 // Goes from `start` to `end`, by way of `goal` if that's possible, and otherwise turns as near to
 // it as he can. `closed` has `start`, and not `end`. It's none if either order is out of reach.
@@ -19,7 +19,7 @@ pub fn toward(goal: Order, start: Order, end: Order, closed: [Order]) -> Detour?
   // The bends leave slack, which this takes up.
   (_, onward) = try split(way, turn)
   out = try route(start, [turn], closed + onward)
-  Detour { out, back: try route(turn, [end], closed + out) }
+  Detour { out, turn, back: try route(turn, [end], closed + out) }
 }
 
 // Has `way` go through `next`, which is beside its order `turn`. That takes a second link to

@@ -3,7 +3,7 @@ import ./helpers { all_orders, compose, expect_true_piece, named, written }
 
 fn way_through(film: [Order], order: Order) -> List<Order>? {
   detour = try toward(order, film[film.size - 1], home, film[1..])
-  if detour.out.last() == order { detour.out + detour.back } else { none }
+  if detour.turn == order { detour.out + detour.back } else { none }
 }
 
 test "an order with one unused neighbor can be reached, but it's walled off" {

@@ -6,6 +6,7 @@
 // missed some, he looks for another tight corner before he goes home.
 import random { Rng }
 import ./atlas { Distances }
+import ./detour { Detour }
 import ./order { Order, door_count, home }
 import ./peril
 
@@ -36,18 +37,14 @@ pub type Plot {
   haunts: List<Order>,
   // He's a creature of habit, and these tempt him again after they've been rung.
   favorites: List<Order>,
+  // The way to the latest request, which comes before everything else.
+  pub readonly errand: List<Order> = [],
 }
 
 pub fn Plot.new(planned_length: Int, edit rng: Rng) -> Plot {
   var passage = dig_from_home(edit rng)
   mouth = passage.pop() else panic("a passage has a mouth")
-
-  var side_doors = List<Order>()
-  for door in passage.flat_map(order => order.neighbors()) {
-    if door != mouth and not passage.has(door) and not side_doors.has(door) {
-      side_doors.push(door)
-    }
-  }
+  side_doors = side_doors_of(passage, mouth)
 
   // The orders beside the mouth are left alone, so that it can still be reached at the end.
   size = (planned_length - garden_size - 2 * dash_length) * 9 / 10
@@ -58,6 +55,17 @@ pub fn Plot.new(planned_length: Int, edit rng: Rng) -> Plot {
   lane = atlas.route(mouth, [atlas.farthest], core) else []
   favorites = (garden + haunts).filter(_ => rng.chance(0.5))
   Plot { planned_length, mouth, passage, side_doors, lane, garden, haunts, favorites }
+}
+
+fn side_doors_of(passage: [Order], mouth: Order) -> List<Order> {
+  var side_doors = List<Order>()
+  for door in passage.flat_map(order => order.neighbors()) {
+    if door != mouth and not passage.has(door) and not side_doors.has(door) {
+      side_doors.push(door)
+    }
+  }
+
+  side_doors
 }
 
 // A random path out from home, with no short cut between any two of its orders.
@@ -72,12 +80,82 @@ fn dig_from_home(edit rng: Rng) -> List<Order> {
   path
 }
 
+// The plot that goes from the end of `film` to `order`, and then on with the story.
+pub fn Plot.with_request(self, film: [Order], order: Order) -> Plot? {
+  errand = try @way_to(order, film)
+  sequel = @mended(film + errand) else Plot { ..self, mouth: order }
+  Plot { ..sequel, errand }
+}
+
+// Of the shortest ways, he likes one that spares a long way home, and his plot too. He only goes
+// round if he has found one that leaves no way home at all.
+fn Plot.way_to(self, order: Order, film: [Order]) -> List<Order>? {
+  here = try film.last()
+  shortest = try atlas.route(here, [order], film)
+  long_way = match long_way_home(film + [order]) {
+    some(way) => way.out + way.back
+    none => []
+  }
+
+  saved = (@passage + [@mouth] + @lane).filter(other => other != order)
+  for spared in [long_way + saved, long_way, saved, []] {
+    way = atlas.route(here, [order], film + spared) else continue
+    if way.size == shortest.size and atlas.way_home(film + way) is not none { return way }
+  }
+
+  if not long_way.is_empty() and atlas.route(here, [order], film + long_way) is some(way) {
+    return way
+  }
+
+  (try detour.toward(order, here, home, film[1..])).out
+}
+
+// A way home that first goes as far as it can toward the other side of the map.
+fn long_way_home(film: [Order]) -> Detour? {
+  here = try film.last()
+  far = try atlas.within_reach(here, film[..film.size - 1]).last()
+  detour.toward(far, here, home, film[1..])
+}
+
+// An errand may use the lane or the passage, or cut the bells off from them. So he clears a new
+// lane, and a new passage if he must. If there's no room for one, it's time for the last act.
+fn Plot.mended(self, film: [Order]) -> Plot? {
+  here = try film.last()
+  long_way = try long_way_home(film)
+  turn = long_way.turn
+  if not film[1..].any(order => order == @mouth or @passage.has(order))
+      and detour.toward(turn, here, @mouth, film + @passage) is some(way)
+      and way.turn == turn {
+    return Plot { ..self, lane: way.back + [turn] }
+  }
+
+  from_home = long_way.back.reversed() + [turn]
+  mouth = try from_home.get(passage_length)
+  (passage, lane) = (from_home[..passage_length], from_home[passage_length..])
+  Plot { ..self, mouth, passage, side_doors: side_doors_of(passage, mouth), lane }
+}
+
+// What's left of the errand at the end of `film`.
+pub fn Plot.errand_after(self, film: [Order]) -> List<Order> {
+  @errand.filter(order => not film.has(order))
+}
+
 // How well the conductor likes each door at the end of `film`, where more is better. It's none if
 // he'd have no way home from there. He may like a door whose order has been rung.
 pub fn Plot.appeals(self, film: [Order]) -> List<F64?> {
   claim result.size == door_count
 
   doors = film[film.size - 1].neighbors()
+  errand = @errand_after(film)
+  if errand.last() is some(request) {
+    // He only strays from his way for an old frame that looks like a short cut.
+    to_request = Distances([request], film)
+    return doors.map(door => {
+      if door == errand[0] { return nearness(errand.size - 1) }
+      if door != home and film.has(door) { nearness(try to_request.from(door)) } else { none }
+    })
+  }
+
   if film.has(@mouth) {
     to_home = Distances([home], film[1..])
     may_go_home = was_cornered(film)
