@@ -18,7 +18,7 @@ pub fn compose(seed: Int, planned_length: Int) -> List<Order> {
 pub fn all_orders() -> List<Order> { atlas.within_reach(home, []) }
 
 pub fn named(digits: Str) -> Order {
-  all_orders().first_where(order => order.digits() == digits) else panic("no such order")
+  Order.parse(digits) else panic("no such order")
 }
 
 pub fn written(orders: [Order]) -> Text { orders.map(order => order.digits()).join(" ") }

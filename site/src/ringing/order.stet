@@ -77,6 +77,28 @@ pub fn Order.place_of(self, bell: Bell) -> Int {
 // An order as ringers write it, such as "214365".
 pub fn Order.digits(self) -> Text { @bells.map(bell => "{bell}").join("") }
 
+// Reads an order's digits, ignoring spaces. It's none unless they're the six bells, once each.
+pub fn Order.parse(text: Str) -> Order? {
+  spec typed = text.bytes.filter(byte => not byte.is_space())
+  claim every order: Order {
+    (result == order)
+      == (typed.size == 6 and every place in 0..6 { Int(typed[place]) == '0' + order.bells[place] })
+  }
+
+  [a, b, c, d, e, f] = text.bytes.filter(byte => not byte.is_space()) else return none
+  bells = [
+    try bell_of(a),
+    try bell_of(b),
+    try bell_of(c),
+    try bell_of(d),
+    try bell_of(e),
+    try bell_of(f),
+  ]
+  if all_bells.all(bell => bells.has(bell)) { Order { bells } } else { none }
+}
+
+fn bell_of(digit: u8) -> Bell? { Bell.of(try digit.to_digit(10)) }
+
 // The doors are all the changes there are, each once. So a count of doors is a count of ways out.
 pub proof fn doors_are_the_changes(from: Order, to: Order, one: Door, other: Door) {
   claim if is_change(from, to) {

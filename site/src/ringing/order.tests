@@ -12,3 +12,9 @@ test "standing still isn't a change, and nor is a leap of two places" {
   expect home.leads_to(home.through(0))
   expect not home.leads_to(home.through(0).through(1))
 }
+
+test "an order can be typed with spaces, but needs each bell once" {
+  expect Order.parse(each("135246", "1 3 5 2 4 6", " 135 246 "))?.digits() == "135246"
+  expect Order.parse(each("", "12345", "112345", "123457", "1234560", "1352466", "1,3,5,2,4,6"))
+    is none
+}

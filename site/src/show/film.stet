@@ -1,8 +1,10 @@
 // The film is the conductor's work, laid out in time. The picture and the sound are both read from
 // it, so they can't disagree.
 import ../ringing/conductor { Conductor, DeadEnd, Scene, hasty_takes }
-import ../ringing/order { Bell, Order }
+import ../ringing/detour
+import ../ringing/order { Bell, Order, home }
 import ../ringing/takes { frames_per_take }
+import ./request { Answer, Request }
 import ./tempo { frame_start, frame_tick, ticks_per_beat, time_follows_ticks, time_of }
 
 // How many ticks it takes to splice a good take on, and the most that a doomed one is dwelt on.
@@ -60,7 +62,16 @@ spec fn frames_after(shot: Shot) -> Int {
   shot.first + if shot.villain is none { shot.orders.size } else { 0 }
 }
 
-pub type Film { conductor: Conductor, pub readonly shots: List<Shot> }
+pub type Film {
+  conductor: Conductor,
+  pub readonly shots: List<Shot>,
+  // The requests that have been accepted, in turn.
+  pub readonly requests: List<Request> = [],
+}
+  claim every request in @requests {
+    request.order != home
+      and (@conductor.touch.settled().has(request.order) or @conductor.touch.promised.has(request.order))
+  }
   claim every shot in @shots { plays_out(shot) }
   claim every shot in @shots { is_truthful(shot, @conductor.touch.settled()) }
   // The shots come one at a time, and each goes on from the one before, up to the newest frame.
@@ -117,6 +128,69 @@ fn Film.add_scene(edit self) {
   first = @frames().size
   scene = @conductor.compose_scene()
   @shots.append(lay_out(@shots.size + 1, first, scene, @conductor.touch.settled()[first..]))
+}
+
+// The conductor's answer to a request that's made while frame `ringing` is in the gate.
+pub fn Film.ask(edit self, order: Order, ringing: Size) -> Answer {
+  require ringing < @frames().size
+
+  // He gives the first answer that fits, and his reason is true.
+  spec frames = old @frames()
+  spec rung = frames[..ringing + 1]
+  spec is_free = order != home and every request in old @requests { rung.has(request.order) }
+  claim match result {
+    :plain_scale => order == home
+    :another_is_open(other) => order != home
+      and not rung.has(other)
+      and any request in old @requests { request.order == other }
+    :already_rung(frame) => is_free and 0 <= frame <= ringing and frames[frame] == order
+    :already_composed(frame) => is_free and ringing < frame < frames.size and frames[frame] == order
+    :too_late => is_free and not frames.has(order) and frames.size > 1 and frames.last() == home
+    :walled_off => is_free
+      and not frames.has(order)
+      and old @closing_frame() is none
+      and detour.is_out_of_reach(frames, order)
+    :on_his_way => is_free and not frames.has(order) and old @closing_frame() is none
+  }
+
+  // A refusal changes nothing, and no answer changes what has been composed.
+  claim if result.is_accepted() {
+    @requests == old @requests + [Request { order, asked_at: ringing, last: frames.size - 1 }]
+  } else {
+    identical(self, old self)
+  }
+
+  claim @frames() == frames and @shots == old @shots
+  claim result == :on_his_way or identical(@conductor, old @conductor)
+
+  if order == home { return :plain_scale }
+  if @open_request(ringing) is some(other) { return :another_is_open(other) }
+  found = @frames().find(order)
+  if found is some(frame) {
+    if frame <= ringing { return :already_rung(frame) }
+  } else if @conductor.touch.is_home() {
+    return :too_late
+  } else if not @conductor.take_request(order) {
+    return :walled_off
+  }
+
+  @requests.push(Request { order, asked_at: ringing, last: @frames().size - 1 })
+  if found is some(frame) { :already_composed(frame) } else { :on_his_way }
+}
+
+// The order that has been asked for, and that frame `ringing` hasn't reached.
+pub fn Film.open_request(self, ringing: Size) -> Order? {
+  rung = @frames()[..ringing + 1]
+  @requests.first_where(request => not rung.has(request.order))?.order
+}
+
+// Nobody is told yes and then let down: once the film is home, each request has an earlier frame.
+pub proof fn requests_are_rung(film: Film) {
+  claim if film.closing_frame() is some(closing) {
+    every request in film.requests {
+      any frame in 1..closing { film.frames()[frame] == request.order }
+    }
+  }
 }
 
 pub fn Film.is_scene_due(self, time: F64) -> Bool {

@@ -1,0 +1,44 @@
+// What the house can ask of the conductor, and what he says to it.
+import ../ringing/order { Order }
+
+// It was accepted while frame `asked_at` was in the gate, and the film was composed up to `last`.
+pub data Request { order: Order, asked_at: Size, last: Size }
+
+// The orders that ringers love.
+pub table Favorite | title: Str    | digits: Str {
+  queens           | "Queens"      | "135246"
+  kings            | "Kings"       | "531246"
+  tittums          | "Tittums"     | "142536"
+  back_rounds      | "Back Rounds" | "654321"
+}
+
+pub fn name_of(order: Order) -> Text {
+  favorite = Favorite.all.first_where(favorite => favorite.digits == order.digits())
+  favorite?.title else order.digits()
+}
+
+pub type Answer =
+  | plain_scale
+  | another_is_open(Order)
+  | already_rung(frame: Int)
+  | already_composed(frame: Int)
+  | too_late
+  | walled_off
+  | on_his_way
+
+pub fn Answer.is_accepted(self) -> Bool { self is :already_composed(_) | :on_his_way }
+
+pub const not_an_order = "Refused: give each of the bells 1 to 6 once, as in 135246."
+
+pub fn Answer.words(self, order: Order) -> Text {
+  name = name_of(order)
+  match self {
+    :plain_scale => "Refused: the plain scale is home. Try another order, such as 135246."
+    :another_is_open(other) => "Refused: another request is open. {name_of(other)} comes first."
+    :already_rung(frame) => "Refused: {name} was already rung, in frame {frame}."
+    :already_composed(frame) => "Accepted: {name} is already composed, as frame {frame}."
+    :too_late => "Refused: it's too late for {name}, since home is already composed."
+    :walled_off => "Refused: {name} is walled off. No way leads through it and on to home."
+    :on_his_way => "Accepted: he'll find a way to {name}."
+  }
+}

@@ -1,0 +1,68 @@
+import ../ringing/helpers { expect_true_piece, named }
+import ./film { Film }
+import ./tempo
+
+// The film as the projector has it, a little way into `frame`.
+fn film_at(frame: Int, print: Int = 77, changes: Int = 60) -> Film {
+  var film = Film(print, changes)
+  film.compose_until(tempo.frame_start(frame) + 1.6)
+  film
+}
+
+fn ending(take film: Film) -> List<Text> {
+  film.compose_until(tempo.hour)
+  rows = film.frames().map(order => order.digits())
+  expect_true_piece(rows)
+  rows
+}
+
+test "an order goes by its name, if it has one" {
+  expect ["135246", "531246", "142536", "654321", "214536"].map(digits => name_of(named(digits)))
+    == ["Queens", "Kings", "Tittums", "Back Rounds", "214536"]
+}
+
+test "a request is open until its frame is in the gate, and no other is taken meanwhile" {
+  var film = film_at(10)
+  (back_rounds, queens) = (named("654321"), named("135246"))
+  expect film.ask(back_rounds, 10) == :on_his_way
+  expect film.requests == [Request { order: back_rounds, asked_at: 10, last: 16 }]
+
+  film.compose_until(tempo.frame_start(22))
+  expect film.ask(named("123456"), 18) == :plain_scale
+  for order in [queens, back_rounds, film.frames()[3]] {
+    expect film.ask(order, each(18, 21)) == :another_is_open(back_rounds)
+  }
+
+  expect film.ask(back_rounds, 22) == :already_rung(22)
+  expect film.ask(queens, 22) == :on_his_way
+  expect ending(film).has("135246")
+}
+
+test "a request that's already composed leaves the frames and takes as they were" {
+  var film = film_at(10), untouched = film_at(60)
+  tittums = named("142536")
+  expect film.ask(tittums, 10) == :already_composed(13)
+  film.compose_until(tempo.hour)
+  expect film.ask(tittums, each(13, 38)) == :already_rung(13)
+  expect film.shots == untouched.shots and film.burned_count(tempo.hour) == 18
+}
+
+test "once home is composed it's too late, unless the order is on the way there" {
+  var film = film_at(54)
+  expect film.ask(named("135246"), 54) == :too_late and film.requests.is_empty()
+  expect film.ask(named("214356"), 54) == :already_composed(59)
+}
+
+test "a request that's walled off leaves the film as if nobody had asked" {
+  var film = film_at(46, print: 1, changes: 160)
+  expect film.ask(named("512643"), 46) == :walled_off and film.requests.is_empty()
+  film.compose_until(tempo.hour)
+  expect film.shots == film_at(720, print: 1, changes: 160).shots
+}
+
+test "a request whose shortest way would use up the way home is rung all the same" {
+  (ringing, last, digits, soonest) = each((50, 56, "531246", 63), (42, 48, "214536", 51))
+  var film = film_at(ringing)
+  expect film.frames().size == last + 1 and film.ask(named(digits), ringing) == :on_his_way
+  expect (ending(film).find(digits) else 0) >= soonest
+}
