@@ -19,8 +19,8 @@
 
 html, body, main { background: #070606; color: var(--paper) }
 
-/* The screen is as large as it can be while the desk still fits under it. */
-main { width: min(100% - 1.5rem, max((100svh - 8.2rem) * 1280 / 664, 40rem)); margin: 0 auto; padding: 0 }
+/* The screen is as large as it can be while the desks still fit under it. */
+main { width: min(100% - 1.5rem, max((100svh - 11.2rem) * 1280 / 664, 40rem)); margin: 0 auto; padding: 0 }
 
 h1 {
   margin: 0;
@@ -33,7 +33,7 @@ h1 {
 }
 
 @media (orientation: portrait) {
-  main { width: min(100% - 0.5rem, max((100svh - 12rem) * 600 / 880, 24rem)) }
+  main { width: min(100% - 0.5rem, max((100svh - 18rem) * 600 / 880, 24rem)) }
 }
 
 /* These are the paints that every player is drawn with. */

@@ -5,6 +5,7 @@ import ./desk { Desk }
 import ./picture/screen { Screen }
 import ./program_notes { ProgramNotes }
 import ./projector
+import ./request_desk { RequestDesk }
 import ./ringing/order { Bell, all_bells }
 import ./sound/speaker { Speaker, WebAudio }
 
@@ -39,6 +40,7 @@ view Page() {
     <h1>"The Perils of Six Bells"</h1>
     <Screen/>
     <Desk/>
+    <RequestDesk/>
     <ProgramNotes/>
   </main>
 }

@@ -16,9 +16,9 @@ pub Silence is Speaker {
   fn set_mix(self, _volume: F64, _forward: Bell?) {}
 }
 
-// Print 1, just started, with few enough pictures a second that it's quick to sit through.
-pub fn start_film() -> BrowserTab {
-  tab = open_tab("/?print=1")
+// A film that has just started, with few enough pictures a second that it's quick to sit through.
+pub fn start_film(address: Str = "/?print=1") -> BrowserTab {
+  tab = open_tab(address)
   tab.set_frame_rate(4)
   tab.click("Roll the film")
   tab
@@ -40,4 +40,15 @@ pub fn text_of(tab: BrowserTab, selector: Str) -> Text { tab.texts(css(selector)
 
 pub fn wait_seconds(seconds: F64) {
   wait(Duration.from_ms((seconds * 1000.0).round().to_int_clamped()))
+}
+
+// Lets the film run until "Changes rung" shows `frame`.
+pub fn wait_for_frame(tab: BrowserTab, frame: Int) {
+  now = text_of(tab, "#changes").to_int() else panic("the changes aren't counted")
+  if frame > now + 2 { wait(1885ms * (frame - now - 2)) }
+  for _ in 0..50 {
+    if text_of(tab, "#changes") != "{frame}" { wait(250ms) }
+  }
+
+  expect text_of(tab, "#changes") == "{frame}"
 }

@@ -3,6 +3,7 @@ import router
 import ./ringing/order { Bell, Order }
 import ./ringing/peril
 import ./show/film { Film, Shot }
+import ./show/request
 import ./sound/score
 import ./sound/speaker { Speaker }
 
@@ -30,6 +31,9 @@ pub var film = Film(@print, @length.changes)
 pub var time = 0.0
 pub var followed: Bell? = none
 pub var volume_percent = 90
+
+// What the conductor said to the viewer's last request.
+pub var answer: Text? = none
 
 var last_tick = Clock.monotonic()
 var ready_until = 0.0
@@ -76,6 +80,7 @@ fn thread() {
   @time = 0.0
   @ready_until = 0.0
   @phase = :waiting
+  @answer = none
 
   // The address names the film, so that it can be seen again or sent to a friend.
   router.replace("?print={@print}&length={@length.name}")
@@ -103,6 +108,18 @@ fn pause() {
   catch_up()
   @ready_until = Speaker.cancel(@time) else @ready_until
   @phase = :paused
+}
+
+// Passes the viewer's request to the conductor, and returns whether he accepted it.
+pub fn ask(typed: Str) -> Bool {
+  order = Order.parse(typed) else {
+    @answer = request.not_an_order
+    return false
+  }
+
+  reply = @film.ask(order, @frame)
+  @answer = reply.words(order)
+  reply.is_accepted()
 }
 
 pub fn set_volume(percent: Int) {

@@ -1,0 +1,96 @@
+import test_tabs { css, open_tab, wait }
+import ./audience { Silence, orders_on, start_film, text_of, wait_for_frame }
+import ./sound/speaker { Speaker }
+
+with test_tabs, Speaker = Silence {}
+
+const field = "Request an order"
+
+test "a mistyped order is refused with a hint, and one with spaces is accepted" {
+  set_time_limit(120s)
+  tab = start_film("/?print=77")
+  wait_for_frame(tab, 10)
+  for typed in ["12345", "112345", "123457", "", "123456"] {
+    tab.type(field, typed)
+    tab.press_in(field, "enter")
+    expect text_of(tab, "#answer")
+      == if typed == "123456" {
+        "Refused: the plain scale is home. Try another order, such as 135246."
+      } else {
+        "Refused: give each of the bells 1 to 6 once, as in 135246."
+      }
+
+    expect tab.value(field) == typed and tab.address() == "/?print=77&length=short"
+  }
+
+  tab.type(field, "1 3 5 2 4 6")
+  tab.click("Ask")
+  expect text_of(tab, "#answer") == "Accepted: he'll find a way to Queens."
+  expect tab.value(field) == ""
+  wait_for_frame(tab, 20)
+  expect orders_on(tab, ".in_gate") == ["135246"]
+}
+
+test "typing a request neither follows a bell nor pauses" {
+  tab = start_film()
+  tab.press_in(field, each("1", "6", "p"))
+  expect tab.count(css(".zigzag")) == 0 and text_of(tab, "#play") == "Pause"
+}
+
+test "he says why he refuses, and names the frame of an order that he already has" {
+  set_time_limit(120s)
+  tab = start_film("/?print=77")
+  answers = [
+    (10, "Tittums", "Accepted: Tittums is already composed, as frame 13."),
+    (12, "Kings", "Refused: another request is open. Tittums comes first."),
+    (13, "Tittums", "Refused: Tittums was already rung, in frame 13."),
+    (38, "Tittums", "Refused: Tittums was already rung, in frame 13."),
+    (54, "Queens", "Refused: it's too late for Queens, since home is already composed."),
+  ]
+
+  for (frame, button, answer) in answers {
+    wait_for_frame(tab, frame)
+    tab.click(button)
+    expect text_of(tab, "#answer") == answer
+  }
+
+  wait(30s)
+  expect tab.is_visible("Home in 60 changes, with 18 takes burned.")
+}
+
+test "an order with no way on from it is refused as walled off" {
+  set_time_limit(120s)
+  tab = start_film("/?print=1&length=feature")
+  wait_for_frame(tab, 46)
+  tab.type(field, "512643")
+  tab.click("Ask")
+  expect text_of(tab, "#answer")
+    == "Refused: 512643 is walled off. No way leads through it and on to home."
+  expect tab.address() == "/?print=1&length=feature"
+}
+
+test "requests are only taken while a film is rolling or paused" {
+  tab = open_tab("/?print=77")
+  expect tab.is_disabled("Queens") and tab.is_disabled("Ask") and tab.is_disabled(field)
+  tab.click("Roll the film")
+  wait(1s)
+  tab.click("Pause")
+  tab.click("Queens")
+  expect text_of(tab, "#answer") == "Accepted: he'll find a way to Queens."
+  tab.click("New film")
+  expect tab.is_disabled("Queens")
+    and text_of(tab, "#answer") == "The conductor takes requests during the film."
+}
+
+test "on a phone the controls fit, and the answer is in sight whenever the button is" {
+  set_time_limit(120s)
+  tab = open_tab("/?print=77")
+  tab.resize(each(320, 390), 664)
+  tab.click("Roll the film")
+  tab.click("Back Rounds")
+  expect not tab.overflows_horizontally(css("html, .request-desk"))
+
+  answer = tab.bounding_box(css("#answer"))
+  expect text_of(tab, "#answer") == "Accepted: he'll find a way to Back Rounds."
+  expect 0.0 <= answer.y and answer.y + answer.height <= 664.0
+}
