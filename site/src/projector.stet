@@ -47,6 +47,10 @@ pub live is_rescued = peril.is_rescued(@rung)
 live spliced_count = @film.spliced_count(@time)
 pub live spliced: List<Order> = @film.frames()[..@spliced_count]
 
+// The request that's still to be rung, and the frames on the strip that were asked for.
+pub live open_request: Order? = @film.open_request(@frame)
+pub live requested: List<Int> = List.filled_by(@spliced_count, frame => frame).filter(frame => @film.is_requested(frame))
+
 // The take that's on the conductor's bench, and the last one whose fate is known.
 pub live shooting: Shot? = @film.shot_at(@time)
 pub live judged: Shot? = @film.shots.last_where(shot => shot.verdict() <= @time)

@@ -19,6 +19,7 @@
 p { margin: 0; font-style: italic; line-height: 1.2; text-shadow: 0 0 0.4em #ffffff55; text-wrap: balance }
 .prologue { max-width: 21em; font-size: 2.1em }
 .gasp, .saved { font-size: 4.6em }
+.request { max-width: 7.5em; font-size: 4em }
 .flourish { flex: none; width: 11em; fill: none; stroke: var(--faded); stroke-width: 1.5 }
 
 @keyframes fade-in { from { opacity: 0 } }

@@ -1,13 +1,16 @@
 // The title cards. They cover the belfry and not the strip, so the ringing can still be followed.
 import ../projector
 import ../show/acting
+import ../show/request { name_of }
 
 live card = acting.card_at(projector.film, projector.time)
 
 pub view Cards() {
   <div class="cards" role="status">
     if @card is some(card) {
-      <TitleCard key={card}><p class={card.name}>{card.words}</p></TitleCard>
+      order = projector.rung[projector.rung.size - 1]
+      words = if card == :request { "{card.words} {name_of(order)}" } else { card.words }
+      <TitleCard key={card}><p class={card.name}>{words}</p></TitleCard>
     }
   </div>
 }

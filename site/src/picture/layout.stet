@@ -6,8 +6,9 @@ pub data Layout {
   frame_width: F64,
   gate_x: F64,
   ringer_gap: F64,
-  // The transform that puts the conductor in his place.
+  // The transforms that put the conductor and his poster in their places.
   podium: Literal,
+  poster: Literal,
   // Where the top of a villain's frame rises to, and its scale there.
   villain_mark: (F64, F64, F64),
 }
@@ -19,6 +20,7 @@ const wide = Layout {
   gate_x: 596.0,
   ringer_gap: 124.0,
   podium: "translate(1140 362) scale(1.12)",
+  poster: "translate(1140 62) rotate(3) scale(1.08)",
   villain_mark: (146.0, 152.0, 1.3),
 }
 
@@ -30,6 +32,7 @@ const narrow = Layout {
   gate_x: 120.0,
   ringer_gap: 97.0,
   podium: "translate(470 852) scale(0.94)",
+  poster: "translate(302 752) rotate(-3)",
   villain_mark: (110.0, 746.0, 0.75),
 }
 

@@ -1,6 +1,9 @@
 .playbill {
   position: absolute;
-  inset: 60% 0.8% 12.2% 50.8%;
+  inset: auto 0.8% 12.2% 50.8%;
+  min-height: 27.8%;
+  max-height: 86%;
+  padding: 0.2em 0.5em 0.4em;
   display: flex;
   flex-direction: column;
   align-items: center;
@@ -14,13 +17,19 @@
 
 h2 { margin: 0; font-size: 1.6em; font-style: italic; font-weight: normal; line-height: 1.15 }
 p { margin: 0 0 0.7em; color: var(--faded) }
+
+/* The playbill grows upward for a long list of requests, and then the list scrolls. */
+ul { display: flex; flex-wrap: wrap; justify-content: center; gap: 0 1em; overflow-y: auto; margin: -0.7em 0 0.2em; padding: 0; list-style: none }
+li { margin: 0 }
+li::before { content: "★ " / ""; color: var(--amber) }
+
 .row { flex-wrap: nowrap; gap: 0.8em }
 button { min-height: 0; height: auto; padding: 0.45em 0.8em; font-size: 1em; white-space: nowrap }
 h2.the-end { font-size: 2.4em }
 .segmented [aria-pressed="true"] { box-shadow: inset 0 0 0 1px var(--paper) }
 
 @media (orientation: portrait) {
-  .playbill { inset: 75.5% 0 0; border-radius: 14px; font-size: 3.5cqw }
+  .playbill { inset: auto 0 0; min-height: 24.5%; border-radius: 14px; font-size: 3.5cqw }
   h2 { font-size: 1.25em }
   button { padding: 0.65em 0.6em }
 }

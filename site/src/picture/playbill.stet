@@ -2,6 +2,7 @@
 // screen, below them.
 import icons { Icon }
 import ../projector { Length }
+import ../show/request { name_of }
 
 pub view Playbill(on.roll) {
   <div class="playbill">
@@ -10,6 +11,13 @@ pub view Playbill(on.roll) {
       <p>
         "Home in {projector.frame} changes, with {projector.burned_count.with_noun("take", "takes")} burned."
       </p>
+      if not projector.requested.is_empty() {
+        <ul aria-label="Requests rung" tabindex="0">
+          for frame in projector.requested {
+            <li>"{name_of(projector.spliced[frame])} at frame {frame}"</li>
+          }
+        </ul>
+      }
     } else {
       <h2>"Can they get home without repeating an order?"</h2>
       <p>"Turn your sound on. Click a ringer to follow their bell."</p>

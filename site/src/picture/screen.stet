@@ -8,6 +8,7 @@ import ./layout { belfry_height }
 import ./maestro { Maestro }
 import ./name_plates { NamePlates }
 import ./playbill { Playbill }
+import ./poster { Poster }
 import ./rescue { Dawn, Doves }
 import ./ringer { Ringer }
 import ./scenery { Scenery }
@@ -55,8 +56,8 @@ pub view Screen() {
     </svg>
     <NamePlates/>
     <Cards/>
-    // A villain may come during a gasp, so he's in front of the cards.
-    <svg class="foreground" viewBox={@view_box} aria-hidden="true"><Villain/></svg>
+    // A villain or a request may come during a gasp, so they're in front of the cards.
+    <svg class="foreground" viewBox={@view_box} aria-hidden="true"><Poster/><Villain/></svg>
     if projector.phase is :waiting | :over { <Playbill on.roll={roll()}/> }
   </div>
 }

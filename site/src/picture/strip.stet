@@ -2,9 +2,10 @@
 import ../projector
 import ../ringing/order { all_bells }
 import ../show/tempo
-import ./frames { Exposure, Frame }
+import ./frames { Exposure, Frame, frame_x }
 import ./layout { strip_height, strip_top }
 import ./motion { ease }
+import ./poster { Star }
 import ./zigzag { Zigzag }
 
 const pull_time = 0.2
@@ -50,6 +51,7 @@ pub view Strip() {
         none
       }
       <Frame number={frame} order={order} exposure={exposure_of(frame)} sounding={sounding}/>
+      if projector.requested.has(frame) { <Star x={frame_x(frame)} y={12.0} radius={13.0}/> }
     }
     if projector.followed is some(bell) { <Zigzag bell={bell} first={@first_shown}/> }
   </g>
@@ -68,7 +70,7 @@ view Leader() {
   live width = layout.current.frame_width
 
   for count in 1..=frames_behind {
-    <g class="leader" transform="translate({frames.frame_x(-count)} 0)">
+    <g class="leader" transform="translate({frame_x(-count)} 0)">
       <rect x={-@width / 2.0 + 1.0} width={@width - 2.0} height={strip_height}/>
       <path d="M 0 22 V 156 M {-@width / 2.0 + 4.0} 89 h {@width - 8.0}"/>
       <circle cy="89" r="24"/>

@@ -9,6 +9,7 @@ pub type Mood = calm | uneasy | aghast | joyful
 pub table Card | words: Str {
   prologue     | "Six bells leave home, sworn never to ring the same order twice…"
   gasp         | "“Only one way out!”"
+  request      | "By request:"
   saved        | "“Saved!”"
 }
 
@@ -23,6 +24,11 @@ pub fn card_at(film: Film, time: F64) -> Card? {
   claim if 0.0 <= time <= tempo.hour and rung.size > 1 and peril.has_only_one_way_out(rung) {
     result == :gasp or peril.has_only_one_way_out(film.frames()[..rung.size - 1])
   }
+
+  // A request has the card for its own frame, unless the gasp does, and for no other.
+  spec is_requested = any request in film.requests { rung.last() == request.order }
+  claim if result == :request { is_requested }
+  claim if 0.0 <= time <= tempo.hour and is_requested { result == :request or result == :gasp }
 
   frame = film.frame_at(time)
   if 0.0 < time < tempo.lead_in - 0.5 { return :prologue }
@@ -39,7 +45,7 @@ pub fn card_at(film: Film, time: F64) -> Card? {
   is_newly_cornered = frame > 0
     and peril.is_cornered(film.frames()[..frame + 1])
     and not peril.is_cornered(film.frames()[..frame])
-  if is_newly_cornered { :gasp } else { none }
+  if is_newly_cornered { :gasp } else if film.is_requested(frame) { :request } else { none }
 }
 
 // One pull of a rope. `since` is the time since its bell struck, and is negative until it has.

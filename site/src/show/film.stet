@@ -184,6 +184,10 @@ pub fn Film.open_request(self, ringing: Size) -> Order? {
   @requests.first_where(request => not rung.has(request.order))?.order
 }
 
+pub fn Film.is_requested(self, frame: Int) -> Bool {
+  @requests.any(request => request.order == @frames()[frame])
+}
+
 // Nobody is told yes and then let down: once the film is home, each request has an earlier frame.
 pub proof fn requests_are_rung(film: Film) {
   claim if film.closing_frame() is some(closing) {
