@@ -115,7 +115,7 @@ pub fn Film.compose_until(edit self, time: F64) {
   }
 }
 
-fn Film.add_scene(edit self) {
+pub fn Film.add_scene(edit self) {
   proved require not @conductor.touch.is_home()
   claim old @frames().size < @frames().size <= 721
 

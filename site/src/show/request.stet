@@ -2,7 +2,7 @@
 import ../ringing/order { Order }
 
 // It was accepted while frame `asked_at` was in the gate, and the film was composed up to `last`.
-pub data Request { order: Order, asked_at: Size, last: Size }
+pub data Request { order: Order, asked_at: Size, last: Size } where asked_at <= last
 
 // The orders that ringers love.
 pub table Favorite | title: Str    | digits: Str {

@@ -1,0 +1,87 @@
+// Requests as the address records them, and making them again.
+//
+// How far ahead a film is composed depends on the device's lag, so a request records that too. It's
+// made again from just the same frames, even if that's a little sooner or later on the clock.
+import ../ringing/conductor
+import ../ringing/order { Order }
+import ./film { Film }
+import ./request { Request }
+import ./tempo { frame_start }
+
+// Such as "654321.10.16-135246.30.36".
+pub fn record(requests: [Request]) -> Text {
+  requests.map(request => "{request.order.digits()}.{request.asked_at}.{request.last}").join("-")
+}
+
+// The recorded requests that are still to be made.
+pub type Replay { pub readonly waiting: List<Request> }
+
+// A garbled request is left out. They're sorted, so that one can't hold up those that come before
+// it.
+pub fn Replay.new(recorded: Str = "") -> Replay {
+  requests = recorded.split('-').list().filter_map(read_request)
+  Replay { waiting: requests.sorted_by(request => request.last) }
+}
+
+fn read_request(text: Str) -> Request? {
+  [digits, ringing, composed] = text.split('.').list() else return none
+  order = try Order.parse(digits)
+  asked_at = try Size.of(try ringing.parse_digits(10))
+  last = try Size.of(try composed.parse_digits(10))
+  if asked_at <= last { Request { order, asked_at, last } } else { none }
+}
+
+// Whether there's a scene to compose by `horizon`, or a request to make while `ringing` is in the
+// gate.
+pub fn Replay.is_due(self, film: Film, ringing: Int, horizon: F64) -> Bool {
+  film.is_scene_due(horizon) or @due_request(film, ringing, horizon) is not none
+}
+
+fn Replay.due_request(self, film: Film, ringing: Int, horizon: F64) -> Request? {
+  request = try @waiting.first()
+  is_due = if film.frames().size > request.last {
+    // It can't be put off past the next scene, which may depend on it.
+    ringing >= request.asked_at or film.is_scene_due(horizon)
+  } else {
+    // One that's already composed mustn't wait for more frames, or it could miss its card.
+    ringing >= request.asked_at and film.frames().has(request.order)
+  }
+
+  if is_due { request } else { none }
+}
+
+// Composes the film up to `horizon`, and makes each request as its turn comes.
+pub fn Replay.run(edit self, edit film: Film, ringing: Int, horizon: F64) {
+  require ringing < film.frames().size
+
+  // Whatever was recorded, the bells never run out of frames, and none is changed once it's there.
+  claim film.closing_frame() is not none or not (frame_start(film.frames().size) <= horizon)
+  claim film.frames().size >= old film.frames().size
+  claim every at in 0..old film.frames().size { film.frames()[at] == old film.frames()[at] }
+  claim terminates
+  claim never panics except [conductor.no_way_and_no_wall]
+
+  while not @waiting.is_empty() and @is_due(film, ringing, horizon) {
+    decreases @waiting.size + 721 - film.frames().size
+    invariant film.frames().size >= old film.frames().size
+    invariant every at in 0..old film.frames().size { film.frames()[at] == old film.frames()[at] }
+
+    request = @due_request(film, ringing, horizon) else {
+      film.add_scene()
+      continue
+    }
+
+    _ = @waiting.remove(0)
+    if is_possible(request, film) { _ = film.ask(request.order, request.asked_at) }
+  }
+
+  film.compose_until(horizon)
+}
+
+// A request that makes him set out has to come between two scenes.
+fn is_possible(request: Request, film: Film) -> Bool {
+  match film.frames().find(request.order) {
+    some(frame) => frame <= request.last
+    none => film.frames().size - 1 == request.last
+  }
+}
