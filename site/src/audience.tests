@@ -6,12 +6,12 @@ import ./sound/score { Note }
 import ./sound/speaker { Speaker }
 
 // A speaker that plays nothing. A test hears it by reading its calls.
-pub data Silence {}
+pub data Silence { lag: F64 = 0.0 }
 
 pub Silence is Speaker {
   fn wake(self) {}
   fn cue(self, _notes: [Note], _now: F64) {}
-  fn latency(self) -> F64 { 0.0 }
+  fn latency(self) -> F64 { @lag }
   fn cancel(self, from: F64) -> F64? { from }
   fn set_mix(self, _volume: F64, _forward: Bell?) {}
 }

@@ -3,7 +3,8 @@ import router
 import ./ringing/order { Bell, Order }
 import ./ringing/peril
 import ./show/film { Film, Shot }
-import ./show/request
+import ./show/replay { Replay, read_record, record }
+import ./show/request { Request }
 import ./sound/score
 import ./sound/speaker { Speaker }
 
@@ -35,6 +36,7 @@ pub var volume_percent = 90
 // What the conductor said to the viewer's last request.
 pub var answer: Text? = none
 
+var replay = Replay(requests_in_address())
 var last_tick = Clock.monotonic()
 var ready_until = 0.0
 
@@ -49,7 +51,9 @@ pub live spliced: List<Order> = @film.frames()[..@spliced_count]
 
 // The request that's still to be rung, and the frames on the strip that were asked for.
 pub live open_request: Order? = @film.open_request(@frame)
-pub live requested: List<Int> = List.filled_by(@spliced_count, frame => frame).filter(frame => @film.is_requested(frame))
+
+pub live requested: List<Int> =
+  List.filled_by(@spliced_count, frame => frame).filter(frame => @film.is_requested(frame))
 
 // The take that's on the conductor's bench, and the last one whose fate is known.
 pub live shooting: Shot? = @film.shot_at(@time)
@@ -67,6 +71,11 @@ fn print_in_address() -> Print? { Print.of(try router.query("print")?.to_int()) 
 
 fn length_in_address() -> Length? { Length.from_name(try router.query("length")) }
 
+// Requests mean nothing without the print that they were made of.
+fn requests_in_address() -> List<Request> {
+  if print_in_address() is none { [] } else { read_record(router.query("requests") else "") }
+}
+
 fn any_print() -> Print { 1 + Random.below(999_999) }
 
 pub fn choose(choice: Length) { @next_length = choice }
@@ -75,25 +84,40 @@ pub fn choose(choice: Length) { @next_length = choice }
 pub fn change_film() {
   pause()
   @print = any_print()
-  thread()
+  thread([])
 }
 
-fn thread() {
+// Threads the film that has just ended, with its requests.
+pub fn rewind() {
+  @next_length = @length
+  thread(copy @film.requests)
+}
+
+fn thread(requests: [Request]) {
   @length = @next_length
   @film = Film(@print, @length.changes)
+  @replay = Replay(requests)
   @time = 0.0
   @ready_until = 0.0
   @phase = :waiting
   @answer = none
+  write_address(requests)
+}
 
-  // The address names the film, so that it can be seen again or sent to a friend.
-  router.replace("?print={@print}&length={@length.name}")
+// The address names the film, so that it can be seen again or sent to a friend.
+fn write_address(requests: [Request]) {
+  if requests.is_empty() {
+    router.replace("?print={@print}&length={@length.name}")
+  } else {
+    router.replace("?print={@print}&length={@length.name}&requests={record(requests)}")
+  }
 }
 
 pub fn play_or_pause() {
   match @phase {
     :rolling => return pause()
-    :waiting => thread()
+    // At another length it's another film, so the address's requests aren't for it.
+    :waiting => thread(if @next_length == @length { copy @replay.waiting } else { [] })
     :over => change_film()
     :paused => take_a_run_up()
   }
@@ -123,7 +147,11 @@ pub fn ask(typed: Str) -> Bool {
 
   reply = @film.ask(order, @frame)
   @answer = reply.words(order)
-  reply.is_accepted()
+  if not reply.is_accepted() { return false }
+
+  @replay = Replay([])
+  write_address(@film.requests)
+  true
 }
 
 pub fn set_volume(percent: Int) {
@@ -153,7 +181,7 @@ task work_ahead {
   while not @film.is_over(@time) {
     catch_up()
     horizon = max(@time + Speaker.latency() + lookahead, @ready_until)
-    if @film.is_scene_due(horizon) { @film.compose_until(horizon) }
+    if @replay.is_due(@film, @frame, horizon) { @replay.run(edit @film, @frame, horizon) }
     Speaker.cue(score.notes_between(@film, @ready_until, horizon), @time)
     @ready_until = horizon
     await sleep(100ms)

@@ -1,6 +1,6 @@
-import test_tabs { open_tab, wait }
-import ./audience { Silence, start_film, text_of, whole_film }
-import ./ringing/helpers { expect_true_piece }
+import test_tabs { BrowserTab, css, open_tab, wait }
+import ./audience { Silence, orders_on, start_film, text_of, wait_for_frame, whole_film }
+import ./ringing/helpers { expect_true_piece, named }
 import ./sound/score { Note }
 
 with test_tabs, Speaker = Silence {}
@@ -94,4 +94,99 @@ test "however quickly the film is stopped and started, each note is played once"
 
   // The stretches add up to 4.091 seconds.
   expect played == score.notes_between(whole_film(), 0.0, 3.0 * 4.091)
+}
+
+const back_rounds_at_10 = "/?print=77&length=short&requests=654321.10.16"
+
+// Every note from one of the speaker's calls onward, which has all the frames and all the takes.
+fn notes_cued(first_call: Int) -> List<Note> {
+  Speaker.cue.calls[first_call..].flat_map(call => copy call.args.notes)
+}
+
+fn film_with_back_rounds() -> Film {
+  var reel = Film(77, 60)
+  reel.compose_until(22.0)
+  expect reel.ask(named("654321"), 10) == :on_his_way
+  reel.compose_until(1000.0)
+  reel
+}
+
+fn sit_through(tab: BrowserTab) {
+  tab.hide()
+  wait(3m)
+  tab.show()
+}
+
+test "a request goes in the address, and watching again gives the same frames and takes" {
+  set_time_limit(120s)
+  tab = start_film("/?print=77")
+  wait_for_frame(tab, 10)
+  tab.click("Back Rounds")
+  expect tab.address() == back_rounds_at_10
+  sit_through(tab)
+  expect_rung_without_a_stall(film_with_back_rounds())
+  first_time = notes_cued(0)
+
+  // The length that's chosen is for the next new film.
+  tab.click("5 min")
+  calls_so_far = Speaker.cue.calls.size
+  tab.click("Watch again")
+  wait_for_frame(tab, 9)
+  expect tab.count(css(".poster")) == 0
+  wait_for_frame(tab, 11)
+  expect text_of(tab, ".poster .name") == "Back Rounds"
+
+  sit_through(tab)
+  expect notes_cued(calls_so_far) == first_time and tab.address() == back_rounds_at_10
+  expect tab.texts(css(".playbill li")) == ["Back Rounds at frame 22"]
+  tab.click("Roll another")
+  expect not tab.address().contains("requests")
+}
+
+test "the address gives the same film through headphones that lag"
+    with Speaker = Silence { lag: 2.0 } {
+  set_time_limit(120s)
+  tab = start_film(back_rounds_at_10)
+  sit_through(tab)
+  expect notes_cued(0) == score.notes_between(film_with_back_rounds(), 0.0, 1000.0)
+  expect tab.texts(css(".playbill li")) == ["Back Rounds at frame 22"]
+}
+
+test "the viewer's own request drops the recorded ones to come, but a refusal doesn't" {
+  set_time_limit(120s)
+  tab = start_film(back_rounds_at_10)
+  wait_for_frame(tab, 2)
+  tab.type("Request an order", "124356")
+  tab.click("Ask")
+  expect tab.address() == back_rounds_at_10
+
+  tab.click("Tittums")
+  expect tab.address() == "/?print=77&length=short&requests=142536.2.8"
+  for (frame, digits) in [(8, "412635"), (11, "142536")] {
+    wait_for_frame(tab, frame)
+    expect orders_on(tab, ".in_gate") == [digits]
+  }
+
+  for frame in 11..=23 {
+    wait_for_frame(tab, frame)
+    expect tab.count(css(".poster")) == 0
+  }
+
+  tab.click("New film")
+  expect not tab.address().contains("requests")
+  tab.click("Roll the film")
+  expect not tab.address().contains("requests")
+}
+
+test "recorded requests are only for their own print and length, and garbled ones are left out" {
+  (address, button) = each(
+    (back_rounds_at_10, "5 min"),
+    ("/?print=none&requests=654321.10.16", "2 min"),
+    ("/?print=77&requests=%E9.-..-654321", "2 min"),
+  )
+
+  tab = open_tab(address)
+  tab.click(button)
+  tab.click("Roll the film")
+  expect not tab.address().contains("requests")
 }

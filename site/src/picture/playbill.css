@@ -23,7 +23,7 @@ ul { display: flex; flex-wrap: wrap; justify-content: center; gap: 0 1em; overfl
 li { margin: 0 }
 li::before { content: "★ " / ""; color: var(--amber) }
 
-.row { flex-wrap: nowrap; gap: 0.8em }
+.row { flex-wrap: nowrap; align-items: center; gap: 0.8em }
 button { min-height: 0; height: auto; padding: 0.45em 0.8em; font-size: 1em; white-space: nowrap }
 h2.the-end { font-size: 2.4em }
 .segmented [aria-pressed="true"] { box-shadow: inset 0 0 0 1px var(--paper) }

@@ -5,9 +5,17 @@ import ../projector { Length }
 import ../show/request { name_of }
 
 pub view Playbill(on.roll) {
+  fn watch_again() {
+    projector.rewind()
+    on.roll()
+  }
+
   <div class="playbill">
     if projector.phase == :over {
-      <h2 class="the-end">"The End"</h2>
+      <div class="row">
+        <h2 class="the-end">"The End"</h2>
+        <button on.click={watch_again()}>"Watch again"</button>
+      </div>
       <p>
         "Home in {projector.frame} changes, with {projector.burned_count.with_noun("take", "takes")} burned."
       </p>

@@ -13,15 +13,8 @@ pub fn record(requests: [Request]) -> Text {
   requests.map(request => "{request.order.digits()}.{request.asked_at}.{request.last}").join("-")
 }
 
-// The recorded requests that are still to be made.
-pub type Replay { pub readonly waiting: List<Request> }
-
-// A garbled request is left out. They're sorted, so that one can't hold up those that come before
-// it.
-pub fn Replay.new(recorded: Str = "") -> Replay {
-  requests = recorded.split('-').list().filter_map(read_request)
-  Replay { waiting: requests.sorted_by(request => request.last) }
-}
+// A garbled request is left out.
+pub fn read_record(text: Str) -> List<Request> { text.split('-').list().filter_map(read_request) }
 
 fn read_request(text: Str) -> Request? {
   [digits, ringing, composed] = text.split('.').list() else return none
@@ -29,6 +22,14 @@ fn read_request(text: Str) -> Request? {
   asked_at = try Size.of(try ringing.parse_digits(10))
   last = try Size.of(try composed.parse_digits(10))
   if asked_at <= last { Request { order, asked_at, last } } else { none }
+}
+
+// The recorded requests that are still to be made.
+pub type Replay { pub readonly waiting: List<Request> }
+
+// They're sorted, so that one whose turn never comes can't hold up the others.
+pub fn Replay.new(requests: [Request]) -> Replay {
+  Replay { waiting: requests.sorted_by(request => request.last) }
 }
 
 // Whether there's a scene to compose by `horizon`, or a request to make while `ringing` is in the

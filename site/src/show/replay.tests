@@ -10,7 +10,7 @@ import ./tempo
 data Showing { film: Film, replay: Replay, lead: F64, time: F64 = 0.0 }
 
 fn showing(recorded: Str, lead: F64 = 1.5, print: Int = 77) -> Showing {
-  Showing { film: Film(print, 60), replay: Replay(recorded), lead }
+  Showing { film: Film(print, 60), replay: Replay(read_record(recorded)), lead }
 }
 
 fn Showing.frame(self) -> Int { @film.frame_at(@time) }
@@ -26,7 +26,7 @@ fn Showing.run_to(edit self, frame: Int) {
 
 fn Showing.ask(edit self, order: Order) -> Answer {
   answer = @film.ask(order, @frame())
-  if answer.is_accepted() { @replay = Replay() }
+  if answer.is_accepted() { @replay = Replay([]) }
   answer
 }
 
@@ -50,7 +50,7 @@ fn seen(recorded: Str, lead: F64 = 1.5, print: Int = 77) -> (List<Shot>, List<In
 
 test "a record reads back as it was written" {
   recorded = each("", "654321.10.16", "654321.10.16-135246.30.36")
-  expect record(Replay(recorded).waiting) == recorded
+  expect record(read_record(recorded)) == recorded
 }
 
 test "a recorded request is made in the frame where it first was, and no sooner" {
