@@ -42,7 +42,9 @@ pub view Reel() {
     for bell in all_bells { <Thread bell={bell}/> }
     if projector.followed is some(bell) { <g class="followed"><Thread bell={bell}/></g> }
     <path class="needle" d="M {reel_x(projector.frame)} -5 v {reel_height + 10.0}"/>
-    for frame in projector.requested { <Star x={reel_x(frame)} y={reel_height / 2.0} radius={10.0}/> }
+    for frame in projector.requested {
+      <Star x={reel_x(frame)} y={reel_height / 2.0} radius={10.0}/>
+    }
   </g>
 }
 

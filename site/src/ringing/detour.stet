@@ -53,19 +53,89 @@ pub fn is_walled_off(film: [Order], order: Order) -> Bool {
   claim if result { is_out_of_reach(film, order) }
 
   here = film.last() else return false
-  gates = [home, here] + (route(here, [order], film) else [])
-  gates.any(gate => {
+  for gate in [home, here] + (route(here, [order], film) else []) {
     pen = Set.of(atlas.within_reach(order, film + [gate]))
-    pen.has(order) and is_sealed(pen, gate, film)
-  })
+    if pen.has(order) and check_pen(pen, gate, film) {
+      prove every future: [Order] {
+        not (is_true_touch(film + future) and (film + future).has(order))
+      } by {
+        nothing_is_rung_in_a_pen(pen, gate, film, film + future)
+      }
+
+      return true
+    }
+  }
+
+  false
 }
 
-// Each door out of the pen leads to its gate, or to an order that the bells have left behind.
-fn is_sealed(pen: Set<Order>, gate: Order, film: [Order]) -> Bool {
-  if film.size < 2 { return false }
-  behind = Set.of(film[1..film.size - 1])
-  not film.any(order => pen.has(order))
-    and pen.all(
-      order => order.neighbors().all(next => pen.has(next) or next == gate or behind.has(next))
-    )
+// Nothing in a pen has been rung, and each change out of it leads to its gate, or to an order that
+// the bells have left behind.
+spec fn is_pen(pen: Set<Order>, gate: Order, film: [Order]) -> Bool {
+  film.size >= 2 and (every order in film { not pen.has(order) }) and every order in pen {
+    every next: Order {
+      if is_change(order, next) {
+        pen.has(next) or next == gate or film[1..film.size - 1].has(next)
+      }
+    }
+  }
+}
+
+fn check_pen(pen: Set<Order>, gate: Order, film: [Order]) -> Bool {
+  claim if result { is_pen(pen, gate, film) }
+
+  if film.size < 2 or film.any(order => pen.has(order)) { return false }
+  var allowed = Set.of(film[1..film.size - 1]).union(pen)
+  allowed.add(gate)
+  pen.all(order => only_leads_to(order, allowed))
+}
+
+fn only_leads_to(order: Order, allowed: Set<Order>) -> Bool {
+  claim result == every next: Order { allowed.has(next) or not is_change(order, next) }
+
+  prove every next: Order { order.neighbors().has(next) == is_change(order, next) } by {
+    doors_are_the_changes(order, next, 0, 0)
+  }
+
+  order.neighbors().all(next => allowed.has(next))
+}
+
+// The gate would have to be rung twice, once on the way in and once on the way out.
+proof fn nothing_is_rung_in_a_pen(pen: Set<Order>, gate: Order, film: [Order], piece: [Order]) {
+  require is_pen(pen, gate, film), film.size <= piece.size and piece[..film.size] == film
+  claim if is_true_touch(piece) {
+    every at in 0..piece.size { not pen.has(piece[at]) }
+  }
+
+  if is_true_touch(piece) {
+    prove every at in 0..piece.size { not pen.has(piece[at]) } by {
+      gate_comes_before(pen, gate, film, piece, at)
+      gate_comes_after(pen, gate, film, piece, at)
+    }
+  }
+}
+
+proof fn gate_comes_before(pen: Set<Order>, gate: Order, film: [Order], piece: [Order], at: Int) {
+  require is_pen(pen, gate, film), film.size <= piece.size and piece[..film.size] == film
+  require is_true_touch(piece), 0 <= at < piece.size
+  decreases at
+  claim if pen.has(piece[at]) {
+    any earlier in 1..at { piece[earlier] == gate }
+  }
+
+  if at >= film.size {
+    prove is_change(piece[at], piece[at - 1])
+    gate_comes_before(pen, gate, film, piece, at - 1)
+  }
+}
+
+proof fn gate_comes_after(pen: Set<Order>, gate: Order, film: [Order], piece: [Order], at: Int) {
+  require is_pen(pen, gate, film), film.size <= piece.size and piece[..film.size] == film
+  require is_true_touch(piece), 0 <= at < piece.size
+  decreases piece.size - at
+  claim if pen.has(piece[at]) {
+    any later in at + 1..piece.size { piece[later] == gate }
+  }
+
+  if at < piece.size - 1 { gate_comes_after(pen, gate, film, piece, at + 1) }
 }

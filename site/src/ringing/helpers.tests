@@ -17,9 +17,7 @@ pub fn compose(seed: Int, planned_length: Int) -> List<Order> {
 
 pub fn all_orders() -> List<Order> { atlas.within_reach(home, []) }
 
-pub fn named(digits: Str) -> Order {
-  Order.parse(digits) else panic("no such order")
-}
+pub fn named(digits: Str) -> Order { Order.parse(digits) else panic("no such order") }
 
 pub fn written(orders: [Order]) -> Text { orders.map(order => order.digits()).join(" ") }
 

@@ -31,7 +31,11 @@ pub fn card_at(film: Film, time: F64) -> Card? {
   claim if 0.0 <= time <= tempo.hour and is_requested { result == :request or result == :gasp }
 
   frame = film.frame_at(time)
-  if 0.0 < time < tempo.lead_in - 0.5 { return :prologue }
+  if 0.0 < time < tempo.lead_in - 0.5 {
+    prove frame == 0
+    return :prologue
+  }
+
   if film.last_strike() is some(last) and 2.6 < time - last < 4.4 {
     prove last <= time
     prove if 0.0 <= time <= tempo.hour { rung.size == film.frames().size } by {

@@ -70,7 +70,8 @@ pub type Film {
 }
   claim every request in @requests {
     request.order != home
-      and (@conductor.touch.settled().has(request.order) or @conductor.touch.promised.has(request.order))
+      and (@conductor.touch.settled().has(request.order)
+        or @conductor.touch.promised.has(request.order))
   }
   claim every shot in @shots { plays_out(shot) }
   claim every shot in @shots { is_truthful(shot, @conductor.touch.settled()) }
