@@ -29,7 +29,8 @@ h2.the-end { font-size: 2.4em }
 .segmented [aria-pressed="true"] { box-shadow: inset 0 0 0 1px var(--paper) }
 
 @media (orientation: portrait) {
-  .playbill { inset: auto 0 0; min-height: 24.5%; border-radius: 14px; font-size: 3.5cqw }
+  /* Here it lengthens the screen instead, so that it doesn't hide the overview. */
+  .playbill { position: relative; inset: auto; min-height: 36cqw; max-height: 90cqw; margin-top: -36cqw; border-radius: 14px; font-size: 3.5cqw }
   h2 { font-size: 1.25em }
   button { padding: 0.65em 0.6em }
 }

@@ -32,7 +32,7 @@ pub view Screen() {
   <div
     id="screen"
     class="screen"
-    style.--belfry-height="{100.0 * belfry_height / layout.current.height}%"
+    style.--belfry-height="{100.0 * belfry_height / layout.current.width}cqw"
   >
     // The set has a layer to itself, so that it isn't painted again whenever something moves.
     <svg viewBox={@view_box} aria-hidden="true"><Scenery/></svg>
