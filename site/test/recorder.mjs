@@ -9,9 +9,9 @@ const eye = await readFile(new URL("eye.js", import.meta.url), "utf8")
 const browser = await launch(process.env.SITE)
 after(() => browser.close())
 
-// Rolls print 1 and records it. `steps` and `setUp` run in the tab, where `studio` is.
-export async function record(seconds, steps = () => {}, setUp = () => {}) {
-  const { tracks, seen } = await browser.evaluate("/?print=1", preamble, `
+// Rolls a film and records it. `steps` and `setUp` run in the tab, where `studio` is.
+export async function record(seconds, steps = () => {}, setUp = () => {}, address = "/?print=1") {
+  const { tracks, seen } = await browser.evaluate(address, preamble, `
     studio.record(${seconds}, async () => {
       await (${setUp})()
       await studio.click("Roll the film")

@@ -41,3 +41,25 @@ for (const windowSize of [[1280, 800], [390, 800]]) {
     assert.ok(villains.some(picture => picture.card.words !== ""), "no card came with a villain")
   })
 }
+
+for (const windowSize of [[1280, 800], [390, 800]]) {
+  test(`requests can be read from poster to The End, at ${windowSize.join(" by ")}`, async () => {
+    const address = "/?print=77&requests=654321.0.4-135246.24.28-531246.46.52"
+    const { hidden, posted, end } = await watch(address, windowSize, async () => {
+      const hidden = [], posted = new Set()
+      while (!document.querySelector(".the-end")) {
+        await studio.wait(1)
+        posted.add(eye.read(".poster .name"))
+        hidden.push(...[".poster text", ".title-card p"].map(eye.read).filter(text => /#/.test(text)))
+      }
+      const box = selector => document.querySelector(selector).getBoundingClientRect()
+      const gap = Math.max(box(".playbill").top - box(".reel").bottom, box(".reel").top - box(".playbill").bottom)
+      return { hidden, posted: [...posted], end: { list: eye.read(".playbill li"), gap } }
+    })
+
+    assert.deepEqual(hidden, [])
+    assert.deepEqual(posted, ["Back Rounds", "", "Queens", "Kings"])
+    assert.match(end.list, /^Back Rounds at frame \d+Queens at frame \d+Kings at frame \d+$/)
+    assert.ok(end.gap >= 0, "the playbill hides the overview")
+  })
+}
