@@ -20,11 +20,7 @@ pub view RequestDesk() {
     </form>
     <div class="favorites">
       for favorite in Favorite.all {
-        <button
-          title={favorite.digits}
-          disabled={@is_shut}
-          on.click={_ = projector.ask(favorite.digits)}
-        >
+        <button disabled={@is_shut} on.click={_ = projector.ask(favorite.digits)}>
           {favorite.title}
         </button>
       }
