@@ -102,6 +102,7 @@ pub fn Film.compose_until(edit self, time: F64) {
   claim @closing_frame() is not none or not (frame_start(@frames().size) <= time)
   claim @frames().size >= old @frames().size
   claim every at in 0..old @frames().size { @frames()[at] == old @frames()[at] }
+  claim @requests == old @requests
 
   // Nor can the search hang or crash.
   claim terminates

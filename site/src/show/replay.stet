@@ -59,6 +59,7 @@ pub fn Replay.run(edit self, edit film: Film, ringing: Int, horizon: F64) {
   claim film.closing_frame() is not none or not (frame_start(film.frames().size) <= horizon)
   claim film.frames().size >= old film.frames().size
   claim every at in 0..old film.frames().size { film.frames()[at] == old film.frames()[at] }
+  claim every request in old film.requests { film.requests.has(request) }
   claim terminates
   claim never panics except [conductor.no_way_and_no_wall]
 
