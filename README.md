@@ -9,6 +9,14 @@ It's written in Stet, whose pages are experimental. It has only been tried in Ch
     stet run --watch    # serves it at http://127.0.0.1:8080
     stet release        # writes the site to site/dist
 
+## A question for the owner
+
+- **May a request end a film early, when the rules leave no other way?** A request shouldn't cut a
+  film short, but it has to be accepted if any way leads through it, and reached by a shortest way.
+  Late in a piece, an order near home can lie on the last way there, and then he rings it and goes
+  home, perhaps with no gasp. Tittums at frame 98 of the 5-minute No. 228 gets home in 113 changes.
+  About one random request in 1,000 left a film over a tenth short. He could refuse those instead.
+
 ## Watching it
 
 Choose a length, turn your sound on, and press **Roll the film**.
@@ -44,7 +52,11 @@ that frame, and a mark on the strip and the overview. The End lists the requests
 The address records each accepted request, so opening it, or **Watch again**, gives the same frames,
 takes and requests on any device. If your own request is accepted during a replay, the recorded ones
 that are still to be made are dropped. One that's garbled, or that he'd refuse, is ignored. A new
-film starts with none.
+film starts with none, and so does the same print at another length.
+
+In `&requests=654321.10.16`, Back Rounds was asked for at frame 10, when the film was composed up to
+frame 16. A device composes further ahead the more its sound lags. So on a friend's, a poster may go
+up sooner or later by the difference, and a request counts as made from then.
 
 ## Limits
 
@@ -55,6 +67,8 @@ film starts with none.
   The longest 2-minute one lasts 2:31 (No. 42869).
 - **The film doesn't wait for its sound.** If the sound card is interrupted, or the device sleeps, the
   bells that it missed are left out.
+- **Each request adds up to 15 characters to the address.** A host that allows 8 KB has room for
+  about 500.
 
 ## How it composes
 
@@ -68,6 +82,9 @@ his last three changes at the start, and spends the piece using up the orders ar
 trouble is sought, but it's real: "Only one way out!" means that eleven of the twelve possible
 changes lead to orders that have been rung. If that hasn't happened by the end, he looks for another
 tight corner before he goes home.
+
+A request's way is put in the reserve as soon as it's accepted, and from then on no future that
+leaves it out can replace that. If the way spoils his last three changes, he picks three others.
 
 ## The rules, and how they're checked
 
@@ -84,6 +101,20 @@ tight corner before he goes home.
 - The card only says "Only one way out!" when just one order could come next, and says it on each
   frame where that has become so. The tension is at its height just while there's one way out.
 
+**Proved of every request:**
+
+- What's typed is read as an order just when it's the six bells once each, ignoring spaces.
+- The conductor gives the first of answers 2 to 7 that fits, and refuses the plain scale. His reason
+  is true, and so is any frame that he names. "Walled off" means that no piece which keeps the rules
+  could go on through that order. That he finds a way to every other is checked on every call: he'd
+  panic sooner than give a false answer.
+- A refusal changes nothing in the film. No answer changes a frame or a take that's been composed,
+  and a request that's already composed leaves the rest of the piece as it was too.
+- An accepted request is rung before home, and all that's proved of a piece still holds. Whatever an
+  address records, composing provides every frame that's due. It never hangs, and only that check
+  could make it panic.
+- "By request:" only shows on a frame that was asked for, and always does unless the gasp has it.
+
 **Proved of every film's timetable:**
 
 - Composing up to a moment provides every frame that's due by then, and each is on the strip in time.
@@ -93,20 +124,27 @@ tight corner before he goes home.
   that it tried for are due. A kept take is just what's rung, and if a scene has to use the reserve,
   that's marked, so that the caption can say so.
 
-**Where the proofs stop.** They end at the film, the score and the choice of card. They say nothing of
-the projector's clock, the drawings or the speaker, or of how long composing takes. Those about the
-score's bells and the card's cue cover a film's first hour, and none lasts 23 minutes. Apart from
-composing, they're about calls that return. They'd allow a piece of two changes with no villain or
-gasp, a tension that stayed at nothing until the last way out, and a score that had a bell twice.
+**Where the proofs stop.** They end at the film, the score and the choice of card. They say nothing
+of the projector's clock, the address, the words of an answer, the drawings or the speaker, or of
+how long composing takes. Those about the score's bells and the card's cue cover a film's first
+hour, and none lasts 23 minutes. Apart from composing, they're about calls that return. They'd allow
+a piece of two changes with no villain or gasp, a tension that stayed at nothing until the last way
+out, and a score that had a bell twice.
 
 **Only tested:**
 
 - The search always finds a take to keep, so none is given up and the reserve is never needed. That's
   tried on generated prints of all three lengths, as is choosing a plot without a panic.
 - A piece comes down to one way out, and a short one meets villains and grows tense on the way.
+- He takes a shortest way to a request whenever they all leave a way home, and then keeps to about
+  the planned length. The check above has never failed, in tests or in over 50,000 random requests besides.
+- The address shows the same frames, takes and requests at any lag, and six prints without requests
+  are the films that they always were. A script makes over a hundred requests of one 12-minute film,
+  and then opens its address.
 - The projector cues each note once and in time, through pauses, and to the end of a 12-minute film.
-- The frames, takes, villains, cards, zigzags and figures that are drawn match the film. A script
-  watches a whole film on both layouts, to see that no villain or card is covered up.
+- The frames, takes, villains, cards, posters, stars, zigzags and figures that are drawn match the
+  film. A script watches whole films on both layouts, to see that no villain, card or poster is
+  covered up.
 - The handbells, the fire and the tremolo follow the takes and the tension.
 - The sound itself. The scripts in site/test record the built page through Chromium's Web Audio, and
   pick the bells out of the samples. They hear a whole short film, a pause, a new film, the volume, a
@@ -126,10 +164,11 @@ To check it all, run these. The scripts need `chromium` on the PATH.
 | In site/src | |
 |-|-|
 | ringing/ | The rules and the search. Start with touch.stet |
-| show/ | When each bell, take and title card comes. Its claims start in film.stet |
+| show/ | When each bell, take and title card comes, and requests and their replay. Its claims start in film.stet |
 | sound/ | The instruments, the score, and the speaker that plays it |
 | picture/ | The drawings |
 | projector.stet | The page's state and its clock |
 
 The controls use Stet's look, icons and shortcuts. The shortcuts' palette and help sheet are left
-out, since the program notes give all the keys in a sentence.
+out, since the program notes give all the keys in a sentence. Requests don't use the combobox, since
+the four named orders have buttons, or toasts, since his answer belongs beside the controls.
