@@ -9,14 +9,6 @@ It's written in Stet, whose pages are experimental. It has only been tried in Ch
     stet run --watch    # serves it at http://127.0.0.1:8080
     stet release        # writes the site to site/dist
 
-## A question for the owner
-
-- **May a request end a film early, when the rules leave no other way?** A request shouldn't cut a
-  film short, but it has to be accepted if any way leads through it, and reached by a shortest way.
-  Late in a piece, an order near home can lie on the last way there, and then he rings it and goes
-  home, perhaps with no gasp. Tittums at frame 98 of the 5-minute No. 228 gets home in 113 changes.
-  About one random request in 1,000 left a film over a tenth short. He could refuse those instead.
-
 ## Watching it
 
 Choose a length, turn your sound on, and press **Roll the film**.
@@ -27,12 +19,14 @@ Choose a length, turn your sound on, and press **Roll the film**.
 - The twelve doors are the changes that could come next, and a door is lit while its order is
   unused. As they go dark the piano tightens, and when one is left, a card gasps.
 - Click a ringer, or press 1 to 6, to bring that bell forward and trace its zigzag. P pauses.
+- If you have to leave, press **That's all!** to hear the rescue as soon as it can come.
 - The address names the film, as in `?print=1&length=short`, so it can be seen again.
 
 ## Requests
 
 While a film is rolling or paused, type any order under the screen, or press Queens (135246), Kings
-(531246), Tittums (142536) or Back Rounds (654321). The conductor gives the first answer that fits:
+(531246), Tittums (142536) or Back Rounds (654321). After a call of "That's all!" the conductor
+refuses every order, and gives the call as his reason. Otherwise he gives the first answer that fits:
 
 1. Refused, with a hint, if it isn't the six bells once each (ignoring spaces), or is the plain scale.
 2. Refused if another request is open. One is open from being accepted until its frame is in the gate.
@@ -47,7 +41,8 @@ composed stays, and he makes straight for the order from there. He only goes rou
 would leave no way home. Afterward he carries on to about the planned length, and still seeks his gasp.
 
 An open request is posted on the screen. When it's rung it gets a title card, unless the gasp needs
-that frame, and a mark on the strip and the overview. The End lists the requests.
+that frame, and a mark on the strip and the overview. From that frame on, an answer that he'll find a
+way to it says instead that it was rung, and in which frame. The End lists the requests.
 
 The address records each accepted request, so opening it, or **Watch again**, gives the same frames,
 takes and requests on any device. If your own request is accepted during a replay, the recorded ones
@@ -58,8 +53,32 @@ In `&requests=654321.10.16`, Back Rounds was asked for at frame 10, when the fil
 frame 16. A device composes further ahead the more its sound lags. So on a friend's, a poster may go
 up sooner or later by the difference, and a request counts as made from then.
 
+## That's all!
+
+While a film is rolling or paused, **That's all!** calls the bells home. The frames and takes that
+have been composed stay, and the bells keep their pace. From there the conductor gets home in as few
+changes as he can, and gives up his plot, the planned length and his hunt for a gasp. His takes are
+shown and heard as ever, and the film ends with the full rescue.
+
+- He answers at once, and a sign says "Homeward!" until home is in the gate. The End adds "Called
+  home at frame 10", which is the frame that was being rung at the call.
+- If home is already composed, he names its frame and nothing else changes. That isn't a call, so
+  requests are answered as before.
+- A second press changes nothing, not even his last answer.
+- A request that he has accepted is still rung. He takes the shortest way home that goes through it,
+  even if that isn't the shortest way to it.
+
+The address records the call as it does a request, as in `&call=10.16`, so opening it, or **Watch
+again**, gives the same film. In a replay, your own call or accepted request drops whatever was
+recorded and is still to come, including a call. A new film starts uncalled, and so does the same
+print at another length.
+
 ## Limits
 
+- **A request may end a film early,** when the rules leave no other way, and he still accepts it.
+  Late in a piece, an order near home can lie on the last way there, and then he rings it and goes
+  home, perhaps with no gasp. Tittums at frame 98 of the 5-minute No. 228 gets home in 113 changes.
+  About one random request in 1,000 left a film over a tenth short.
 - **The conductor is forgetful on purpose.** Each dead end is a take that he made and had to throw
   away, but the same search sees every old frame in order to keep a way home.
 - **The gasp and the length are sought, and not promised.** All of 170,000 prints gasped. About one
