@@ -4,7 +4,7 @@ import ./ringing/order { Bell, Order }
 import ./ringing/peril
 import ./show/film { Film, Shot }
 import ./show/replay { Replay, read_record, record }
-import ./show/request { Request }
+import ./show/request { Reply, Request }
 import ./sound/score
 import ./sound/speaker { Speaker }
 
@@ -33,8 +33,8 @@ pub var time = 0.0
 pub var followed: Bell? = none
 pub var volume_percent = 90
 
-// What the conductor said to the viewer's last request.
-pub var answer: Text? = none
+// The last thing that the conductor said to the viewer.
+var reply: Reply? = none
 
 var replay = Replay(requests_in_address())
 var last_tick = Clock.monotonic()
@@ -45,6 +45,7 @@ pub live rung: List<Order> = @film.frames()[..@frame + 1]
 pub live tension = peril.tension(@rung)
 pub live is_cornered = peril.is_cornered(@rung)
 pub live is_rescued = peril.is_rescued(@rung)
+pub live answer: Text? = @reply?.words(@rung)
 
 live spliced_count = @film.spliced_count(@time)
 pub live spliced: List<Order> = @film.frames()[..@spliced_count]
@@ -100,7 +101,7 @@ fn thread(requests: [Request]) {
   @time = 0.0
   @ready_until = 0.0
   @phase = :waiting
-  @answer = none
+  @reply = none
   write_address(requests)
 }
 
@@ -141,13 +142,13 @@ fn pause() {
 // Passes the viewer's request to the conductor, and returns whether he accepted it.
 pub fn ask(typed: Str) -> Bool {
   order = Order.parse(typed) else {
-    @answer = request.not_an_order
+    @reply = :not_an_order
     return false
   }
 
-  reply = @film.ask(order, @frame)
-  @answer = reply.words(order)
-  if not reply.is_accepted() { return false }
+  verdict = @film.ask(order, @frame)
+  @reply = :to_request(order, verdict)
+  if not verdict.is_accepted() { return false }
 
   @replay = Replay([])
   write_address(@film.requests)

@@ -58,6 +58,23 @@ test "he says why he refuses, and names the frame of an order that he already ha
   expect tab.is_visible("Home in 60 changes, with 18 takes burned.")
 }
 
+test "from the frame that rings a request, his answer says that it was rung" {
+  set_time_limit(120s)
+  tab = start_film("/?print=77")
+  wait_for_frame(tab, 10)
+  tab.click("Back Rounds")
+  wait_for_frame(tab, 21)
+  expect text_of(tab, "#answer") == "Accepted: he'll find a way to Back Rounds."
+  for frame in [22, 23] {
+    wait_for_frame(tab, frame)
+    expect text_of(tab, "#answer") == "As promised, Back Rounds was rung in frame 22."
+  }
+
+  wait(2m)
+  expect tab.is_visible("The End")
+  expect text_of(tab, "#answer") == "As promised, Back Rounds was rung in frame 22."
+}
+
 test "an order with no way on from it is refused as walled off" {
   set_time_limit(120s)
   tab = start_film("/?print=1&length=feature")

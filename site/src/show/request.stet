@@ -28,9 +28,17 @@ pub type Answer =
 
 pub fn Answer.is_accepted(self) -> Bool { self is :already_composed(_) | :on_his_way }
 
-pub const not_an_order = "Refused: give each of the bells 1 to 6 once, as in 135246."
+// Something that the conductor has said. Its words depend on what has been rung since.
+pub type Reply = not_an_order | to_request(Order, Answer)
 
-pub fn Answer.words(self, order: Order) -> Text {
+pub fn Reply.words(self, rung: [Order]) -> Text {
+  match self {
+    :not_an_order => "Refused: give each of the bells 1 to 6 once, as in 135246."
+    :to_request(order, answer) => answer.words(order, rung)
+  }
+}
+
+fn Answer.words(self, order: Order, rung: [Order]) -> Text {
   name = name_of(order)
   match self {
     :plain_scale => "Refused: the plain scale is home. Try another order, such as 135246."
@@ -39,6 +47,9 @@ pub fn Answer.words(self, order: Order) -> Text {
     :already_composed(frame) => "Accepted: {name} is already composed, as frame {frame}."
     :too_late => "Refused: it's too late for {name}, since home is already composed."
     :walled_off => "Refused: {name} is walled off. No way leads through it and on to home."
-    :on_his_way => "Accepted: he'll find a way to {name}."
+    :on_his_way => match rung.find(order) {
+      some(frame) => "As promised, {name} was rung in frame {frame}."
+      none => "Accepted: he'll find a way to {name}."
+    }
   }
 }
