@@ -94,6 +94,13 @@ pub fn Conductor.take_request(edit self, order: Order) -> Bool {
   true
 }
 
+// From now on he gets home in as few changes as he can.
+pub fn Conductor.head_home(edit self) {
+  claim identical(@touch, old @touch)
+
+  @plot = @plot.called_home()
+}
+
 pub fn no_way_and_no_wall() -> never {
   panic("an order that isn't walled off has a way through it")
 }

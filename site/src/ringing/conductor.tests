@@ -198,3 +198,47 @@ test "whatever is asked, he takes a shortest way if they all leave a way home" (
 
   _ = finish(conductor)
 }
+
+test "called home, he keeps what's composed, and takes the shortest way through unused orders" {
+  set_time_limit(120s)
+  (seed, planned_length, last, digits, closing) = each(
+    (77, 60, 0, "123456", 2),
+    (77, 60, 16, "125463", 19),
+    (77, 60, 36, "213465", 37),
+    (1, 160, 108, "231645", 117),
+    (1, 360, 108, "125634", 111),
+  )
+
+  var conductor = composed_to(last, seed, planned_length)
+  before = copy conductor.touch.settled()
+  conductor.head_home()
+  piece = finish(conductor)
+  expect piece[..=last] == before and piece[last].digits() == digits and piece.size - 1 == closing
+}
+
+test "whenever he's called, no way home is shorter than his" (seed: Int) {
+  set_time_limit(120s)
+  var rng = random.new(seed), conductor = Conductor(seed, 60)
+  while not conductor.touch.is_home() {
+    if rng.chance(0.3) { expect_the_fewest_changes(conductor) }
+    _ = conductor.compose_scene()
+  }
+}
+
+fn expect_the_fewest_changes(take conductor: Conductor) {
+  film = copy conductor.touch.settled()
+  owed = conductor.touch.promised.first_where(order => not film.has(order))
+  conductor.head_home()
+  expect finish(conductor).size - film.size == helpers.fewest_changes_home(film, owed)
+}
+
+test "on his way home from a call, he still runs into villains" {
+  var count = 0
+  for seed in 1..=10 {
+    var conductor = composed_to(48, seed, 60)
+    conductor.head_home()
+    count += conductor.compose_scene().dead_ends.size
+  }
+
+  expect count > 0
+}

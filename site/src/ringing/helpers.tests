@@ -32,3 +32,50 @@ pub fn expect_true_piece(rows: [Text]) {
     }
   }
 }
+
+// The fewest changes in which `film` can get home, ringing `owed` on the way. It tries every path
+// of each length in turn, with none of the page's searches.
+pub fn fewest_changes_home(film: [Order], owed: Order?) -> Int {
+  rung = Set.of(film)
+  to_home = changes_to(home, rung)
+  to_owed = changes_to(owed else home, rung)
+  var trial = Trial { rung, owed: owed else home, to_home, to_owed }
+  for changes in 1..=720 {
+    if trial.gets_home(film[film.size - 1], changes) { return changes }
+  }
+
+  panic("there's no way home")
+}
+
+data Trial { rung: Set<Order>, owed: Order, to_home: Map<Order, Int>, to_owed: Map<Order, Int> }
+
+fn Trial.gets_home(edit self, here: Order, changes: Int) -> Bool {
+  for next in here.neighbors() {
+    if next == home and changes == 1 and @rung.has(@owed) { return true }
+    if @rung.has(next) or not @might_get_home(next, changes - 1) { continue }
+    @rung.add(next)
+    is_found = @gets_home(next, changes - 1)
+    _ = @rung.swap_remove(next)
+    if is_found { return true }
+  }
+
+  false
+}
+
+// It's no use going on if he couldn't even do it by crossing his own path.
+fn Trial.might_get_home(self, here: Order, changes: Int) -> Bool {
+  if @rung.has(@owed) { return @to_home.get(here) is some(far) and far <= changes }
+  @to_owed.get(here) is some(out) and @to_home.get(@owed) is some(back) and out + back <= changes
+}
+
+fn changes_to(goal: Order, rung: Set<Order>) -> Map<Order, Int> {
+  var found = Map<Order, Int>(), edge: List<Order> = [goal], changes = 0
+  while not edge.is_empty() {
+    for order in edge { found[order] = changes }
+    beyond = Set.of(edge.flat_map(order => order.neighbors()))
+    edge = beyond.keys().filter(next => not rung.has(next) and not found.has(next))
+    changes += 1
+  }
+
+  found
+}

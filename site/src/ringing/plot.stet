@@ -39,6 +39,8 @@ pub type Plot {
   favorites: List<Order>,
   // The way to the latest request, which comes before everything else.
   pub readonly errand: List<Order> = [],
+  // Once he's called home, nothing matters but the errand and the shortest way there.
+  is_called: Bool = false,
 }
 
 pub fn Plot.new(planned_length: Int, edit rng: Rng) -> Plot {
@@ -135,6 +137,9 @@ fn Plot.mended(self, film: [Order]) -> Plot? {
   Plot { ..self, mouth, passage, side_doors: side_doors_of(passage, mouth), lane }
 }
 
+// The plot that gives up the story.
+pub fn Plot.called_home(self) -> Plot { Plot { ..self, is_called: true } }
+
 // What's left of the errand at the end of `film`.
 pub fn Plot.errand_after(self, film: [Order]) -> List<Order> {
   @errand.filter(order => not film.has(order))
@@ -156,9 +161,9 @@ pub fn Plot.appeals(self, film: [Order]) -> List<F64?> {
     })
   }
 
-  if film.has(@mouth) {
+  if @is_called or film.has(@mouth) {
     to_home = Distances([home], film[1..])
-    may_go_home = was_cornered(film)
+    may_go_home = @is_called or was_cornered(film)
     return doors.map(door => {
       nearness(try to_home.from(door)) + if may_go_home { 0.0 } else { thrill(film, door) }
     })
