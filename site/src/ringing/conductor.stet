@@ -94,11 +94,17 @@ pub fn Conductor.take_request(edit self, order: Order) -> Bool {
   true
 }
 
-// From now on he gets home in as few changes as he can.
+// From now on he gets home in as few changes as he can, without breaking a promise.
 pub fn Conductor.head_home(edit self) {
   claim identical(@touch, old @touch)
 
-  @plot = @plot.called_home()
+  // He takes one request at a time, so he owes no more than one.
+  errand = match @touch.promised.first_where(order => not @touch.settled().has(order)) {
+    some(owed) => detour.quickest_out(@touch.settled(), owed) else no_way_and_no_wall()
+    none => []
+  }
+
+  @plot = @plot.called_home(errand)
 }
 
 pub fn no_way_and_no_wall() -> never {

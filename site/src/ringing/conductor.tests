@@ -216,10 +216,31 @@ test "called home, he keeps what's composed, and takes the shortest way through 
   expect piece[..=last] == before and piece[last].digits() == digits and piece.size - 1 == closing
 }
 
-test "whenever he's called, no way home is shorter than his" (seed: Int) {
+test "called home, he still rings a request, but gives up a way to it that spared his plot" {
+  var conductor = composed_to(36, 77, 60)
+  order = named("231564")
+  expect conductor.take_request(order)
+  expect way_on(conductor.plot, conductor.touch.settled()).size == 10
+
+  conductor.head_home()
+  piece = finish(conductor)
+  expect piece.has(order) and piece.size - 1 == 36 + 5
+}
+
+// Trying every path can take any time at all, so these prints are fixed.
+test "whenever he's called, no way home that keeps his promise is shorter than his" {
   set_time_limit(120s)
+  seed = each(1..=40)
   var rng = random.new(seed), conductor = Conductor(seed, 60)
-  while not conductor.touch.is_home() {
+  choices = atlas.huddle([home], [], each(70, 720), edit rng)
+  while conductor.touch.settled_count < 90 and not conductor.touch.is_home() {
+    film = copy conductor.touch.settled()
+    if rng.chance(0.3) and conductor.touch.promised.all(order => film.has(order)) {
+      _ = conductor.take_request(
+        rng.choice(choices.filter(order => not film.has(order))) else break
+      )
+    }
+
     if rng.chance(0.3) { expect_the_fewest_changes(conductor) }
     _ = conductor.compose_scene()
   }

@@ -40,6 +40,57 @@ fn split(way: [Order], order: Order) -> ([Order], [Order])? {
   (way[..at], way[at + 1..])
 }
 
+// The way out to `goal` that makes the whole way home through it as short as can be. That may not
+// be the shortest way out, which could use up the best way back. It's none if `goal` is walled off.
+//
+// He lays a shortest way from the end of `film` to the goal, and then grows a second one from home,
+// which may take over parts of the first. This is Bhandari's search for two paths that don't cross.
+pub fn quickest_out(film: [Order], goal: Order) -> List<Order>? {
+  here = try film.last()
+  closed = Set.of(film)
+  var best_by_tip = Map<Order, Ways>()
+  var improved: List<Ways> = [Ways { joined: [here] + try route(here, [goal], film), tip: home }]
+  for _ in 0..atlas.order_count {
+    for ways in replace(edit improved, []).flat_map(ways => ways.next_steps(closed, goal)) {
+      if best_by_tip.get(ways.tip) is some(best) and best.size() <= ways.size() { continue }
+      best_by_tip[ways.tip] = ways
+      if ways.tip != goal { improved.push(ways) }
+    }
+  }
+
+  Ways { joined, trail, .. } = try best_by_tip.get(goal)
+  (if joined.first() == here { copy joined } else { trail + [goal] }).filter(order => order != here)
+}
+
+// Two ways that don't cross, one from each end of a detour. `joined` has reached the goal, and the
+// other has come along `trail` to `tip`.
+data Ways { joined: List<Order>, trail: List<Order> = [], tip: Order }
+
+fn Ways.size(self) -> Int { @joined.size + @trail.size }
+
+// The tip can go back a step, or on through a door. If it runs into the joined way, it takes over
+// the rest of that, and the part that's cut off has to find the goal again.
+fn Ways.next_steps(self, closed: Set<Order>, goal: Order) -> List<Ways> {
+  var steps = List<Ways>()
+  if @trail.last() is some(tip) {
+    steps.push(Ways { joined: @joined, trail: @trail[..@trail.size - 1], tip })
+  }
+
+  trail = @trail + [@tip]
+  for next in @tip.neighbors() {
+    if closed.has(next) or trail.has(next) { continue }
+    if next != goal
+        and split(@joined, next) is some((before, after))
+        and before.last() is some(tip) {
+      steps.push(Ways { joined: trail + [next] + after, trail: before[..before.size - 1], tip })
+    } else {
+      steps.push(Ways { joined: @joined, trail, tip: next })
+    }
+  }
+
+  steps
+}
+
 // No piece that begins with `film` and keeps the rules has `order` in it.
 pub spec fn is_out_of_reach(film: [Order], order: Order) -> Bool {
   every future: [Order] {

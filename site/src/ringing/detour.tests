@@ -1,5 +1,5 @@
 import random
-import ./helpers { all_orders, compose, expect_true_piece, named, written }
+import ./helpers { all_orders, compose, expect_true_piece, fewest_changes_home, named, written }
 
 fn way_through(film: [Order], order: Order) -> List<Order>? {
   detour = try toward(order, film[film.size - 1], home, film[1..])
@@ -37,6 +37,13 @@ fn explore(edit film: List<Order>, edit found: Set<Order>) {
   }
 }
 
+// How many changes it takes to get home by the quickest way out to `order`.
+fn quickest_changes(film: [Order], order: Order) -> Int? {
+  out = try quickest_out(film, order)
+  expect out.last() == order
+  out.size + (atlas.way_home(film + out) else panic("it left no way home")).size
+}
+
 test "with few orders left, one is walled off just when no path at all goes through it" {
   set_time_limit(120s)
   var walled_count = 0, detour_count = 0
@@ -51,6 +58,8 @@ test "with few orders left, one is walled off just when no path at all goes thro
     for order in unused {
       expect is_walled_off(film, order) == not found.has(order)
       expect (way_through(film, order) is not none) == found.has(order)
+      fewest = if found.has(order) { some(fewest_changes_home(film, order)) } else { none }
+      expect quickest_changes(film, order) == fewest
       if found.has(order) { detour_count += 1 } else { walled_count += 1 }
     }
   }
