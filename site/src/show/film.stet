@@ -4,7 +4,7 @@ import ../ringing/conductor { Conductor, DeadEnd, Scene, hasty_takes }
 import ../ringing/detour
 import ../ringing/order { Bell, Order, home }
 import ../ringing/takes { frames_per_take }
-import ./request { Answer, Request }
+import ./request { Answer, Call, CallAnswer, Request }
 import ./tempo { frame_start, frame_tick, ticks_per_beat, time_follows_ticks, time_of }
 
 // How many ticks it takes to splice a good take on, and the most that a doomed one is dwelt on.
@@ -67,6 +67,7 @@ pub type Film {
   pub readonly shots: List<Shot>,
   // The requests that have been accepted, in turn.
   pub readonly requests: List<Request> = [],
+  pub readonly call: Call? = none,
 }
   claim every request in @requests {
     request.order != home
@@ -102,7 +103,7 @@ pub fn Film.compose_until(edit self, time: F64) {
   claim @closing_frame() is not none or not (frame_start(@frames().size) <= time)
   claim @frames().size >= old @frames().size
   claim every at in 0..old @frames().size { @frames()[at] == old @frames()[at] }
-  claim @requests == old @requests
+  claim @requests == old @requests and @call == old @call
 
   // Nor can the search hang or crash.
   claim terminates
@@ -140,7 +141,9 @@ pub fn Film.ask(edit self, order: Order, ringing: Size) -> Answer {
   spec frames = old @frames()
   spec rung = frames[..ringing + 1]
   spec is_free = order != home and every request in old @requests { rung.has(request.order) }
+  claim (result == :called_home) == (old @call is not none)
   claim match result {
+    :called_home => true
     :plain_scale => order == home
     :another_is_open(other) => order != home
       and not rung.has(other)
@@ -162,9 +165,10 @@ pub fn Film.ask(edit self, order: Order, ringing: Size) -> Answer {
     identical(self, old self)
   }
 
-  claim @frames() == frames and @shots == old @shots
+  claim @frames() == frames and @shots == old @shots and @call == old @call
   claim result == :on_his_way or identical(@conductor, old @conductor)
 
+  if @call is not none { return :called_home }
   if order == home { return :plain_scale }
   if @open_request(ringing) is some(other) { return :another_is_open(other) }
   found = @frames().find(order)
@@ -178,6 +182,34 @@ pub fn Film.ask(edit self, order: Order, ringing: Size) -> Answer {
 
   @requests.push(Request { order, asked_at: ringing, last: @frames().size - 1 })
   if found is some(frame) { :already_composed(frame) } else { :on_his_way }
+}
+
+// The conductor's answer to "That's all!", called while frame `ringing` is in the gate.
+pub fn Film.call_home(edit self, ringing: Size) -> CallAnswer {
+  require ringing < @frames().size
+
+  // Only the first call counts, and only if there's still something to compose.
+  spec frames = old @frames()
+  claim match result {
+    :already_called => old @call is not none
+    :home_is_composed(frame) => old @call is none and frame > 0 and frames.get(frame) == home
+    :homeward => old @call is none and not frames[1..].has(home)
+  }
+
+  claim if result == :homeward {
+    @call == Call { asked_at: ringing, last: frames.size - 1 }
+  } else {
+    identical(self, old self)
+  }
+
+  // No call changes what has been composed, or takes back a request.
+  claim @frames() == frames and @shots == old @shots and @requests == old @requests
+
+  if @call is not none { return :already_called }
+  if @closing_frame() is some(frame) { return :home_is_composed(frame) }
+  @conductor.head_home()
+  @call = Call { asked_at: ringing, last: @frames().size - 1 }
+  :homeward
 }
 
 // The order that has been asked for, and that frame `ringing` hasn't reached.

@@ -4,6 +4,9 @@ import ../ringing/order { Order }
 // It was accepted while frame `asked_at` was in the gate, and the film was composed up to `last`.
 pub data Request { order: Order, asked_at: Size, last: Size } where asked_at <= last
 
+// "That's all!" was called at such a moment.
+pub data Call { asked_at: Size, last: Size } where asked_at <= last
+
 // The orders that ringers love.
 pub table Favorite | title: Str    | digits: Str {
   queens           | "Queens"      | "135246"
@@ -18,6 +21,7 @@ pub fn name_of(order: Order) -> Text {
 }
 
 pub type Answer =
+  | called_home
   | plain_scale
   | another_is_open(Order)
   | already_rung(frame: Int)
@@ -27,6 +31,8 @@ pub type Answer =
   | on_his_way
 
 pub fn Answer.is_accepted(self) -> Bool { self is :already_composed(_) | :on_his_way }
+
+pub type CallAnswer = already_called | home_is_composed(frame: Int) | homeward
 
 // Something that the conductor has said. Its words depend on what has been rung since.
 pub type Reply = not_an_order | to_request(Order, Answer)
@@ -41,6 +47,7 @@ pub fn Reply.words(self, rung: [Order]) -> Text {
 fn Answer.words(self, order: Order, rung: [Order]) -> Text {
   name = name_of(order)
   match self {
+    :called_home => "Refused: “That's all!” has been called, so he takes no more requests."
     :plain_scale => "Refused: the plain scale is home. Try another order, such as 135246."
     :another_is_open(other) => "Refused: another request is open. {name_of(other)} comes first."
     :already_rung(frame) => "Refused: {name} was already rung, in frame {frame}."

@@ -66,3 +66,47 @@ test "a request whose shortest way would use up the way home is rung all the sam
   expect film.frames().size == last + 1 and film.ask(named(digits), ringing) == :on_his_way
   expect (ending(film).find(digits) else 0) >= soonest
 }
+
+test "a call keeps the frames and takes that are composed, and the rest are shot as ever" {
+  var film = film_at(10), untouched = film_at(10)
+  expect film.call_home(10) == :homeward and film.call == Call { asked_at: 10, last: 16 }
+  film.compose_until(tempo.hour)
+  expect film.frames()[..=16] == untouched.frames() and film.closing_frame() == 19
+  expect film.shots[..untouched.shots.size] == untouched.shots
+  expect film.shots.last()?.orders == film.frames()[17..]
+    and not film.shots.any(shot => shot.is_reserve)
+}
+
+test "a second call changes nothing, even once home is composed" {
+  var film = film_at(10)
+  _ = film.call_home(10)
+  ringing = each(10, 14, 19)
+  film.compose_until(tempo.frame_start(ringing))
+  expect film.call_home(ringing) == :already_called and film.call?.asked_at == 10
+  expect ending(film).size - 1 == 19
+}
+
+test "once home is composed, a call only names its frame" {
+  var film = film_at(54)
+  expect film.call_home(54) == :home_is_composed(60) and film.call is none
+  expect film.ask(named("214356"), 54) == :already_composed(59)
+}
+
+test "after a call, that's his reason for refusing any order at all" {
+  var film = film_at(10)
+  if each(false, true) { expect film.ask(named("654321"), 10) == :on_his_way }
+  _ = film.call_home(10)
+
+  // These are unused, composed, rung and home.
+  for digits in ["135246", "142536", "124356", "123456"] {
+    expect film.ask(named(digits), 11) == :called_home
+  }
+}
+
+test "a request that's open at the call is still rung" {
+  (digits, frame, closing) = each(("654321", 22, 28), ("142536", 13, 19))
+  var film = film_at(10)
+  expect film.ask(named(digits), 10).is_accepted() and film.call_home(10) == :homeward
+  rows = ending(film)
+  expect rows.find(digits) == frame and rows.size - 1 == closing
+}
