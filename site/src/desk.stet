@@ -6,6 +6,12 @@ import ./ringing/peril
 
 live unrung_count = order_count - Set.of(projector.rung).size
 
+// His answer is below the button, and could be out of the window.
+fn call_home() {
+  projector.call_home()
+  Window.scroll_into_view("answer")
+}
+
 pub view Desk() {
   <div class="desk">
     <div class="row">
@@ -15,6 +21,7 @@ pub view Desk() {
       <button disabled={projector.phase == :waiting} on.click={projector.change_film()}>
         "New film"
       </button>
+      <button disabled={not projector.is_showing} on.click={call_home()}>"That's all!"</button>
       <label class="volume">
         <Icon name={icons.volume_2}/>
         <input

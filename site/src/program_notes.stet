@@ -24,9 +24,10 @@ pub view ProgramNotes() {
       <p>
         "Click a ringer, or press " <kbd>"1"</kbd> " to " <kbd>"6"</kbd>
         ", to hear that bell above the rest and see its path in red. " <kbd>"P"</kbd>
-        " plays and pauses. Ask for an order, and he'll ring it if he can still get home. This is "
-        "print No. {projector.print}, and once it's rolling, this page's address will show a friend "
-        "the same film."
+        " plays and pauses. Ask for an order, and he'll ring it if he can still get home. If you "
+        "have to leave, press “That's all!” and he'll take the shortest way there. This is print "
+        "No. {projector.print}, and once it's rolling, this page's address will show a friend the "
+        "same film."
       </p>
     </section>
   </div>

@@ -40,6 +40,7 @@ var replay = Replay(requests_in_address())
 var last_tick = Clock.monotonic()
 var ready_until = 0.0
 
+pub live is_showing = @phase is :rolling | :paused
 pub live frame = @film.frame_at(@time)
 pub live rung: List<Order> = @film.frames()[..@frame + 1]
 pub live tension = peril.tension(@rung)
@@ -153,6 +154,15 @@ pub fn ask(typed: Str) -> Bool {
   @replay = Replay([])
   write_address(@film.requests)
   true
+}
+
+// Passes the viewer's "That's all!" to the conductor.
+pub fn call_home() {
+  match @film.call_home(@frame) {
+    :already_called => {}
+    :home_is_composed(closing) => @reply = :home_is_composed(closing)
+    :homeward => @reply = :homeward(@open_request)
+  }
 }
 
 pub fn set_volume(percent: Int) {

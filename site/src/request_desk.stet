@@ -4,7 +4,7 @@ import ./show/request { Favorite }
 
 pub view RequestDesk() {
   var typed = ""
-  live is_shut = projector.phase is :waiting | :over
+  live is_shut = not projector.is_showing
 
   <div class="request-desk" role="group" aria-label="Requests">
     <form on.submit={if projector.ask(@typed) { @typed = "" }}>

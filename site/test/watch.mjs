@@ -63,3 +63,14 @@ for (const windowSize of [[1280, 800], [390, 800]]) {
     assert.ok(end.gap >= 0, "the playbill hides the overview")
   })
 }
+
+for (const windowSize of [[320, 664], [390, 664], [844, 390], [1280, 720]]) {
+  test(`the answer to a call comes into sight, at ${windowSize.join(" by ")}`, async () => {
+    const answer = await watch("/?print=77", windowSize, async () => {
+      await studio.wait(1)
+      await studio.click("That's all!")
+      return eye.read("#answer")
+    })
+    assert.equal(answer, "“That's all!” He is taking the shortest way home.")
+  })
+}

@@ -17,6 +17,7 @@
 
 h2 { margin: 0; font-size: 1.6em; font-style: italic; font-weight: normal; line-height: 1.15 }
 p { margin: 0 0 0.7em; color: var(--faded) }
+.called { margin-top: -0.7em; color: var(--paper) }
 
 /* The playbill grows upward for a long list of requests, and then the list scrolls. */
 ul { display: flex; flex-wrap: wrap; justify-content: center; gap: 0 1em; overflow-y: auto; margin: -0.7em 0 0.2em; padding: 0; list-style: none }

@@ -19,6 +19,9 @@ pub view Playbill(on.roll) {
       <p>
         "Home in {projector.frame} changes, with {projector.burned_count.with_noun("take", "takes")} burned."
       </p>
+      if projector.film.call is some(call) {
+        <p class="called">"Called home at frame {call.asked_at}"</p>
+      }
       if not projector.requested.is_empty() {
         <ul aria-label="Requests rung" tabindex="0">
           for frame in projector.requested {

@@ -1,5 +1,6 @@
 // What the house can ask of the conductor, and what he says to it.
 import ../ringing/order { Order }
+import ../ringing/peril
 
 // It was accepted while frame `asked_at` was in the gate, and the film was composed up to `last`.
 pub data Request { order: Order, asked_at: Size, last: Size } where asked_at <= last
@@ -35,12 +36,22 @@ pub fn Answer.is_accepted(self) -> Bool { self is :already_composed(_) | :on_his
 pub type CallAnswer = already_called | home_is_composed(frame: Int) | homeward
 
 // Something that the conductor has said. Its words depend on what has been rung since.
-pub type Reply = not_an_order | to_request(Order, Answer)
+pub type Reply =
+  | not_an_order
+  | to_request(Order, Answer)
+  | homeward(open_request: Order?)
+  | home_is_composed(frame: Int)
 
 pub fn Reply.words(self, rung: [Order]) -> Text {
   match self {
     :not_an_order => "Refused: give each of the bells 1 to 6 once, as in 135246."
     :to_request(order, answer) => answer.words(order, rung)
+    :homeward(open_request) => {
+      takes = if peril.is_rescued(rung) { "took" } else { "is taking" }
+      through = open_request.map(order => " through {name_of(order)}") else ""
+      "“That's all!” He {takes} the shortest way home{through}."
+    }
+    :home_is_composed(frame) => "No need to hurry: home is already frame {frame}."
   }
 }
 
