@@ -104,7 +104,7 @@ pub fn Conductor.head_home(edit self) {
     none => []
   }
 
-  @plot = @plot.called_home(errand)
+  @plot.give_up(errand)
 }
 
 pub fn no_way_and_no_wall() -> never {

@@ -137,8 +137,11 @@ fn Plot.mended(self, film: [Order]) -> Plot? {
   Plot { ..self, mouth, passage, side_doors: side_doors_of(passage, mouth), lane }
 }
 
-// The plot that gives up the story, and goes home once it has run `errand`.
-pub fn Plot.called_home(self, errand: [Order]) -> Plot { Plot { ..self, errand, is_called: true } }
+// Gives up the story, to go home once he has run `errand`.
+pub fn Plot.give_up(edit self, errand: [Order]) {
+  @errand = errand
+  @is_called = true
+}
 
 // What's left of the errand at the end of `film`.
 pub fn Plot.errand_after(self, film: [Order]) -> List<Order> {
