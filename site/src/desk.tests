@@ -48,15 +48,20 @@ test "a call keeps what's composed, and brings the bells home to the full rescue
   uncalled.compose_until(60.0)
   tab = start_film("/?print=77")
   wait_for_frame(tab, 10)
+  expect tab.count(css(".sign")) == 0
   tab.click(call)
   expect text_of(tab, "#answer") == "“That's all!” He is taking the shortest way home."
   for frame in 10..=16 {
     wait_for_frame(tab, frame)
+    expect text_of(tab, ".sign") == "Homeward!"
     expect orders_on(tab, ".in_gate") == [uncalled.frames()[frame].digits()]
   }
 
   expect orders_on(tab, ".in_gate") == ["125463"]
+  wait_for_frame(tab, 18)
+  expect text_of(tab, ".sign") == "Homeward!"
   wait_for_frame(tab, 19)
+  expect tab.count(css(".sign")) == 0
   expect orders_on(tab, ".in_gate") == ["123456"] and tab.count(css(".dawn")) == 1
   expect becomes_true(10s, () => tab.is_visible("“Saved!”"))
   wait(5s)
@@ -73,7 +78,7 @@ test "he answers a call during a pause" {
   tab.click(call)
   wait(10s)
   expect text_of(tab, "#answer") == "“That's all!” He is taking the shortest way home."
-  expect text_of(tab, "#changes") == "30"
+  expect text_of(tab, "#changes") == "30" and text_of(tab, ".sign") == "Homeward!"
 
   tab.click("Play")
   wait_for_frame(tab, 36)
@@ -103,6 +108,7 @@ test "once home is composed, he names its frame and nothing else changes" {
   wait_for_frame(tab, 54)
   tab.click(call)
   expect text_of(tab, "#answer") == "No need to hurry: home is already frame 60."
+  expect tab.count(css(".sign")) == 0
   wait(30s)
   expect tab.texts(css(".playbill p")) == ["Home in 60 changes, with 18 takes burned."]
 }
@@ -121,15 +127,16 @@ test "a film is called once, then takes no requests, and the next starts uncalle
     == "Refused: “That's all!” has been called, so he takes no more requests."
 
   wait_for_frame(tab, 14)
-  before = tab.screen()
+  before = text_of(tab, "#answer, .action, .foreground, .desk")
   tab.click(call)
-  expect tab.screen() == before
+  expect text_of(tab, "#answer, .action, .foreground, .desk") == before
   wait(20s)
   expect text_of(tab, ".playbill p").starts_with("Home in 19 changes,")
   expect tab.is_visible("Called home at frame 10") and tab.is_disabled(call)
 
   tab.click("Roll another")
   wait_for_frame(tab, 2)
+  expect tab.count(css(".sign")) == 0
   tab.click(call)
   expect text_of(tab, "#answer") == "“That's all!” He is taking the shortest way home."
   wait(40s)

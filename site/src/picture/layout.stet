@@ -6,9 +6,10 @@ pub data Layout {
   frame_width: F64,
   gate_x: F64,
   ringer_gap: F64,
-  // The transforms that put the conductor and his poster in their places.
+  // The transforms that put the conductor, his poster and his sign in their places.
   podium: Literal,
   poster: Literal,
+  sign: Literal,
   // Where the top of a villain's frame rises to, and its scale there.
   villain_mark: (F64, F64, F64),
 }
@@ -21,6 +22,7 @@ const wide = Layout {
   ringer_gap: 124.0,
   podium: "translate(1140 362) scale(1.12)",
   poster: "translate(1140 62) rotate(3) scale(1.08)",
+  sign: "translate(1142 322) rotate(-3) scale(1.08)",
   villain_mark: (146.0, 152.0, 1.3),
 }
 
@@ -33,6 +35,7 @@ const narrow = Layout {
   ringer_gap: 97.0,
   podium: "translate(470 852) scale(0.94)",
   poster: "translate(302 752) rotate(-3)",
+  sign: "translate(304 836) rotate(2)",
   villain_mark: (110.0, 746.0, 0.75),
 }
 

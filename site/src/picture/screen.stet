@@ -12,6 +12,7 @@ import ./poster { Poster }
 import ./rescue { Dawn, Doves }
 import ./ringer { Ringer }
 import ./scenery { Scenery }
+import ./sign { Sign }
 import ./strip { Strip }
 import ./villain { Shadow, Villain }
 import ./wear { Wear }
@@ -56,8 +57,8 @@ pub view Screen() {
     </svg>
     <NamePlates/>
     <Cards/>
-    // A villain or a request may come during a gasp, so they're in front of the cards.
-    <svg class="foreground" viewBox={@view_box} aria-hidden="true"><Poster/><Villain/></svg>
+    // A villain, a request or a call may come during a gasp, so they're in front of the cards.
+    <svg class="foreground" viewBox={@view_box} aria-hidden="true"><Poster/><Sign/><Villain/></svg>
     if projector.phase is :waiting | :over { <Playbill on.roll={roll()}/> }
   </div>
 }
