@@ -3,8 +3,8 @@ import router
 import ./ringing/order { Bell, Order }
 import ./ringing/peril
 import ./show/film { Film, Shot }
-import ./show/replay { Replay, read_record, record }
-import ./show/request { Reply, Request }
+import ./show/replay { Replay, read_call, read_record, record, record_call }
+import ./show/request { Reply }
 import ./sound/score
 import ./sound/speaker { Speaker }
 
@@ -36,7 +36,7 @@ pub var volume_percent = 90
 // The last thing that the conductor said to the viewer.
 var reply: Reply? = none
 
-var replay = Replay(requests_in_address())
+var replay = replay_in_address()
 var last_tick = Clock.monotonic()
 var ready_until = 0.0
 
@@ -46,7 +46,10 @@ pub live rung: List<Order> = @film.frames()[..@frame + 1]
 pub live tension = peril.tension(@rung)
 pub live is_cornered = peril.is_cornered(@rung)
 pub live is_rescued = peril.is_rescued(@rung)
-pub live answer: Text? = @reply?.words(@rung)
+
+// A call that's replayed has its answer too, or the button would seem to do nothing.
+live reply_to_call = @film.call.map(call => Reply.homeward(@film.open_request(call.asked_at)))
+pub live answer: Text? = (@reply else @reply_to_call)?.words(@rung)
 
 live spliced_count = @film.spliced_count(@time)
 pub live spliced: List<Order> = @film.frames()[..@spliced_count]
@@ -73,9 +76,10 @@ fn print_in_address() -> Print? { Print.of(try router.query("print")?.to_int()) 
 
 fn length_in_address() -> Length? { Length.from_name(try router.query("length")) }
 
-// Requests mean nothing without the print that they were made of.
-fn requests_in_address() -> List<Request> {
-  if print_in_address() is none { [] } else { read_record(router.query("requests") else "") }
+// Requests and a call mean nothing without the print that they were made of.
+fn replay_in_address() -> Replay {
+  if print_in_address() is none { return Replay([]) }
+  Replay(read_record(router.query("requests") else ""), read_call(router.query("call") else ""))
 }
 
 fn any_print() -> Print { 1 + Random.below(999_999) }
@@ -86,40 +90,45 @@ pub fn choose(choice: Length) { @next_length = choice }
 pub fn change_film() {
   pause()
   @print = any_print()
-  thread([])
+  thread(Replay([]))
 }
 
-// Threads the film that has just ended, with its requests.
+// Threads the film that has just ended, with its requests and its call.
 pub fn rewind() {
   @next_length = @length
-  thread(copy @film.requests)
+  thread(so_far())
 }
 
-fn thread(requests: [Request]) {
+// What it would take to see this film again, as far as it has gone.
+fn so_far() -> Replay { Replay(@film.requests, @film.call) }
+
+fn thread(recorded: Replay) {
   @length = @next_length
   @film = Film(@print, @length.changes)
-  @replay = Replay(requests)
+  @replay = recorded
   @time = 0.0
   @ready_until = 0.0
   @phase = :waiting
   @reply = none
-  write_address(requests)
+  write_address(recorded)
 }
 
 // The address names the film, so that it can be seen again or sent to a friend.
-fn write_address(requests: [Request]) {
-  if requests.is_empty() {
-    router.replace("?print={@print}&length={@length.name}")
-  } else {
-    router.replace("?print={@print}&length={@length.name}&requests={record(requests)}")
+fn write_address(recorded: Replay) {
+  match (record(recorded.waiting), recorded.call.map(record_call)) {
+    ("", none) => router.replace("?print={@print}&length={@length.name}")
+    ("", some(call)) => router.replace("?print={@print}&length={@length.name}&call={call}")
+    (asked, none) => router.replace("?print={@print}&length={@length.name}&requests={asked}")
+    (asked, some(call)) =>
+      router.replace("?print={@print}&length={@length.name}&requests={asked}&call={call}")
   }
 }
 
 pub fn play_or_pause() {
   match @phase {
     :rolling => return pause()
-    // At another length it's another film, so the address's requests aren't for it.
-    :waiting => thread(if @next_length == @length { copy @replay.waiting } else { [] })
+    // At another length it's another film, so what the address records isn't for it.
+    :waiting => thread(if @next_length == @length { copy @replay } else { Replay([]) })
     :over => change_film()
     :paused => take_a_run_up()
   }
@@ -151,8 +160,7 @@ pub fn ask(typed: Str) -> Bool {
   @reply = :to_request(order, verdict)
   if not verdict.is_accepted() { return false }
 
-  @replay = Replay([])
-  write_address(@film.requests)
+  take_over()
   true
 }
 
@@ -161,8 +169,17 @@ pub fn call_home() {
   match @film.call_home(@frame) {
     :already_called => {}
     :home_is_composed(closing) => @reply = :home_is_composed(closing)
-    :homeward => @reply = :homeward(@open_request)
+    :homeward => {
+      @reply = @reply_to_call
+      take_over()
+    }
   }
+}
+
+// The viewer has made the film their own, so whatever was recorded and is still to come is dropped.
+fn take_over() {
+  @replay = Replay([])
+  write_address(so_far())
 }
 
 pub fn set_volume(percent: Int) {

@@ -190,3 +190,69 @@ test "recorded requests are only for their own print and length, and garbled one
   tab.click("Roll the film")
   expect not tab.address().contains("requests")
 }
+
+const called_at_10 = "/?print=77&length=short&call=10.16"
+
+fn film_called_at_10() -> Film {
+  var reel = Film(77, 60)
+  reel.compose_until(22.0)
+  expect reel.call_home(10) == :homeward
+  reel.compose_until(1000.0)
+  reel
+}
+
+test "the bells keep their pace through a call, which goes in the address and is watched again" {
+  set_time_limit(120s)
+  tab = start_film("/?print=77")
+  wait_for_frame(tab, 10)
+  tab.click("That's all!")
+  expect tab.address() == called_at_10
+  sit_through(tab)
+  expect_rung_without_a_stall(film_called_at_10())
+  first_time = notes_cued(0)
+  expect first_time == score.notes_between(film_called_at_10(), 0.0, 1000.0)
+
+  calls_so_far = Speaker.cue.calls.size
+  tab.click("Watch again")
+  wait_for_frame(tab, 9)
+  expect tab.count(css(".sign")) == 0
+  wait_for_frame(tab, 11)
+  expect text_of(tab, ".sign") == "Homeward!"
+  expect text_of(tab, "#answer") == "“That's all!” He is taking the shortest way home."
+
+  sit_through(tab)
+  expect notes_cued(calls_so_far) == first_time and tab.address() == called_at_10
+  tab.click("Roll another")
+  expect not tab.address().contains("call")
+}
+
+test "the address gives the same call through headphones that lag"
+    with Speaker = Silence { lag: 2.0 } {
+  set_time_limit(120s)
+  tab = start_film(called_at_10)
+  sit_through(tab)
+  expect notes_cued(0) == score.notes_between(film_called_at_10(), 0.0, 1000.0)
+  expect tab.is_visible("Called home at frame 10")
+}
+
+test "the viewer's own call or request drops all that's recorded and still to come" {
+  set_time_limit(120s)
+  (button, kept) = each(("That's all!", "call=2.8"), ("Tittums", "requests=142536.2.8"))
+  tab = start_film("{back_rounds_at_10}&call=14.20")
+  expect tab.address() == "{back_rounds_at_10}&call=14.20"
+  wait_for_frame(tab, 2)
+  tab.click(button)
+  expect tab.address() == "/?print=77&length=short&{kept}"
+  sit_through(tab)
+  expect tab.is_visible("The End") and not tab.has_text(css(".playbill"), "Back Rounds")
+  expect tab.texts(css(".called"))
+    == if button == "Tittums" { [] } else { ["Called home at frame 2"] }
+}
+
+test "a recorded call is only for its own print and length" {
+  (address, button) = each((called_at_10, "5 min"), ("/?call=10.16", "2 min"))
+  tab = open_tab(address)
+  tab.click(button)
+  tab.click("Roll the film")
+  expect not tab.address().contains("call")
+}

@@ -1,11 +1,11 @@
-// Requests as the address records them, and making them again.
+// Requests and the call as the address records them, and making them again.
 //
-// How far ahead a film is composed depends on the device's lag, so a request records that too. It's
+// How far ahead a film is composed depends on the device's lag, so each records that too. It's
 // made again from just the same frames, even if that's a little sooner or later on the clock.
 import ../ringing/conductor
 import ../ringing/order { Order }
 import ./film { Film }
-import ./request { Request }
+import ./request { Call, Request }
 import ./tempo { frame_start }
 
 // Such as "654321.10.16-135246.30.36".
@@ -17,25 +17,35 @@ pub fn record(requests: [Request]) -> Text {
 pub fn read_record(text: Str) -> List<Request> { text.split('-').list().filter_map(read_request) }
 
 fn read_request(text: Str) -> Request? {
-  [digits, ringing, composed] = text.split('.').list() else return none
-  order = try Order.parse(digits)
+  (digits, moment) = text.cut('.')
+  Call { asked_at, last } = try read_call(try moment)
+  Request { order: try Order.parse(digits), asked_at, last }
+}
+
+// Such as "10.16".
+pub fn record_call(call: Call) -> Text { "{call.asked_at}.{call.last}" }
+
+pub fn read_call(text: Str) -> Call? {
+  [ringing, composed] = text.split('.').list() else return none
   asked_at = try Size.of(try ringing.parse_digits(10))
   last = try Size.of(try composed.parse_digits(10))
-  if asked_at <= last { Request { order, asked_at, last } } else { none }
+  if asked_at <= last { Call { asked_at, last } } else { none }
 }
 
-// The recorded requests that are still to be made.
-pub type Replay { pub readonly waiting: List<Request> }
+// The recorded requests and call that are still to be made.
+pub type Replay { pub readonly waiting: List<Request>, pub readonly call: Call? }
 
 // They're sorted, so that one whose turn never comes can't hold up the others.
-pub fn Replay.new(requests: [Request]) -> Replay {
-  Replay { waiting: requests.sorted_by(request => request.last) }
+pub fn Replay.new(requests: [Request], call: Call? = none) -> Replay {
+  Replay { waiting: requests.sorted_by(request => request.last), call }
 }
 
-// Whether there's a scene to compose by `horizon`, or a request to make while `ringing` is in the
-// gate.
+// Whether there's a scene to compose by `horizon`, or a request or a call to make while `ringing`
+// is in the gate.
 pub fn Replay.is_due(self, film: Film, ringing: Int, horizon: F64) -> Bool {
-  film.is_scene_due(horizon) or @due_request(film, ringing, horizon) is not none
+  film.is_scene_due(horizon)
+    or @due_request(film, ringing, horizon) is not none
+    or @due_call(film, ringing, horizon) is not none
 }
 
 fn Replay.due_request(self, film: Film, ringing: Int, horizon: F64) -> Request? {
@@ -51,7 +61,14 @@ fn Replay.due_request(self, film: Film, ringing: Int, horizon: F64) -> Request? 
   if is_due { request } else { none }
 }
 
-// Composes the film up to `horizon`, and makes each request as its turn comes.
+// The call waits for the requests that were made before it, since it would have them refused.
+fn Replay.due_call(self, film: Film, ringing: Int, horizon: F64) -> Call? {
+  call = try @call
+  is_next = film.frames().size > call.last and @waiting.all(request => request.last > call.last)
+  if is_next and (ringing >= call.asked_at or film.is_scene_due(horizon)) { call } else { none }
+}
+
+// Composes the film up to `horizon`, and makes each request and the call as their turns come.
 pub fn Replay.run(edit self, edit film: Film, ringing: Int, horizon: F64) {
   require ringing < film.frames().size
 
@@ -63,10 +80,18 @@ pub fn Replay.run(edit self, edit film: Film, ringing: Int, horizon: F64) {
   claim terminates
   claim never panics except [conductor.no_way_and_no_wall]
 
-  while not @waiting.is_empty() and @is_due(film, ringing, horizon) {
-    decreases @waiting.size + 721 - film.frames().size
+  while (not @waiting.is_empty() or @call is not none) and @is_due(film, ringing, horizon) {
+    decreases @waiting.size + (if @call is none { 0 } else { 1 }) + 721 - film.frames().size
     invariant film.frames().size >= old film.frames().size
     invariant every at in 0..old film.frames().size { film.frames()[at] == old film.frames()[at] }
+
+    if @due_call(film, ringing, horizon) is some(call) {
+      @call = none
+
+      // It has to come between two scenes.
+      if film.frames().size - 1 == call.last { _ = film.call_home(call.asked_at) }
+      continue
+    }
 
     request = @due_request(film, ringing, horizon) else {
       film.add_scene()

@@ -1,6 +1,6 @@
 import random
 import ../ringing/atlas
-import ../ringing/helpers { expect_true_piece, named }
+import ../ringing/helpers { all_orders, expect_true_piece, named }
 import ../ringing/order { home }
 import ./film { Shot }
 import ./request { Answer }
@@ -9,8 +9,8 @@ import ./tempo
 // A film as the projector runs it, on a device that composes `lead` seconds ahead.
 data Showing { film: Film, replay: Replay, lead: F64, time: F64 = 0.0 }
 
-fn showing(recorded: Str, lead: F64 = 1.5, print: Int = 77) -> Showing {
-  Showing { film: Film(print, 60), replay: Replay(read_record(recorded)), lead }
+fn showing(recorded: Str, lead: F64 = 1.5, print: Int = 77, call: Str = "") -> Showing {
+  Showing { film: Film(print, 60), replay: Replay(read_record(recorded), read_call(call)), lead }
 }
 
 fn Showing.frame(self) -> Int { @film.frame_at(@time) }
@@ -43,8 +43,13 @@ fn Showing.finish(edit self) -> (List<Shot>, List<Int>) {
   (@film.shots, cards)
 }
 
-fn seen(recorded: Str, lead: F64 = 1.5, print: Int = 77) -> (List<Shot>, List<Int>) {
-  var friend = showing(recorded, lead, print)
+fn seen(
+  recorded: Str,
+  lead: F64 = 1.5,
+  print: Int = 77,
+  call: Str = "",
+) -> (List<Shot>, List<Int>) {
+  var friend = showing(recorded, lead, print, call)
   friend.finish()
 }
 
@@ -124,4 +129,43 @@ test "whatever I ask, in a new film or a replay, my record shows a friend the sa
     expect frames.size == mine.film.requests.size
     expect seen(recorded, 1.5 + 4.0 * rng.float(), print: seed) == (shots, frames)
   }
+}
+
+test "a recorded call is made in the frame where it first was, and no sooner" {
+  var friend = showing("", call: "10.16")
+  friend.run_to(9)
+  expect friend.film.call is none
+  friend.run_to(10)
+  expect friend.film.call.map(record_call) == "10.16"
+}
+
+test "a call that's garbled, or too late, is ignored and holds up no request" {
+  set_time_limit(120s)
+  bad = each("10", "10.16.16", "x.16", "17.16", "2.7", "2.9999", "-1.16", "54.60")
+  expect seen("135246.10.16", each(1.5, 3.5), call: bad) == seen("135246.10.16")
+}
+
+test "a recorded call lets the requests before it be rung, and refuses those after it" {
+  (_, cards) = seen("654321.12.16-135246.24.28", each(1.5, 3.5), call: "10.16")
+  expect cards == [22]
+}
+
+test "whenever I call, and whatever I've asked, my record shows a friend the same" (seed: Int) {
+  set_time_limit(120s)
+  var rng = random.new(seed), mine = showing("", 1.5 + 4.0 * rng.float(), print: seed)
+  mine.run_to(rng.below(45))
+  for _ in 0..rng.below(3) {
+    choices = if rng.chance(0.5) { all_orders() } else { copy mine.film.frames()[mine.frame()..] }
+    _ = mine.ask(rng.choice(choices) else home)
+    for _ in 0..rng.below(30) { mine.tick() }
+  }
+
+  _ = mine.film.call_home(mine.frame())
+  (shots, _) = mine.finish()
+  frames = mine.film.requests.filter_map(request => mine.film.frames().find(request.order))
+  expect frames.size == mine.film.requests.size
+
+  call = mine.film.call.map(record_call) else ""
+  var friend = showing(record(mine.film.requests), 1.5 + 4.0 * rng.float(), print: seed, call)
+  expect friend.finish() == (shots, frames) and friend.film.call == mine.film.call
 }
