@@ -77,6 +77,9 @@ pub fn Replay.run(edit self, edit film: Film, ringing: Int, horizon: F64) {
   claim film.frames().size >= old film.frames().size
   claim every at in 0..old film.frames().size { film.frames()[at] == old film.frames()[at] }
   claim every request in old film.requests { film.requests.has(request) }
+
+  // A call stands, and no recorded request is accepted after it.
+  claim old film.call is none or (film.call == old film.call and film.requests == old film.requests)
   claim terminates
   claim never panics except [conductor.no_way_and_no_wall]
 
