@@ -15,8 +15,9 @@ test("a recorded request is heard in its frame, through headphones that lag", as
   assertRung(heard.slice(66), "142536", count => due(66 + count) - 2)
 })
 
-// Sits through a film, and may ask for something whenever no request is open. This runs in the tab.
-async function sitThrough(isHeckling) {
+// Sits through a film, and may ask for something whenever no request is open. From frame `callAt` it
+// calls "That's all!" too. This runs in the tab.
+async function sitThrough(isHeckling, callAt = Infinity) {
   const texts = selector => [...document.querySelectorAll(selector)].map(node => node.textContent)
   const field = document.querySelector("[aria-label='Request an order']")
   const frames = []
@@ -37,6 +38,7 @@ async function sitThrough(isHeckling) {
       field.dispatchEvent(new Event("input", { bubbles: true }))
       await studio.click("Ask")
     }
+    if (frame >= callAt) await studio.click("That's all!")
   }
 
   return { frames, burned: texts("#burned"), rung: texts(".playbill li"), address: location.search }
@@ -46,6 +48,16 @@ test("a 12-minute film with over a hundred requests is the same for a friend", a
   const size = [1280, 800]
   const mine = await watch("/?print=2&length=epic", size, `() => (${sitThrough})(true)`)
   assert.ok(mine.rung.length > 100 && mine.rung.length === mine.address.split("-").length)
+  assert.equal(new Set(mine.frames).size, mine.frames.length - 1)
+  assert.deepEqual(await watch(`/${mine.address}`, size, `() => (${sitThrough})(false)`), mine)
+})
+
+test("such a film is also the same for a friend if it's called home with a request open", async () => {
+  const size = [1280, 800]
+  const mine = await watch("/?print=2&length=epic", size, `() => (${sitThrough})(true, 300)`)
+  assert.match(mine.address, /&call=300\.\d+$/)
+  assert.equal(mine.rung.length, mine.address.split("-").length)
+  assert.ok(Number(mine.rung.at(-1).match(/\d+$/)) > 300, "no request was open")
   assert.equal(new Set(mine.frames).size, mine.frames.length - 1)
   assert.deepEqual(await watch(`/${mine.address}`, size, `() => (${sitThrough})(false)`), mine)
 })
