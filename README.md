@@ -60,8 +60,8 @@ have been composed stay, and the bells keep their pace. From there the conductor
 changes as he can, and gives up his plot, the planned length and his hunt for a gasp. His takes are
 shown and heard as ever, and the film ends with the full rescue.
 
-- He answers at once, and a sign says "Homeward!" until home is in the gate. The End adds "Called
-  home at frame 10", which is the frame that was being rung at the call.
+- He answers at once, and the page scrolls if it must to show that. A sign says "Homeward!" until home
+  is in the gate. The End adds "Called home at frame 10", naming the frame being rung at the call.
 - If home is already composed, he names its frame and nothing else changes. That isn't a call, so
   requests are answered as before.
 - A second press changes nothing, not even his last answer.
@@ -105,6 +105,10 @@ tight corner before he goes home.
 A request's way is put in the reserve as soon as it's accepted, and from then on no future that
 leaves it out can replace that. If the way spoils his last three changes, he picks three others.
 
+After a call he always picks a door that's nearest to home, and an old frame that looks like a short
+cut still burns a take. If he owes a request, he first finds the two ways to it, from the last frame
+and from home, that don't cross and are shortest together.
+
 ## The rules, and how they're checked
 
 **Proved of every piece:**
@@ -123,16 +127,27 @@ leaves it out can replace that. If the way spoils his last three changes, he pic
 **Proved of every request:**
 
 - What's typed is read as an order just when it's the six bells once each, ignoring spaces.
-- The conductor gives the first of answers 2 to 7 that fits, and refuses the plain scale. His reason
-  is true, and so is any frame that he names. "Walled off" means that no piece which keeps the rules
-  could go on through that order. That he finds a way to every other is checked on every call: he'd
-  panic sooner than give a false answer.
+- Until he's called home, the conductor gives the first of answers 2 to 7 that fits, and refuses the
+  plain scale. His reason is true, and so is any frame that he names in it. "Walled off" means that no
+  piece which keeps the rules could go on through that order. That he finds a way to every other is
+  checked each time that he looks for one: he'd panic sooner than give a false answer.
 - A refusal changes nothing in the film. No answer changes a frame or a take that's been composed,
   and a request that's already composed leaves the rest of the piece as it was too.
 - An accepted request is rung before home, and all that's proved of a piece still holds. Whatever an
   address records, composing provides every frame that's due. It never hangs, and only that check
   could make it panic.
 - "By request:" only shows on a frame that was asked for, and always does unless the gasp has it.
+
+**Proved of every call of "That's all!":**
+
+- It changes no frame or take that's been composed, and takes back no request. All that's proved of a
+  piece, a request and the timetable still holds, so an accepted request is rung before home.
+- It counts just when it's the first, and home isn't composed yet. Otherwise the film is left as it
+  was, and any frame that he names as home is home.
+- He gives the call as his reason for refusing an order just when the film has been called. Nothing
+  that an address records can undo a call, or have a request accepted after it.
+
+That a call gets the bells home any sooner is only tested.
 
 **Proved of every film's timetable:**
 
@@ -157,13 +172,16 @@ out, and a score that had a bell twice.
 - A piece comes down to one way out, and a short one meets villains and grows tense on the way.
 - He takes a shortest way to a request whenever they all leave a way home, and then keeps to about
   the planned length. The check above has never failed, in tests or in over 50,000 random requests besides.
-- The address shows the same frames, takes and requests at any lag, and six prints without requests
-  are the films that they always were. A script makes over a hundred requests of one 12-minute film,
-  and then opens its address.
+- After a call, no way home is shorter than his, with or without a request to ring. That's compared
+  with a search of every path, at many points in forty short prints.
+- The address shows the same frames, takes, requests and call at any lag, and six prints without
+  requests or a call are the films that they always were. A script makes over a hundred requests of
+  one 12-minute film, with and without a call, and then opens its address.
+- His answer says that a request was rung, and in which frame, once it has been.
 - The projector cues each note once and in time, through pauses, and to the end of a 12-minute film.
-- The frames, takes, villains, cards, posters, stars, zigzags and figures that are drawn match the
-  film. A script watches whole films on both layouts, to see that no villain, card or poster is
-  covered up.
+- The frames, takes, villains, cards, posters, signs, stars, zigzags and figures that are drawn
+  match the film. A script watches whole films on both layouts, to see that no villain, card, poster
+  or sign is covered up, and that the sign keeps clear of the strip and the overview.
 - The handbells, the fire and the tremolo follow the takes and the tension.
 - The sound itself. The scripts in site/test record the built page through Chromium's Web Audio, and
   pick the bells out of the samples. They hear a whole short film, a pause, a new film, the volume, a
@@ -183,7 +201,7 @@ To check it all, run these. The scripts need `chromium` on the PATH.
 | In site/src | |
 |-|-|
 | ringing/ | The rules and the search. Start with touch.stet |
-| show/ | When each bell, take and title card comes, and requests and their replay. Its claims start in film.stet |
+| show/ | When each bell, take and title card comes, and requests, the call and their replay. Its claims start in film.stet |
 | sound/ | The instruments, the score, and the speaker that plays it |
 | picture/ | The drawings |
 | projector.stet | The page's state and its clock |
