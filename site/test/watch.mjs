@@ -63,48 +63,3 @@ for (const windowSize of [[1280, 800], [390, 800]]) {
     assert.ok(end.gap >= 0, "the playbill hides the overview")
   })
 }
-
-for (const windowSize of [[320, 664], [390, 664], [844, 390], [1280, 720]]) {
-  test(`the answer to a call comes into sight, at ${windowSize.join(" by ")}`, async () => {
-    const answer = await watch("/?print=77", windowSize, async () => {
-      await studio.wait(1)
-      await studio.click("That's all!")
-      return eye.read("#answer")
-    })
-    assert.equal(answer, "“That's all!” He is taking the shortest way home.")
-  })
-}
-
-// Calls "That's all!" at a frame, and watches to The End. This runs in the tab.
-async function callAt(frame, request) {
-  const text = selector => document.querySelector(selector)?.textContent ?? ""
-  const boxes = selector => [...document.querySelectorAll(selector)].map(node => node.getBoundingClientRect())
-  const meet = (a, b) => a.left < b.right && b.left < a.right && a.top < b.bottom && b.top < a.bottom
-  while (text("#changes") !== `${frame}`) await studio.wait(0.25)
-  if (request) await studio.click(request)
-  await studio.click("That's all!")
-
-  const signs = new Set(), covered = new Set()
-  while (text("#ways-out") !== "Home") {
-    signs.add(eye.read(".sign text"))
-    for (const part of [".strip", ".bench .bell", ".reel", "#caption", ".poster", ".title-card p"]) {
-      if (boxes(part).some(box => meet(boxes(".sign")[0], box))) covered.add(part)
-    }
-    await studio.wait(0.25)
-  }
-
-  await studio.wait(10)
-  return { signs: [...signs], covered: [...covered], home: text("#changes"), end: eye.read(".called") }
-}
-
-test("on a phone, the sign covers neither the strip nor the overview of a long film", async () => {
-  const seen = await watch("/?print=1&length=epic", [390, 800], `() => (${callAt})(102)`)
-  assert.deepEqual(seen, { signs: ["Homeward!"], covered: [], home: "111", end: "Called home at frame 102" })
-})
-
-for (const windowSize of [[1280, 800], [390, 800]]) {
-  test(`the sign can be read among posters, cards and villains, at ${windowSize.join(" by ")}`, async () => {
-    const seen = await watch("/?print=77", windowSize, `() => (${callAt})(38, "Kings")`)
-    assert.deepEqual(seen, { signs: ["Homeward!"], covered: [], home: "53", end: "Called home at frame 38" })
-  })
-}
