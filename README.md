@@ -117,8 +117,8 @@ and from home, that don't cross and are shortest together.
 - The piece opens with the plain scale. Only that order ever returns, and its return ends the piece.
 - Each scene adds at least one order and alters none before it, and the piece is home within 720
   changes. That holds whatever the search proposes. Composing a scene never hangs or panics.
-- Each dead end goes on from the piece by legal changes, and ends at its first repeat, which is of
-  the frame that it names. That's part of the piece, and its last bell is due before the take begins.
+- Each dead end goes on from the piece by legal changes, and stops at its first repeat. Its villain
+  is the frame that really had that order, and all that frame's bells are due before the take begins.
 - The twelve doors are exactly the legal changes, and one counts as a way out just when its order is
   unused or is home.
 - The card only says "Only one way out!" when just one order could come next, and says it on each
@@ -129,13 +129,12 @@ and from home, that don't cross and are shortest together.
 - What's typed is read as an order just when it's the six bells once each, ignoring spaces.
 - Until he's called home, the conductor gives the first of answers 2 to 7 that fits, and refuses the
   plain scale. His reason is true, and so is any frame that he names in it. "Walled off" means that no
-  piece which keeps the rules could go on through that order. That he finds a way to every other is
-  checked each time that he looks for one: he'd panic sooner than give a false answer.
+  piece which keeps the rules could go on through that order.
 - A refusal changes nothing in the film. No answer changes a frame or a take that's been composed,
   and a request that's already composed leaves the rest of the piece as it was too.
-- An accepted request is rung before home, and all that's proved of a piece still holds. Whatever an
-  address records, composing provides every frame that's due. It never hangs, and only that check
-  could make it panic.
+- An accepted request is rung before home, and all that's proved of a piece still holds.
+- Whatever requests or call are replayed, composing provides every frame that's due. It never hangs,
+  and can only panic if one of the two checks below fails.
 - "By request:" only shows on a frame that was asked for, and always does unless the gasp has it.
 
 **Proved of every call of "That's all!":**
@@ -144,26 +143,35 @@ and from home, that don't cross and are shortest together.
   piece, a request and the timetable still holds, so an accepted request is rung before home.
 - It counts just when it's the first, and home isn't composed yet. Otherwise the film is left as it
   was, and any frame that he names as home is home.
-- He gives the call as his reason for refusing an order just when the film has been called. Nothing
-  that an address records can undo a call, or have a request accepted after it.
+- After it he refuses every order, and gives the call as his reason. He never gives that reason before.
+- A replay can't undo it, or have a request accepted after it.
 
 That a call gets the bells home any sooner is only tested.
 
 **Proved of every film's timetable:**
 
 - Composing up to a moment provides every frame that's due by then, and each is on the strip in time.
-- Each tower bell is due between 0.28 and 0.6 seconds after the one before. The score for a stretch of
-  the film has every one that's due in it, at its own time and pitch, and no other.
-- Each dead end and each kept take has the bench to itself, in order, and is over before the frames
-  that it tried for are due. A kept take is just what's rung, and if a scene has to use the reserve,
-  that's marked, so that the caption can say so.
+- Each tower bell is due between 0.28 and 0.6 seconds after the one before. The score, which lists the
+  notes to play, has each of them at its own time and pitch, and has no other tower bell.
+- The takes, burned or kept, come one at a time and in order. Each is over before the frames that it
+  tried for are due.
+- A kept take is just what's rung. If a scene has to use the reserve instead, that's marked, so that
+  the caption can say so.
 
-**Where the proofs stop.** They end at the film, the score and the choice of card. They say nothing
-of the projector's clock, the address, the words of an answer, the drawings or the speaker, or of
-how long composing takes. Those about the score's bells and the card's cue cover a film's first
-hour, and none lasts 23 minutes. Apart from composing, they're about calls that return. They'd allow
-a piece of two changes with no villain or gasp, a tension that stayed at nothing until the last way
-out, and a score that had a bell twice.
+**Checked each time, and not proved.** If either check failed, the page would panic and stop:
+
+- He finds a way through any request that he hasn't called walled off.
+- If he still owes a request at "That's all!", he finds a way home through it again.
+
+**Where the proofs stop.** They cover the film as it's composed, its score and the choice of card.
+
+- They don't cover the projector's clock, reading and writing the address, the words of an answer, the
+  drawings or the speaker. Nor do they say that composing is quick enough to keep up with the bells.
+- Only composing and replaying are proved not to hang or panic, apart from those two checks.
+- They promise no length and no drama. They'd allow a piece of two changes with no villain or gasp, a
+  request that cut a film short for no reason, or no tension until the last way out.
+- They'd allow a score that had a bell twice.
+- Those about the score and the cards cover a film's first hour. No film lasts as long as 23 minutes.
 
 **Only tested:**
 
@@ -171,7 +179,8 @@ out, and a score that had a bell twice.
   tried on generated prints of all three lengths, as is choosing a plot without a panic.
 - A piece comes down to one way out, and a short one meets villains and grows tense on the way.
 - He takes a shortest way to a request whenever they all leave a way home, and then keeps to about
-  the planned length. The check above has never failed, in tests or in over 50,000 random requests besides.
+  the planned length. The first check above has never failed, in tests or in over 50,000 random
+  requests besides.
 - After a call, no way home is shorter than his, with or without a request to ring. That's compared
   with a search of every path, at many points in forty short prints.
 - The address shows the same frames, takes, requests and call at any lag, and six prints without
