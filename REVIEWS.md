@@ -55,3 +55,46 @@ listened, and no real phone or other browser was tried.
   viewer presses "That's all!" for the first time, since that counts as a second press.
 
 README.md's examples of its other limits (Nos. 228, 12623 and 42869) are as it says.
+
+## 2027-01-08, at 293523f
+
+No new bug. The code hasn't changed since the review above, so its two bugs stand. This one looked
+where that didn't, in the page from `stet build`, in headless Chromium.
+
+**Tried.**
+
+- On the real audio clock: a whole 12-minute film with the processor slowed four times, which sent all
+  2,184 bells on the beat. Also 300 quick pauses, half with a lag of 0.25 s, and a hidden tab, with no bell
+  lost or doubled. Leaving the page and coming Back skips five bells, much as README.md says of sleep.
+- Four whole films at full volume with a bell followed, and none clipped. With the processor slowed six
+  times, the slowest of five requests and five calls took a third of a second.
+- Double taps on Roll the film, Watch again and Roll another, in eleven sizes of window. Also turning a
+  phone mid-film, the keys with the focus in several places, the site in a subfolder, and 13 odd or
+  cut-off addresses.
+- On the composer, built by itself, with prints drawn from all 999,999: 60,000 short films left alone,
+  75,000 films with one request, and 18,000 with several, some of them called home. None panicked or
+  needed the reserve, and all that were left alone gasped. Two more showed bug 1 above, such as
+  `?print=829852&length=epic&requests=654321.110.116`, which is home in 298 changes.
+
+Nobody has listened, and no real phone, screen reader or other browser was tried.
+
+### For the owner to decide
+
+- **Should he go round, if going straight for a request would end the film?** README.md says both that
+  he makes straight for it, and that a film only ends early "when the rules leave no other way". He
+  keeps to the first, even where the rules of ringing do leave a way.
+  - On 5-minute print 461447, ask for 326514 at 53 and 214365 at 89. That's rung in frame 102, and the
+    film is home in 103 changes, with no gasp. A separate search found a true piece of 161 changes with
+    the same first 96 frames, which rings it just one frame later.
+  - On 5-minute print 829444, Tittums at 88 is home in 98 changes. Left alone, that film rings Tittums
+    anyway, in frame 159 of 161. So does README.md's own example, No. 228, in frame 157 of 159.
+- **Play at The End throws the film away, and Back doesn't return to it.** On print 77, press Back
+  Rounds at 10, and press Play at The End. Another print rolls, and its address replaces the only record
+  of the old film and its requests. Back then leaves the site. Should Play watch it again, or Back
+  bring it back?
+- **A double click on a named order hides that it was accepted.** On print 77, press Queens twice at 10.
+  He says "Refused: another request is open. Queens comes first." up to The End, though Queens is rung
+  in frame 20. This is an easier way to meet the stale refusal above.
+- **With forced colors, as in Windows' contrast themes, the doors don't light.** At 59 on print 77, the
+  one way out looks like the other eleven, though the figure beside them is right. In a light theme
+  the caption under the strip is also white on white, and can't be read.
