@@ -67,6 +67,30 @@ test "a request whose shortest way would use up the way home is rung all the sam
   expect (ending(film).find(digits) else 0) >= soonest
 }
 
+test "a request whose shortest way leaves room is rung by it, and the film keeps its length" {
+  set_time_limit(120s)
+  (print, ringing, frame) = each((462, 230, 240), (125, 30, 43), (829852, 110, 117), (8, 74, 81))
+  var film = film_at(ringing, print, changes: 360)
+  expect film.ask(named("654321"), ringing) == :on_his_way
+  rows = ending(film)
+  expect rows.find("654321") == frame and rows.size - 1 >= 324
+}
+
+test "a request that would end the film if he went straight for it is rung later" {
+  set_time_limit(120s)
+  (print, changes, ringing, digits, least) = each(
+    (213, 160, 42, "132456", 144),
+    (891, 160, 94, "213465", 144),
+    (228, 160, 98, "142536", 144),
+    (936, 360, 102, "214365", 324),
+  )
+
+  var film = film_at(ringing, print, changes)
+  expect film.ask(named(digits), ringing).is_accepted()
+  rows = ending(film)
+  expect rows.has(digits) and rows.size - 1 >= least
+}
+
 test "a call keeps the frames and takes that are composed, and the rest are shot as ever" {
   var film = film_at(10), untouched = film_at(10)
   expect film.call_home(10) == :homeward and film.call == Call { asked_at: 10, last: 16 }
