@@ -146,6 +146,29 @@ test "a request that spoils his passage or his lane doesn't cut the piece short"
   expect List.filled_by(piece.size, at => peril.is_cornered(piece[..=at])).has(true)
 }
 
+// The length is sought and not promised, so these prints are fixed.
+test "whatever is asked, and however often, the piece keeps about its planned length" {
+  set_time_limit(120s)
+  (planned_length, seed) = (each(60, 160, 360), each(1..=12))
+  var rng = random.new(seed), conductor = Conductor(seed, planned_length)
+
+  // Ways get used up near home, and at the far end of his lane.
+  choices = atlas.huddle([home, atlas.farthest], [], each(20, 80), edit rng)
+  while not conductor.touch.is_home() {
+    film = copy conductor.touch.settled()
+    if rng.chance(0.3)
+        and conductor.touch.promised.all(order => film.has(order))
+        and rng.choice((choices + home.neighbors()).filter(order => not film.has(order)))
+          is some(order) {
+      _ = conductor.take_request(order)
+    }
+
+    expect conductor.compose_scene().kept is not none
+  }
+
+  expect finish(conductor).size - 1 >= planned_length * 9 / 10
+}
+
 test "on his way to a request among old frames, he still runs into villains" {
   var count = 0
   for seed in 1..=10 {
