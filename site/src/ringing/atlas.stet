@@ -106,6 +106,75 @@ pub fn roomiest(goals: [Order], blocked: [Order]) -> Distances {
   best
 }
 
+// The room behind each order is how many orders lie on its ways to a goal, counting itself. A
+// region with one gate is no room, since the bells would need another to leave by.
+pub type Rooms { by_number: List<Size?> }
+  claim @by_number.size == order_count
+
+// This is Hopcroft and Tarjan's search for the regions that no one order can split.
+pub fn Rooms.new(goal: Order, blocked: [Order]) -> Rooms {
+  claim terminates
+  claim never panics
+
+  // It wanders out from the goal, and only steps back when there's nowhere new to go.
+  is_blocked = flags_of(blocked)
+  root = number_of(goal)
+  var found: List<Number> = [root], here = root
+  var came_from: List<Number> = List.filled(order_count, root)
+  var found_at: List<Int?> = List.filled(order_count, none)
+  found_at[root] = 0
+  for step in 0..2 * order_count {
+    invariant found.size <= step + 1 and found_at.size == order_count
+
+    unseen = neighbors[here].first_where(next => not is_blocked[next] and found_at[next] is none)
+    next = unseen else {
+      if here == root { break }
+      here = came_from[here]
+      continue
+    }
+
+    found_at[next] = found.size
+    found.push(next)
+    came_from[next] = here
+    here = next
+  }
+
+  // The earliest find that's beside each order, or beside any that was found by way of it.
+  var earliest: List<Int> = List.filled(order_count, order_count)
+  for number in reverse found[1..] {
+    for next in neighbors[number] {
+      if found_at[next] is some(at) { earliest[number] = min(earliest[number], at) }
+    }
+
+    earliest[came_from[number]] = min(earliest[came_from[number]], earliest[number])
+  }
+
+  // An order opens a region if the one that it came from is the only way back.
+  var opener: List<Number> = List.filled(order_count, root)
+  var size: List<Int> = List.filled(order_count, 0)
+  for at, number in found[1..] {
+    invariant every count in size { 0 <= count <= at }
+
+    gate = came_from[number]
+    opener[number] = if found_at[gate] == earliest[number] { number } else { opener[gate] }
+    size[opener[number]] += 1
+  }
+
+  var by_number: List<Size?> = List.filled(order_count, none)
+  by_number[root] = 0
+  for at, number in found[1..] {
+    invariant every room in by_number { (room else 0) <= at * 2 * order_count }
+
+    region = opener[number]
+    by_number[number] = by_number[came_from[region]].map(beyond => size[region] + beyond)
+  }
+
+  Rooms { by_number }
+}
+
+// No way from `order` to the goal has more changes. It's none if the order is blocked or cut off.
+pub fn Rooms.from(self, order: Order) -> Size? { @by_number[number_of(order)] }
+
 // The unblocked orders that have a route to `goal`, sorted by their digits.
 pub fn within_reach(goal: Order, blocked: [Order]) -> List<Order> {
   is_blocked = flags_of(blocked)

@@ -32,3 +32,33 @@ test "a huddle has its core, and nothing twice or that it was to avoid" (seed: I
   expect members[0] == home and Set.of(members).size == 20
   expect not members.any(order => avoided.has(order))
 }
+
+// Tries every path on from the end of `path`, and notes each order of those that get home.
+fn explore(edit path: List<Order>, unused: [Order], edit found: Set<Order>) {
+  for next in path[path.size - 1].neighbors() {
+    if next == home { found.extend(path) }
+    if path.has(next) or not unused.has(next) { continue }
+    path.push(next)
+    explore(edit path, unused, edit found)
+    _ = path.pop()
+  }
+}
+
+test "the room behind an order is just the orders that some path from it to home goes through" {
+  set_time_limit(120s)
+  var rng = random.new(each(1..=60))
+  unused = rng.sample(huddle([home], [], 48, edit rng)[1..], 14)
+  rooms = Rooms(home, orders.filter(order => order != home and not unused.has(order)))
+  expect rooms.from(home) == 0 and rooms.from(farthest) is none
+  for order in unused {
+    var path: List<Order> = [order], found = Set<Order>()
+    explore(edit path, unused, edit found)
+    expect rooms.from(order) == if found.is_empty() { none } else { some(found.size) }
+  }
+}
+
+test "the whole map is no room at all to an order that's the last door to home" {
+  doors = home.neighbors()
+  expect Rooms(home, doors[2..]).from(doors[0]) == 720 - 11
+  expect Rooms(home, doors[1..]).from(doors[0]) == 1
+}
