@@ -37,8 +37,10 @@ refuses every order, and gives the call as his reason. Otherwise he gives the fi
 7. Accepted, even if it spoils his plot.
 
 A refusal changes nothing else, and an accepted request is always rung before home. What has been
-composed stays, and he makes straight for the order from there. He only goes round if a shortest way
-would leave no way home. Afterward he carries on to about the planned length, and still seeks his gasp.
+composed stays. From there, the film's length comes before going straight. He takes a shortest way to
+the order whenever one leaves room for about the planned length, which means nine tenths of it or more.
+Otherwise he goes round, even if that keeps the order for the ending. He refuses nothing to protect the
+length, and still seeks his gasp.
 
 An open request is posted on the screen. When it's rung it gets a title card, unless the gasp needs
 that frame, and a mark on the strip and the overview. From that frame on, an answer that he'll find a
@@ -103,7 +105,11 @@ changes lead to orders that have been rung. If that hasn't happened by the end, 
 tight corner before he goes home.
 
 A request's way is put in the reserve as soon as it's accepted, and from then on no future that
-leaves it out can replace that. If the way spoils his last three changes, he picks three others.
+leaves it out can replace that. To choose the way, he counts the orders that would still lie on some way
+home. If that leaves too little room, he finds which orders of the way are to blame, and goes round
+them. If no way will do, he searches in the same manner from home, and makes the request part of his
+last changes. If a way spoils his last three changes, he picks three others. For the rest of the piece,
+he shuns any door that would lose him his room.
 
 After a call he always picks a door that's nearest to home, and an old frame that looks like a short
 cut still burns a take. If he owes a request, he first finds the two ways to it, from the last frame

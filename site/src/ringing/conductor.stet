@@ -76,7 +76,7 @@ pub fn Conductor.compose_scene(edit self) -> Scene {
   scene
 }
 
-// Promises to ring `order`, and sets out for it. Returns false if it's walled off.
+// Promises to ring `order`, and plots a way to it. Returns false if it's walled off.
 pub fn Conductor.take_request(edit self, order: Order) -> Bool {
   proved require not @touch.is_home() and not @touch.settled().has(order)
   claim if result {
@@ -111,9 +111,9 @@ pub fn no_way_and_no_wall() -> never {
   panic("an order that isn't walled off has a way through it")
 }
 
-// The rest of any errand, and then the shortest way home.
+// The way to any request that he owes, and then the shortest way home.
 fn way_on(plot: Plot, film: [Order]) -> List<Order> {
-  errand = plot.errand_after(film)
+  errand = plot.way_to_request(film)
   errand + (atlas.way_home(film + errand) else [])
 }
 

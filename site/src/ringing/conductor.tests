@@ -126,6 +126,34 @@ test "he goes round if the shortest way would use up the way home" {
   expect (finish(conductor).find(named(digits)) else 0) > too_soon
 }
 
+test "he goes round by no more than it takes to leave room" {
+  var conductor = composed_to(48, 213, 160)
+  order = named("132456")
+  expect shortest_ways(conductor.touch.settled(), order)[0].size == 3
+  expect conductor.take_request(order) and finish(conductor).find(order) == 48 + 4
+}
+
+test "an order on the last way home is kept for the ending, which still has its gasp" {
+  set_time_limit(120s)
+  (seed, planned_length, last, digits) = each((936, 360, 108, "214365"), (228, 160, 104, "142536"))
+  var conductor = composed_to(last, seed, planned_length)
+  expect conductor.take_request(named(digits))
+
+  piece = finish(conductor)
+  expect piece.size > planned_length * 9 / 10 and piece[piece.size - 3..].has(named(digits))
+  expect List.filled_by(piece.size, at => peril.is_cornered(piece[..=at])).has(true)
+}
+
+test "whenever he's called, an order that he has kept for the ending is on the shortest way home" {
+  set_time_limit(120s)
+  var conductor = composed_to(104, 228, 160)
+  expect conductor.take_request(named("142536"))
+  while not conductor.touch.is_home() {
+    expect_the_fewest_changes(conductor)
+    _ = conductor.compose_scene()
+  }
+}
+
 test "a request that's walled off leaves the piece as it was" {
   var conductor = composed_to(52, 1, 160)
   expect not conductor.take_request(named("512643"))
@@ -195,7 +223,23 @@ fn shortest_ways(film: [Order], goal: Order) -> List<List<Order>> {
   ways.filter(way => way.last() == goal).map(way => way[1..].map(order => order))
 }
 
-test "whatever is asked, he takes a shortest way if they all leave a way home" (seed: Int) {
+// Whether a piece can go on from `film` to about 60 changes. It can if even the shortest way home
+// is nearly long enough, or if it gets there by always going as far from home as it can.
+fn has_room_for_60(take film: List<Order>) -> Bool {
+  way = atlas.way_home(film) else return false
+  if film.size - 1 + way.size >= 54 { return true }
+  while film.size < 60 {
+    to_home = atlas.Distances([home], film[1..])
+    doors = film[film.size - 1].neighbors().filter(next => not film.has(next))
+    onward = doors.filter_map(next => (next, try to_home.from(next)))
+    (farthest, _) = onward.max_by(((_, distance)) => distance) else return false
+    film.push(farthest)
+  }
+
+  true
+}
+
+test "whatever is asked, he takes a shortest way if any leaves room for the piece" (seed: Int) {
   set_time_limit(120s)
   var rng = random.new(seed), conductor = Conductor(seed, 60)
 
@@ -215,7 +259,7 @@ test "whatever is asked, he takes a shortest way if they all leave a way home" (
 
     ways = shortest_ways(film, order)
     if conductor.touch.settled().find(order) != film.size - 1 + ways[0].size {
-      expect ways.any(way => atlas.way_home(film + way) is none)
+      expect not ways.any(way => has_room_for_60(film + way))
     }
   }
 

@@ -9,6 +9,7 @@ import ./atlas { Distances }
 import ./detour { Detour }
 import ./order { Order, door_count, home }
 import ./peril
+import ./room { Stretch }
 
 const passage_length = 3
 
@@ -20,13 +21,16 @@ const dash_length = 3
 // How far past the planned length the conductor will go to use up the last side doors.
 const overtime = 12
 
+// It takes about this many changes to get home, once the side doors are used up.
+const last_act = 6
+
 // How many changes ahead he looks for a tight corner, if he has yet to meet one at the mouth.
 const longest_dive = 4
 
 const last_resort = nearness(2 * atlas.order_count)
 
 pub type Plot {
-  planned_length: Int,
+  planned_length: Size,
   // The passage runs from its mouth, through these orders, to home.
   mouth: Order,
   passage: List<Order>,
@@ -38,12 +42,17 @@ pub type Plot {
   // He's a creature of habit, and these tempt him again after they've been rung.
   favorites: List<Order>,
   // The way to the latest request, which comes before everything else.
-  pub readonly errand: List<Order> = [],
+  errand: List<Order> = [],
+  // If he keeps the request for the ending, the errand only begins at the mouth.
+  pub readonly is_errand_kept: Bool = false,
+  // A request can leave the lane leading nowhere, so from then on he looks at the room behind each
+  // door.
+  has_had_request: Bool = false,
   // Once he's called home, nothing matters but the errand and the shortest way there.
   is_called: Bool = false,
 }
 
-pub fn Plot.new(planned_length: Int, edit rng: Rng) -> Plot {
+pub fn Plot.new(planned_length: Size, edit rng: Rng) -> Plot {
   var passage = dig_from_home(edit rng)
   mouth = passage.pop() else panic("a passage has a mouth")
   side_doors = side_doors_of(passage, mouth)
@@ -82,70 +91,134 @@ fn dig_from_home(edit rng: Rng) -> List<Order> {
   path
 }
 
-// The plot that goes from the end of `film` to `order`, and then on with the story.
+// The plot that rings `order` after `film`. The piece's length comes before going straight, so he
+// goes round if he must, or keeps the order for the ending. If neither helps, he just goes for it.
 pub fn Plot.with_request(self, film: [Order], order: Order) -> Plot? {
-  errand = try @way_to(order, film)
-  sequel = @mended(film + errand) else Plot { ..self, mouth: order }
-  Plot { ..sequel, errand }
+  here = try film.last()
+  plot = Plot { ..self, is_errand_kept: false, has_had_request: true }
+  changes = changes_until(@least_length(), film)
+  if @way_to(order, film, changes) is some(way) { return plot.with_errand(film, way, order) }
+
+  story = Stretch { start: here, end: order, closed: film, changes }
+  if room.shortest_way(home, order, film, story) is some(way) {
+    return plot.with_ending(film, [home] + way.filter(other => other != order), order)
+  }
+
+  way = @way_to(order, film, 0) else (try detour.toward(order, here, home, film[1..])).out
+  plot.with_errand(film, way, order)
 }
 
-// Of the shortest ways, he likes one that spares a long way home, and his plot too. He only goes
-// round if he has found one that leaves no way home at all.
-fn Plot.way_to(self, order: Order, film: [Order]) -> List<Order>? {
+// Up to a tenth short is still about the planned length.
+fn Plot.least_length(self) -> Size { @planned_length - @planned_length / 10 }
+
+fn changes_until(length: Size, film: [Order]) -> Size { max(length - max(film.size - 1, 0), 0) }
+
+// The shortest way that leaves room to get home in at least `changes`, counting its own. Of
+// several, he likes one that spares a long way home, and his plot too.
+fn Plot.way_to(self, order: Order, film: [Order], changes: Size) -> List<Order>? {
   here = try film.last()
-  shortest = try atlas.route(here, [order], film)
-  long_way = match long_way_home(film + [order]) {
+  sequel = Stretch { start: order, end: home, closed: film[1..] + [order], changes }
+  shortest = try room.shortest_way(here, order, film, sequel)
+  long_way = match long_way_to(home, film + [order]) {
     some(way) => way.out + way.back
     none => []
   }
 
   saved = (@passage + [@mouth] + @lane).filter(other => other != order)
-  for spared in [long_way + saved, long_way, saved, []] {
+  for spared in [long_way + saved, long_way, saved] {
     way = atlas.route(here, [order], film + spared) else continue
-    if way.size == shortest.size and atlas.way_home(film + way) is not none { return way }
+    if way.size <= shortest.size and sequel.fits_beside(way, way.size) { return way }
   }
 
-  if not long_way.is_empty() and atlas.route(here, [order], film + long_way) is some(way) {
-    return way
-  }
-
-  (try detour.toward(order, here, home, film[1..])).out
+  shortest
 }
 
-// A way home that first goes as far as it can toward the other side of the map.
-fn long_way_home(film: [Order]) -> Detour? {
+// A way from the last order of `film` to `end`, which first goes as far as it can toward the other
+// side of the map.
+fn long_way_to(end: Order, film: [Order]) -> Detour? {
   here = try film.last()
-  far = try atlas.within_reach(here, film[..film.size - 1]).last()
-  detour.toward(far, here, home, film[1..])
+  far = try atlas.within_reach(here, film[..film.size - 1] + [end]).last()
+  detour.toward(far, here, end, film.filter(order => order != end))
+}
+
+// He runs `errand` first. If that leaves no room for a passage, it's then time for the last act.
+fn Plot.with_errand(self, film: [Order], errand: [Order], order: Order) -> Plot {
+  sequel = @mended(film + errand) else Plot { ..self, mouth: order }
+  Plot { ..sequel, errand }
 }
 
 // An errand may use the lane or the passage, or cut the bells off from them. So he clears a new
-// lane, and a new passage if he must. If there's no room for one, it's time for the last act.
+// lane, and a new passage if he must.
 fn Plot.mended(self, film: [Order]) -> Plot? {
   here = try film.last()
-  long_way = try long_way_home(film)
+  long_way = try long_way_to(home, film)
   turn = long_way.turn
   if not film[1..].any(order => order == @mouth or @passage.has(order))
       and detour.toward(turn, here, @mouth, film + @passage) is some(way)
-      and way.turn == turn {
+      and way.turn == turn
+      and @stretch_after(film, @least_length()).fits() {
     return Plot { ..self, lane: way.back + [turn] }
   }
 
-  from_home = long_way.back.reversed() + [turn]
-  mouth = try from_home.get(passage_length)
-  (passage, lane) = (from_home[..passage_length], from_home[passage_length..])
-  Plot { ..self, mouth, passage, side_doors: side_doors_of(passage, mouth), lane }
+  @with_passage(film, long_way.back.reversed() + [turn], passage_length)
+}
+
+// He goes home by `order`, and then by `ending` in reverse. That's his passage, which he digs
+// farther out if it's too short for a narrow escape.
+fn Plot.with_ending(self, film: [Order], ending: [Order], order: Order) -> Plot {
+  plot = Plot { ..self, is_errand_kept: true }
+  if long_way_to(order, ending + film) is some(way) {
+    from_home = ending + way.back.reversed() + [way.turn]
+    length = max(ending.size, passage_length)
+    if plot.with_passage(film, from_home, length) is some(dug) {
+      return Plot { ..dug, errand: from_home[ending.size..=length].reversed() }
+    }
+  }
+
+  side_doors = side_doors_of(ending, order)
+  Plot { ..plot, mouth: order, passage: ending, side_doors, lane: [], errand: [order] }
+}
+
+// The first `length` orders of `from_home` are the passage, and the rest are the lane. It's none if
+// that leaves no room for the story.
+fn Plot.with_passage(self, film: [Order], from_home: [Order], length: Size) -> Plot? {
+  mouth = try from_home.get(length)
+  if film.has(mouth) { return none }
+  (passage, lane) = (from_home[..length], from_home[length..])
+  plot = Plot { ..self, mouth, passage, side_doors: side_doors_of(passage, mouth), lane }
+  if plot.stretch_after(film, @least_length()).fits() { plot } else { none }
+}
+
+// What's left of a piece of `length` changes, up to the mouth, or to home once he's past that.
+fn Plot.stretch_after(self, film: [Order], length: Size) -> Stretch {
+  start = film[film.size - 1]
+  if film.has(@mouth) {
+    return Stretch { start, end: home, closed: film[1..], changes: changes_until(length, film) }
+  }
+
+  closed = film + @passage
+  Stretch { start, end: @mouth, closed, changes: changes_until(length, closed) }
 }
 
 // Gives up the story, to go home once he has run `errand`.
 pub fn Plot.give_up(edit self, errand: [Order]) {
   @errand = errand
+  @is_errand_kept = false
   @is_called = true
 }
 
-// What's left of the errand at the end of `film`.
-pub fn Plot.errand_after(self, film: [Order]) -> List<Order> {
+// What's left of the errand at the end of `film`, unless he has yet to set out.
+fn Plot.errand_after(self, film: [Order]) -> List<Order> {
+  if @is_errand_kept and not film.has(@mouth) { return [] }
   @errand.filter(order => not film.has(order))
+}
+
+// The way from the end of `film` to the request, if he still owes one.
+pub fn Plot.way_to_request(self, film: [Order]) -> List<Order> {
+  if not @is_errand_kept or film.has(@mouth) { return @errand_after(film) }
+  here = film.last() else return []
+  approach = atlas.route(here, [@mouth], film + @passage) else []
+  approach + @errand_after(film + approach)
 }
 
 // How well the conductor likes each door at the end of `film`, where more is better. It's none if
@@ -164,6 +237,23 @@ pub fn Plot.appeals(self, film: [Order]) -> List<F64?> {
     })
   }
 
+  var appeals = @appeals_in_story(film)
+  if not @has_had_request or @is_called { return appeals }
+
+  // An order that has been rung tempts him as much as ever.
+  safe = @stretch_after(film, max(@planned_length - last_act, 0)).safe_doors()
+  for door, next in doors {
+    if safe.has(next) or film[1..].has(next) { continue }
+    appeals[door] = appeals[door].map(appeal => appeal + 4.0 * last_resort)
+  }
+
+  appeals
+}
+
+fn Plot.appeals_in_story(self, film: [Order]) -> List<F64?> {
+  claim result.size == door_count
+
+  doors = film[film.size - 1].neighbors()
   if @is_called or film.has(@mouth) {
     to_home = Distances([home], film[1..])
     may_go_home = @is_called or was_cornered(film)
@@ -232,9 +322,11 @@ fn Plot.lure(self, film: [Order], closed: [Order]) -> Distances? {
   if film.size < garden_size { return Distances(@garden, closed) }
   if film.size < garden_size + dash_length { return Distances([atlas.farthest], closed) }
 
-  // It takes about three changes to use up two side doors, and six more to get home.
+  // It takes about three changes to use up two side doors.
   open_doors = @side_doors.filter(door => not film.has(door))
-  if film.size + open_doors.size * 3 / 2 + 6 < @planned_length { return Distances(@haunts, closed) }
+  if film.size + open_doors.size * 3 / 2 + last_act < @planned_length {
+    return Distances(@haunts, closed)
+  }
 
   can_reach_one = Distances(open_doors, closed).from(film[film.size - 1]) is not none
   if can_reach_one and film.size < @planned_length + overtime {

@@ -1,0 +1,56 @@
+import random
+import ./helpers { all_orders, named, written }
+import ./order { home }
+
+// The most changes in which `path` can get home, by trying every way through `unused`.
+fn longest_way(edit path: List<Order>, unused: [Order]) -> Int {
+  var longest = 0
+  for next in path[path.size - 1].neighbors() {
+    if next == home { longest = max(longest, path.size) }
+    if path.has(next) or not unused.has(next) { continue }
+    path.push(next)
+    longest = max(longest, longest_way(edit path, unused))
+    _ = path.pop()
+  }
+
+  longest
+}
+
+fn stretch_through(unused: [Order], start: Order, changes: Size) -> Stretch {
+  closed = all_orders().filter(order => order != home and not unused.has(order))
+  Stretch { start, end: home, closed, changes }
+}
+
+test "with few orders left, a stretch only fits if some way is that long" {
+  set_time_limit(120s)
+  var found_count = 0, possible_count = 0
+  for seed in 1..=80 {
+    var rng = random.new(seed)
+    var unused = rng.sample(atlas.huddle([home], [], 48, edit rng)[1..], 15)
+    start = unused.remove(0)
+    var path: List<Order> = [start]
+    longest = longest_way(edit path, unused)
+    expect not stretch_through(unused, start, longest + 1).fits()
+    if longest > 0 { possible_count += 1 }
+    if stretch_through(unused, start, longest * 3 / 4).fits() { found_count += 1 }
+  }
+
+  // He may miss the very longest way, but seldom by much.
+  expect possible_count > 50 and found_count >= possible_count * 9 / 10
+}
+
+test "home is only a safe door once the stretch is long enough" {
+  (start, changes) = (named("213456"), each(0, 1, 2, 300))
+  safe = Stretch { start, end: home, closed: [start], changes }.safe_doors()
+  expect safe.size == (if changes <= 1 { 12 } else { 11 }) and safe.has(home) == (changes <= 1)
+}
+
+test "no way to the last door to home leaves room after it" {
+  last_door = named("213456")
+  film = [home] + home.neighbors().filter(door => door != last_door) + [atlas.farthest]
+  rest = Stretch { start: last_door, end: home, closed: film[1..] + [last_door], changes: 100 }
+  expect shortest_way(atlas.farthest, last_door, film, rest) is none
+
+  way = shortest_way(atlas.farthest, last_door, film, Stretch { ..rest, changes: 0 }) else []
+  expect written(way).ends_with("213456")
+}
