@@ -34,7 +34,7 @@ refuses every order, and gives the call as his reason. Otherwise he gives the fi
 4. Accepted if it's among the frames already composed. The piece stays as it was.
 5. Refused as too late if home is already composed.
 6. Refused as walled off if no way leads from the last composed frame, through it, and on to home.
-7. Accepted, even if it spoils his plot.
+7. Accepted, even if it spoils his plot. If he's keeping it for the ending, he says so.
 
 A refusal changes nothing else, and an accepted request is always rung before home. What has been
 composed stays. From there, the film's length comes before going straight. He takes a shortest way to
@@ -44,7 +44,8 @@ length, and still seeks his gasp.
 
 An open request is posted on the screen. When it's rung it gets a title card, unless the gasp needs
 that frame, and a mark on the strip and the overview. From that frame on, an answer that he'll find a
-way to it says instead that it was rung, and in which frame. The End lists the requests.
+way to it, or that he's keeping it, says instead that it was rung, and in which frame. The End lists the
+requests.
 
 The address records each accepted request, so opening it, or **Watch again**, gives the same frames,
 takes and requests on any device. If your own request is accepted during a replay, the recorded ones

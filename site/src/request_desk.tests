@@ -75,6 +75,21 @@ test "from the frame that rings a request, his answer says that it was rung" {
   expect text_of(tab, "#answer") == "As promised, Back Rounds was rung in frame 22."
 }
 
+test "he says that he's keeping a request for the ending, until it has been rung" {
+  set_time_limit(120s)
+  tab = start_film("/?print=77")
+  tab.set_frame_rate(1)
+  wait_for_frame(tab, 42)
+  tab.type(field, "214536")
+  tab.click("Ask")
+  wait_for_frame(tab, 52)
+  expect text_of(tab, "#answer") == "Accepted: he's keeping 214536 for the ending."
+  expect text_of(tab, ".poster .name") == "214536"
+  wait(40s)
+  expect text_of(tab, ".playbill p").starts_with("Home in 60 changes,")
+  expect text_of(tab, "#answer") == "As promised, 214536 was rung in frame 58."
+}
+
 test "an order with no way on from it is refused as walled off" {
   set_time_limit(120s)
   tab = start_film("/?print=1&length=feature")

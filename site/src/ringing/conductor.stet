@@ -94,6 +94,9 @@ pub fn Conductor.take_request(edit self, order: Order) -> Bool {
   true
 }
 
+// Whether he chose to keep the latest request that he took for the ending.
+pub fn Conductor.is_keeping_request(self) -> Bool { @plot.is_errand_kept }
+
 // From now on he gets home in as few changes as he can, without breaking a promise.
 pub fn Conductor.head_home(edit self) {
   claim identical(@touch, old @touch)

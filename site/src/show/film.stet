@@ -155,7 +155,7 @@ pub fn Film.ask(edit self, order: Order, ringing: Size) -> Answer {
       and not frames.has(order)
       and old @closing_frame() is none
       and detour.is_out_of_reach(frames, order)
-    :on_his_way => is_free and not frames.has(order) and old @closing_frame() is none
+    :on_his_way | :for_the_ending => is_free and not frames.has(order) and old @closing_frame() is none
   }
 
   // A refusal changes nothing, and no answer changes what has been composed.
@@ -166,7 +166,7 @@ pub fn Film.ask(edit self, order: Order, ringing: Size) -> Answer {
   }
 
   claim @frames() == frames and @shots == old @shots and @call == old @call
-  claim result == :on_his_way or identical(@conductor, old @conductor)
+  claim result is :on_his_way | :for_the_ending or identical(@conductor, old @conductor)
 
   if @call is not none { return :called_home }
   if order == home { return :plain_scale }
@@ -181,7 +181,8 @@ pub fn Film.ask(edit self, order: Order, ringing: Size) -> Answer {
   }
 
   @requests.push(Request { order, asked_at: ringing, last: @frames().size - 1 })
-  if found is some(frame) { :already_composed(frame) } else { :on_his_way }
+  if found is some(frame) { return :already_composed(frame) }
+  if @conductor.is_keeping_request() { :for_the_ending } else { :on_his_way }
 }
 
 // The conductor's answer to "That's all!", called while frame `ringing` is in the gate.

@@ -30,8 +30,11 @@ pub type Answer =
   | too_late
   | walled_off
   | on_his_way
+  | for_the_ending
 
-pub fn Answer.is_accepted(self) -> Bool { self is :already_composed(_) | :on_his_way }
+pub fn Answer.is_accepted(self) -> Bool {
+  self is :already_composed(_) | :on_his_way | :for_the_ending
+}
 
 pub type CallAnswer = already_called | home_is_composed(frame: Int) | homeward
 
@@ -65,9 +68,12 @@ fn Answer.words(self, order: Order, rung: [Order]) -> Text {
     :already_composed(frame) => "Accepted: {name} is already composed, as frame {frame}."
     :too_late => "Refused: it's too late for {name}, since home is already composed."
     :walled_off => "Refused: {name} is walled off. No way leads through it and on to home."
-    :on_his_way => match rung.find(order) {
-      some(frame) => "As promised, {name} was rung in frame {frame}."
-      none => "Accepted: he'll find a way to {name}."
-    }
+    :on_his_way => news_of(order, rung) else "Accepted: he'll find a way to {name}."
+    :for_the_ending => news_of(order, rung) else "Accepted: he's keeping {name} for the ending."
   }
+}
+
+// It's none until the request has been rung.
+fn news_of(order: Order, rung: [Order]) -> Text? {
+  "As promised, {name_of(order)} was rung in frame {try rung.find(order)}."
 }

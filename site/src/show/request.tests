@@ -61,9 +61,11 @@ test "a request that's walled off leaves the film as if nobody had asked" {
 }
 
 test "a request whose shortest way would use up the way home is rung all the same" {
-  (ringing, last, digits, soonest) = each((50, 56, "531246", 63), (42, 48, "214536", 51))
+  (ringing, last, digits, answer, soonest) =
+    each((50, 56, "531246", Answer.on_his_way, 63), (42, 48, "214536", Answer.for_the_ending, 51))
+
   var film = film_at(ringing)
-  expect film.frames().size == last + 1 and film.ask(named(digits), ringing) == :on_his_way
+  expect film.frames().size == last + 1 and film.ask(named(digits), ringing) == answer
   expect (ending(film).find(digits) else 0) >= soonest
 }
 
@@ -89,6 +91,27 @@ test "a request that would end the film if he went straight for it is rung later
   expect film.ask(named(digits), ringing).is_accepted()
   rows = ending(film)
   expect rows.has(digits) and rows.size - 1 >= least
+}
+
+test "he says that he's keeping a request for the ending just when he doesn't set out for it" {
+  set_time_limit(120s)
+  (print, ringing, digits, answer, is_late) = each(
+    (213, 42, "132456", Answer.on_his_way, false),
+    (228, 98, "142536", Answer.for_the_ending, true),
+  )
+
+  var film = film_at(ringing, print, changes: 160)
+  expect film.ask(named(digits), ringing) == answer
+  rows = ending(film)
+  expect rows[rows.size - 4..].has(digits) == is_late
+}
+
+test "a call brings forward a request that he was keeping for the ending" {
+  set_time_limit(120s)
+  var film = film_at(102, print: 936, changes: 360)
+  expect film.ask(named("214365"), 102) == :for_the_ending and film.call_home(102) == :homeward
+  rows = ending(film)
+  expect rows.find("214365") == 115 and rows.size - 1 == 116
 }
 
 test "a call keeps the frames and takes that are composed, and the rest are shot as ever" {

@@ -1,0 +1,38 @@
+#!/usr/bin/env node
+// Asks the built page for the last door to home, early in a 12-minute film.
+import assert from "node:assert/strict"
+import { test } from "node:test"
+import { watch } from "./recorder.mjs"
+
+// Makes each request at its frame, and watches to The End. This runs in the tab.
+async function askFor(requests) {
+  const text = selector => document.querySelector(selector)?.textContent ?? ""
+  const field = document.querySelector("[aria-label='Request an order']")
+  const frames = [], answers = []
+  studio.hide()
+  while (text(".the-end") === "") {
+    await studio.wait(1.02)
+    const frame = Number(text("#changes"))
+    frames[frame] = [...document.querySelectorAll(".in_gate .bell")].map(bell => bell.textContent).join("")
+    if (frame !== requests[0]?.at) continue
+    field.value = requests.shift().order
+    field.dispatchEvent(new Event("input", { bubbles: true }))
+    await studio.click("Ask")
+    answers.push(text("#answer"))
+  }
+
+  return { answers, film: { frames, burned: text("#burned"), rung: text(".playbill li"), address: location.search } }
+}
+
+test("a request that's kept for the ending stays open, and is rung there for a friend too", async () => {
+  const size = [1280, 800], requests = [{ at: 102, order: "214365" }, { at: 150, order: "135246" }]
+  const { answers, film } = await watch("/?print=936&length=epic", size, `() => (${askFor})(${JSON.stringify(requests)})`)
+  assert.deepEqual(answers, [
+    "Accepted: he's keeping 214365 for the ending.",
+    "Refused: another request is open. 214365 comes first.",
+  ])
+  assert.ok(film.frames.length - 1 >= 324)
+  assert.equal(film.frames.at(-2), "214365")
+  assert.equal(film.rung, `214365 at frame ${film.frames.length - 2}`)
+  assert.deepEqual((await watch(`/${film.address}`, size, `() => (${askFor})([])`)).film, film)
+})
