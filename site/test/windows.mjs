@@ -1,0 +1,35 @@
+#!/usr/bin/env node
+// Presses "That's all!" in windows of all shapes, and looks at what's left in sight.
+import assert from "node:assert/strict"
+import { test } from "node:test"
+import { watch } from "./recorder.mjs"
+
+// What's wrong with the view after a call. This runs in the tab.
+async function faultsAfterCall() {
+  const boxes = selector => [...document.querySelectorAll(selector)].map(node => node.getBoundingClientRect())
+
+  // This gives his longest answer, and leaves the window scrolled as far as the button allows.
+  await studio.click("Back Rounds")
+  document.querySelector(".desk .row").scrollIntoView()
+  await studio.click("That's all!")
+
+  const isInSight = box => box.top >= -1 && box.bottom <= innerHeight + 1
+  const faults = ["#answer", ".sign", ".poster .name", ".ringer .face", ".strip .in_gate"]
+    .filter(part => boxes(part).length === 0 || !boxes(part).every(isInSight))
+
+  // The rescue and its card fill the belfry, which can spare a little of its loft.
+  const [[answer], [belfry], [screen]] = ["#answer", ".cards", ".screen"].map(boxes)
+  if (belfry.top < -belfry.height / 5) faults.push("the belfry")
+  if (answer.bottom > screen.top + 1 && answer.top < screen.bottom) faults.push("his answer covers the film")
+  return faults
+}
+
+for (const width of [300, 390, 667, 844, 1400]) {
+  test(`a call leaves his answer, the sign and the rescue in sight together, at ${width} wide`, async () => {
+    // His answer stays under the desks from 577 high, or from 769 upright.
+    for (const height of [300, 375, 430, 500, 553, 577, 615, 664, 769, 900]) {
+      const faults = await watch("/?print=77", [width, height], faultsAfterCall)
+      assert.deepEqual({ height, faults }, { height, faults: [] })
+    }
+  })
+}
