@@ -63,8 +63,10 @@ have been composed stay, and the bells keep their pace. From there the conductor
 changes as he can, and gives up his plot, the planned length and his hunt for a gasp. His takes are
 shown and heard as ever, and the film ends with the full rescue.
 
-- He answers at once, and the page scrolls if it must to show that. A sign says "Homeward!" until home
-  is in the gate. The End adds "Called home at frame 10", naming the frame being rung at the call.
+- He answers at once, and the page scrolls if it must to show both that and the film. In a low window,
+  his answer takes the heading's place, until the viewer asks for an order or another film is threaded.
+- A sign says "Homeward!" until home is in the gate. The End adds "Called home at frame 10", naming the
+  frame being rung at the call.
 - If home is already composed, he names its frame and nothing else changes. That isn't a call, so
   requests are answered as before.
 - A second press changes nothing, not even his last answer.
@@ -224,4 +226,5 @@ To check it all, run these. The scripts need `chromium` on the PATH.
 
 The controls use Stet's look, icons and shortcuts. The shortcuts' palette and help sheet are left
 out, since the program notes give all the keys in a sentence. Requests don't use the combobox, since
-the four named orders have buttons, or toasts, since his answer belongs beside the controls.
+the four named orders have buttons, or toasts, since his answer has to stay up, and in a low window a
+toast would cover the sign or the controls.

@@ -36,6 +36,17 @@ h1 {
   main { width: min(100% - 0.5rem, max((100svh - 18rem) * 600 / 880, 24rem)) }
 }
 
+/* In a low window, his answer to a call takes the heading's place, so it's seen along with the rescue. */
+@media (max-height: 36rem), (orientation: portrait) and (max-height: 48rem) {
+  .answering-call { position: relative; --answer-height: 2.5rem; --screen-shape: 1280 / 664 }
+  .answering-call h1 { height: var(--answer-height); padding: 0; overflow: hidden; opacity: 0 }
+  .answering-call #answer { position: absolute; inset: 0 0 auto; min-height: var(--answer-height); justify-content: center; text-align: center }
+  .answering-call #screen { max-width: calc((100svh - var(--answer-height)) * var(--screen-shape)); margin-inline: auto }
+
+  @media (orientation: portrait) { .answering-call { --screen-shape: 600 / 880 } }
+  @media (orientation: landscape) and (min-width: 36rem) { .answering-call { --answer-height: 1.5rem } }
+}
+
 /* These are the paints that every player is drawn with. */
 svg .black { fill: var(--ink) }
 svg .gray { fill: #4b4843 }

@@ -36,7 +36,7 @@ fn press(event: KeyEvent) {
 }
 
 view Page() {
-  <main class="dark" on.keydown={press(event)}>
+  <main class="dark" class.answering-call={projector.is_answering_call} on.keydown={press(event)}>
     <h1>"The Perils of Six Bells"</h1>
     <Screen/>
     <Desk/>

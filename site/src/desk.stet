@@ -6,9 +6,11 @@ import ./ringing/peril
 
 live unrung_count = order_count - Set.of(projector.rung).size
 
-// His answer is below the button, and could be out of the window.
+// The film and his answer could both be out of the window. If it's too small for them and the desks
+// between, style.css moves his answer above the screen.
 fn call_home() {
   projector.call_home()
+  Window.scroll_into_view("screen")
   Window.scroll_into_view("answer")
 }
 

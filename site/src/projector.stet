@@ -36,6 +36,9 @@ pub var volume_percent = 90
 // The last thing that the conductor said to the viewer.
 var reply: Reply? = none
 
+// Whether the last thing that the viewer said to him was "That's all!".
+pub var is_answering_call = false
+
 var replay = replay_in_address()
 var last_tick = Clock.monotonic()
 var ready_until = 0.0
@@ -110,6 +113,7 @@ fn thread(recorded: Replay) {
   @ready_until = 0.0
   @phase = :waiting
   @reply = none
+  @is_answering_call = false
   write_address(recorded)
 }
 
@@ -151,6 +155,7 @@ fn pause() {
 
 // Passes the viewer's request to the conductor, and returns whether he accepted it.
 pub fn ask(typed: Str) -> Bool {
+  @is_answering_call = false
   order = Order.parse(typed) else {
     @reply = :not_an_order
     return false
@@ -166,6 +171,7 @@ pub fn ask(typed: Str) -> Bool {
 
 // Passes the viewer's "That's all!" to the conductor.
 pub fn call_home() {
+  @is_answering_call = true
   match @film.call_home(@frame) {
     :already_called => {}
     :home_is_composed(closing) => @reply = :home_is_composed(closing)
