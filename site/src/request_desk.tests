@@ -75,6 +75,54 @@ test "from the frame that rings a request, his answer says that it was rung" {
   expect text_of(tab, "#answer") == "As promised, Back Rounds was rung in frame 22."
 }
 
+test "a refusal for another request gives way to saying that it was rung" {
+  set_time_limit(120s)
+  tab = start_film("/?print=77")
+  tab.set_frame_rate(1)
+  wait_for_frame(tab, 10)
+  tab.click("Back Rounds")
+  wait_for_frame(tab, 18)
+  tab.click("Queens")
+  wait_for_frame(tab, 21)
+  expect text_of(tab, "#answer") == "Refused: another request is open. Back Rounds comes first."
+  wait_for_frame(tab, 23)
+  expect text_of(tab, "#answer") == "As promised, Back Rounds was rung in frame 22."
+  wait(2m)
+  expect tab.is_visible("The End")
+  expect text_of(tab, "#answer") == "As promised, Back Rounds was rung in frame 22."
+}
+
+test "asking again for the open request changes nothing, and he says again that it's accepted" {
+  set_time_limit(120s)
+  tab = start_film("/?print=77")
+  tab.set_frame_rate(1)
+  wait_for_frame(tab, 10)
+  tab.click("Queens")
+
+  // By frame 18 it has been composed.
+  for frame in [10, 18] {
+    wait_for_frame(tab, frame)
+    tab.click("Queens")
+    expect text_of(tab, "#answer") == "Accepted: he'll find a way to Queens."
+    expect tab.address() == "/?print=77&length=short&requests=135246.10.16"
+  }
+
+  wait_for_frame(tab, 21)
+  expect text_of(tab, "#answer") == "As promised, Queens was rung in frame 20."
+}
+
+test "his answer to a replayed call replaces an older one" {
+  set_time_limit(120s)
+  tab = start_film("/?print=77&call=10.16")
+  wait_for_frame(tab, 5)
+  tab.type(field, "124356")
+  tab.click("Ask")
+  wait_for_frame(tab, 9)
+  expect text_of(tab, "#answer").starts_with("Refused: 124356 was already rung")
+  wait_for_frame(tab, 12)
+  expect text_of(tab, "#answer") == "“That's all!” He is taking the shortest way home."
+}
+
 test "he says that he's keeping a request for the ending, until it has been rung" {
   set_time_limit(120s)
   tab = start_film("/?print=77")
