@@ -1,4 +1,5 @@
-import test_tabs { css, open_tab, wait }
+import random
+import test_tabs { BrowserTab, css, open_tab, wait }
 import ./audience { Silence, orders_on, start_film, text_of, wait_for_frame }
 import ./sound/speaker { Speaker }
 
@@ -121,6 +122,40 @@ test "his answer to a replayed call replaces an older one" {
   expect text_of(tab, "#answer").starts_with("Refused: 124356 was already rung")
   wait_for_frame(tab, 12)
   expect text_of(tab, "#answer") == "“That's all!” He is taking the shortest way home."
+}
+
+// What he says has to agree with the poster and the sign, which are drawn from the film itself.
+fn expect_up_to_date(tab: BrowserTab, had_sign: Bool) {
+  (answer, posted) = (text_of(tab, "#answer"), text_of(tab, ".poster .name"))
+  has_sign = tab.count(css(".sign")) == 1
+  if ["comes first", "find a way", "keeping"].any(words => answer.contains(words)) {
+    expect posted != "" and answer.contains(posted) and not has_sign
+  }
+
+  if answer.contains("is taking") { expect has_sign }
+  if has_sign and not had_sign { expect answer.contains("is taking") }
+}
+
+test "whatever is pressed, in a new film or a replay, his answer is never out of date" {
+  set_time_limit(120s)
+  var rng = random.new(each(1..=4))
+  tab = start_film(each("/?print=77", "/?print=77&requests=142536.0.4&call=6.12"))
+  tab.set_frame_rate(1)
+  for _ in 0..40 {
+    had_sign = tab.count(css(".sign")) == 1
+    wait(1s)
+    expect_up_to_date(tab, had_sign)
+    if tab.is_disabled("Ask") or rng.chance(0.7) { continue }
+
+    button = rng.choice(["Queens", "Kings", "Tittums", "Ask"]) else panic("there are buttons")
+    is_open = text_of(tab, ".poster .name") == button and tab.count(css(".sign")) == 0
+    address = tab.address()
+    tab.click(button)
+    expect_up_to_date(tab, had_sign: true)
+    if is_open {
+      expect text_of(tab, "#answer").starts_with("Accepted") and tab.address() == address
+    }
+  }
 }
 
 test "he says that he's keeping a request for the ending, until it has been rung" {

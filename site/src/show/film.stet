@@ -158,6 +158,10 @@ pub fn Film.ask(edit self, order: Order, ringing: Size) -> Answer {
     :on_his_way | :for_the_ending => is_free and not frames.has(order) and old @closing_frame() is none
   }
 
+  // Nobody who has been told yes is then told no, and asking twice is the same as asking once.
+  spec is_open = not rung.has(order) and any request in old @requests { request.order == order }
+  claim if is_open and old @call is none { result.is_accepted() and identical(self, old self) }
+
   // A refusal changes nothing, and no answer changes what has been composed.
   claim if result.is_accepted() {
     @requests == old @requests + [Request { order, asked_at: ringing, last: frames.size - 1 }]
