@@ -30,6 +30,7 @@ refuses every order, and gives the call as his reason. Otherwise he gives the fi
 
 1. Refused, with a hint, if it isn't the six bells once each (ignoring spaces), or is the plain scale.
 2. Refused if another request is open. One is open from being accepted until its frame is in the gate.
+   Asking again for the open one changes nothing, even in a replay, and he repeats that it's accepted.
 3. Refused if it has been rung or is being rung. He names the frame.
 4. Accepted if it's among the frames already composed. The piece stays as it was.
 5. Refused as too late if home is already composed.
@@ -44,11 +45,11 @@ length, and still seeks his gasp.
 
 An open request is posted on the screen. When it's rung it gets a title card, unless the gasp needs
 that frame, and a mark on the strip and the overview. From that frame on, an answer that he'll find a
-way to it, or that he's keeping it, says instead that it was rung, and in which frame. The End lists the
-requests.
+way to it, that he's keeping it, or that it comes first, says instead that it was rung, and in which
+frame. The End lists the requests.
 
 The address records each accepted request, so opening it, or **Watch again**, gives the same frames,
-takes and requests on any device. If your own request is accepted during a replay, the recorded ones
+takes and requests on any device. If a new request of your own is accepted during a replay, the recorded ones
 that are still to be made are dropped. One that's garbled, or that he'd refuse, is ignored. A new
 film starts with none, and so does the same print at another length.
 
@@ -74,9 +75,9 @@ shown and heard as ever, and the film ends with the full rescue.
   even if that isn't the shortest way to it.
 
 The address records the call as it does a request, as in `&call=10.16`, so opening it, or **Watch
-again**, gives the same film. In a replay, your own call or accepted request drops whatever was
-recorded and is still to come, including a call. A new film starts uncalled, and so does the same
-print at another length.
+again**, gives the same film. His answer to a replayed call replaces any older one. In a replay, your
+own call or new request drops whatever was recorded and is still to come, including a call, unless he
+refuses it. A new film starts uncalled, and so does the same print at another length.
 
 ## Limits
 

@@ -50,9 +50,7 @@ pub live tension = peril.tension(@rung)
 pub live is_cornered = peril.is_cornered(@rung)
 pub live is_rescued = peril.is_rescued(@rung)
 
-// A call that's replayed has its answer too, or the button would seem to do nothing.
-live reply_to_call = @film.call.map(call => Reply.homeward(@film.open_request(call.asked_at)))
-pub live answer: Text? = (@reply else @reply_to_call)?.words(@rung)
+pub live answer: Text? = @reply?.words(@rung)
 
 live spliced_count = @film.spliced_count(@time)
 pub live spliced: List<Order> = @film.frames()[..@spliced_count]
@@ -161,12 +159,13 @@ pub fn ask(typed: Str) -> Bool {
     return false
   }
 
+  count_before = @film.requests.size
   verdict = @film.ask(order, @frame)
   @reply = :to_request(order, verdict)
-  if not verdict.is_accepted() { return false }
 
-  take_over()
-  true
+  // Asking again for the open request adds none, so a replay goes on.
+  if @film.requests.size > count_before { take_over() }
+  verdict.is_accepted()
 }
 
 // Passes the viewer's "That's all!" to the conductor.
@@ -176,10 +175,21 @@ pub fn call_home() {
     :already_called => {}
     :home_is_composed(closing) => @reply = :home_is_composed(closing)
     :homeward => {
-      @reply = @reply_to_call
+      acknowledge_call()
       take_over()
     }
   }
+}
+
+fn acknowledge_call() {
+  if @film.call is some(call) { @reply = :homeward(@film.open_request(call.asked_at)) }
+}
+
+// A call that's replayed has its answer too, or the button would seem to do nothing.
+fn compose_until(horizon: F64) {
+  was_called = @film.call is not none
+  @replay.run(edit @film, @frame, horizon)
+  if not was_called { acknowledge_call() }
 }
 
 // The viewer has made the film their own, so whatever was recorded and is still to come is dropped.
@@ -215,7 +225,7 @@ task work_ahead {
   while not @film.is_over(@time) {
     catch_up()
     horizon = max(@time + Speaker.latency() + lookahead, @ready_until)
-    if @replay.is_due(@film, @frame, horizon) { @replay.run(edit @film, @frame, horizon) }
+    if @replay.is_due(@film, @frame, horizon) { compose_until(horizon) }
     Speaker.cue(score.notes_between(@film, @ready_until, horizon), @time)
     @ready_until = horizon
     await sleep(100ms)

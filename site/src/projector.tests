@@ -178,6 +178,17 @@ test "the viewer's own request drops the recorded ones to come, but a refusal do
   expect not tab.address().contains("requests")
 }
 
+test "asking again for a replayed request drops nothing that's recorded" {
+  set_time_limit(120s)
+  address = "/?print=77&length=short&requests=142536.2.8&call=6.12"
+  tab = start_film(address)
+  wait_for_frame(tab, 3)
+  tab.click("Tittums")
+  expect text_of(tab, "#answer") == "Accepted: he'll find a way to Tittums."
+  wait_for_frame(tab, 7)
+  expect tab.address() == address and text_of(tab, ".sign") == "Homeward!"
+}
+
 test "recorded requests are only for their own print and length, and garbled ones are left out" {
   (address, button) = each(
     (back_rounds_at_10, "5 min"),

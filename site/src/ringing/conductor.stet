@@ -94,8 +94,8 @@ pub fn Conductor.take_request(edit self, order: Order) -> Bool {
   true
 }
 
-// Whether he chose to keep the latest request that he took for the ending.
-pub fn Conductor.is_keeping_request(self) -> Bool { @plot.is_errand_kept }
+// Whether he has chosen to keep this request for the ending.
+pub fn Conductor.is_keeping(self, order: Order) -> Bool { @plot.is_keeping(order) }
 
 // From now on he gets home in as few changes as he can, without breaking a promise.
 pub fn Conductor.head_home(edit self) {

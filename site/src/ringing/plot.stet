@@ -44,7 +44,7 @@ pub type Plot {
   // The way to the latest request, which comes before everything else.
   errand: List<Order> = [],
   // If he keeps the request for the ending, the errand only begins at the mouth.
-  pub readonly is_errand_kept: Bool = false,
+  is_errand_kept: Bool = false,
   // A request can leave the lane leading nowhere, so from then on he looks at the room behind each
   // door.
   has_had_request: Bool = false,
@@ -206,6 +206,8 @@ pub fn Plot.give_up(edit self, errand: [Order]) {
   @is_errand_kept = false
   @is_called = true
 }
+
+pub fn Plot.is_keeping(self, order: Order) -> Bool { @is_errand_kept and @errand.last() == order }
 
 // What's left of the errand at the end of `film`, unless he has yet to set out.
 fn Plot.errand_after(self, film: [Order]) -> List<Order> {

@@ -141,6 +141,7 @@ pub fn Film.ask(edit self, order: Order, ringing: Size) -> Answer {
   spec frames = old @frames()
   spec rung = frames[..ringing + 1]
   spec is_free = order != home and every request in old @requests { rung.has(request.order) }
+  spec is_open = not rung.has(order) and any request in old @requests { request.order == order }
   claim (result == :called_home) == (old @call is not none)
   claim match result {
     :called_home => true
@@ -149,21 +150,20 @@ pub fn Film.ask(edit self, order: Order, ringing: Size) -> Answer {
       and not rung.has(other)
       and any request in old @requests { request.order == other }
     :already_rung(frame) => is_free and 0 <= frame <= ringing and frames[frame] == order
-    :already_composed(frame) => is_free and ringing < frame < frames.size and frames[frame] == order
+    :already_composed(frame) => (is_free or is_open) and ringing < frame < frames.size and frames[frame] == order
     :too_late => is_free and not frames.has(order) and frames.size > 1 and frames.last() == home
     :walled_off => is_free
       and not frames.has(order)
       and old @closing_frame() is none
       and detour.is_out_of_reach(frames, order)
-    :on_his_way | :for_the_ending => is_free and not frames.has(order) and old @closing_frame() is none
+    :on_his_way | :for_the_ending => is_open or (is_free and not frames.has(order) and old @closing_frame() is none)
   }
 
   // Nobody who has been told yes is then told no, and asking twice is the same as asking once.
-  spec is_open = not rung.has(order) and any request in old @requests { request.order == order }
   claim if is_open and old @call is none { result.is_accepted() and identical(self, old self) }
 
   // A refusal changes nothing, and no answer changes what has been composed.
-  claim if result.is_accepted() {
+  claim if result.is_accepted() and not is_open {
     @requests == old @requests + [Request { order, asked_at: ringing, last: frames.size - 1 }]
   } else {
     identical(self, old self)
@@ -174,9 +174,13 @@ pub fn Film.ask(edit self, order: Order, ringing: Size) -> Answer {
 
   if @call is not none { return :called_home }
   if order == home { return :plain_scale }
+  if not @frames()[..ringing + 1].has(order)
+      and @requests.first_where(request => request.order == order) is some(request) {
+    return @acceptance(request)
+  }
+
   if @open_request(ringing) is some(other) { return :another_is_open(other) }
-  found = @frames().find(order)
-  if found is some(frame) {
+  if @frames().find(order) is some(frame) {
     if frame <= ringing { return :already_rung(frame) }
   } else if @conductor.touch.is_home() {
     return :too_late
@@ -184,9 +188,18 @@ pub fn Film.ask(edit self, order: Order, ringing: Size) -> Answer {
     return :walled_off
   }
 
-  @requests.push(Request { order, asked_at: ringing, last: @frames().size - 1 })
-  if found is some(frame) { return :already_composed(frame) }
-  if @conductor.is_keeping_request() { :for_the_ending } else { :on_his_way }
+  request = Request { order, asked_at: ringing, last: @frames().size - 1 }
+  @requests.push(request)
+  @acceptance(request)
+}
+
+// What he said when he accepted a request.
+fn Film.acceptance(self, request: Request) -> Answer {
+  if @frames().find(request.order) is some(frame) and frame <= request.last {
+    return :already_composed(frame)
+  }
+
+  if @conductor.is_keeping(request.order) { :for_the_ending } else { :on_his_way }
 }
 
 // The conductor's answer to "That's all!", called while frame `ringing` is in the gate.

@@ -25,8 +25,9 @@ fn Showing.run_to(edit self, frame: Int) {
 }
 
 fn Showing.ask(edit self, order: Order) -> Answer {
+  count_before = @film.requests.size
   answer = @film.ask(order, @frame())
-  if answer.is_accepted() { @replay = Replay([]) }
+  if @film.requests.size > count_before { @replay = Replay([]) }
   answer
 }
 

@@ -63,7 +63,8 @@ fn Answer.words(self, order: Order, rung: [Order]) -> Text {
   match self {
     :called_home => "Refused: “That's all!” has been called, so he takes no more requests."
     :plain_scale => "Refused: the plain scale is home. Try another order, such as 135246."
-    :another_is_open(other) => "Refused: another request is open. {name_of(other)} comes first."
+    :another_is_open(other) =>
+      news_of(other, rung) else "Refused: another request is open. {name_of(other)} comes first."
     :already_rung(frame) => "Refused: {name} was already rung, in frame {frame}."
     :already_composed(frame) => "Accepted: {name} is already composed, as frame {frame}."
     :too_late => "Refused: it's too late for {name}, since home is already composed."

@@ -29,7 +29,8 @@ test "a request is open until its frame is in the gate, and no other is taken me
 
   film.compose_until(tempo.frame_start(22))
   expect film.ask(named("123456"), 18) == :plain_scale
-  for order in [queens, back_rounds, film.frames()[3]] {
+  expect film.ask(back_rounds, each(18, 21)) == :on_his_way and film.requests.size == 1
+  for order in [queens, film.frames()[3]] {
     expect film.ask(order, each(18, 21)) == :another_is_open(back_rounds)
   }
 
@@ -41,7 +42,7 @@ test "a request is open until its frame is in the gate, and no other is taken me
 test "a request that's already composed leaves the frames and takes as they were" {
   var film = film_at(10), untouched = film_at(60)
   tittums = named("142536")
-  expect film.ask(tittums, 10) == :already_composed(13)
+  for ringing in [10, 12] { expect film.ask(tittums, ringing) == :already_composed(13) }
   film.compose_until(tempo.hour)
   expect film.ask(tittums, each(13, 38)) == :already_rung(13)
   expect film.shots == untouched.shots and film.burned_count(tempo.hour) == 18
@@ -101,7 +102,7 @@ test "he says that he's keeping a request for the ending just when he doesn't se
   )
 
   var film = film_at(ringing, print, changes: 160)
-  expect film.ask(named(digits), ringing) == answer
+  for _ in 0..2 { expect film.ask(named(digits), ringing) == answer }
   rows = ending(film)
   expect rows[rows.size - 4..].has(digits) == is_late
 }
