@@ -143,6 +143,24 @@ test "a request goes in the address, and watching again gives the same frames an
   expect not tab.address().contains("requests")
 }
 
+test "at The End, Play and P show the same film again" {
+  set_time_limit(120s)
+  tab = start_film("/?print=77")
+  wait_for_frame(tab, 10)
+  tab.click("Back Rounds")
+  sit_through(tab)
+  first_time = notes_cued(0)
+
+  tab.click("5 min")
+  calls_so_far = Speaker.cue.calls.size
+  if each(false, true) { tab.press("p") } else { tab.click("Play") }
+  expect tab.address() == back_rounds_at_10
+  expect text_of(tab, "#changes") == "0" and tab.is_focused("Pause")
+  sit_through(tab)
+  expect notes_cued(calls_so_far) == first_time
+  expect tab.texts(css(".playbill li")) == ["Back Rounds at frame 22"]
+}
+
 test "the address gives the same film through headphones that lag"
     with Speaker = Silence { lag: 2.0 } {
   set_time_limit(120s)
