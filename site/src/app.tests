@@ -1,5 +1,5 @@
 import test_tabs { css, open_tab, wait }
-import ./audience { Silence, orders_on, start_film, text_of, whole_film }
+import ./audience { Silence, orders_on, sit_through, start_film, text_of, whole_film }
 import ./ringing/helpers { expect_true_piece }
 import ./show/film { Film }
 import ./sound/speaker { Speaker }
@@ -127,5 +127,21 @@ test "every shortcut acts once, however long its key is held" {
   for _ in 0..3 {
     tab.key_repeat(key)
     expect tab.screen() == after
+  }
+}
+
+test "at The End, only New film and Roll another let go of the film's address" {
+  set_time_limit(120s)
+  address = "/?print=77&length=short&requests=142536.0.4&call=1.8"
+  tab = start_film(address)
+  sit_through(tab)
+  buttons = tab.texts(css("button:enabled")).filter(text => text is not "New film" | "Roll another")
+  expect buttons.has("Play") and buttons.has("Watch again")
+
+  for control in buttons + commands.map(command => command.keys) {
+    if not tab.is_visible("The End") { sit_through(tab) }
+    expect tab.is_visible("The End")
+    if buttons.has(control) { tab.click(css("button", text: control)) } else { tab.press(control) }
+    expect tab.address() == address
   }
 }

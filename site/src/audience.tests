@@ -52,3 +52,10 @@ pub fn wait_for_frame(tab: BrowserTab, frame: Int) {
 
   expect text_of(tab, "#changes") == "{frame}"
 }
+
+// Lets a 2-minute film run to The End, without drawing it on the way.
+pub fn sit_through(tab: BrowserTab) {
+  tab.hide()
+  wait(3m)
+  tab.show()
+}

@@ -1,5 +1,5 @@
-import test_tabs { BrowserTab, css, open_tab, wait }
-import ./audience { Silence, orders_on, start_film, text_of, wait_for_frame, whole_film }
+import test_tabs { css, open_tab, wait }
+import ./audience { Silence, orders_on, sit_through, start_film, text_of, wait_for_frame, whole_film }
 import ./ringing/helpers { expect_true_piece, named }
 import ./sound/score { Note }
 
@@ -109,12 +109,6 @@ fn film_with_back_rounds() -> Film {
   expect reel.ask(named("654321"), 10) == :on_his_way
   reel.compose_until(1000.0)
   reel
-}
-
-fn sit_through(tab: BrowserTab) {
-  tab.hide()
-  wait(3m)
-  tab.show()
 }
 
 test "a request goes in the address, and watching again gives the same frames and takes" {
