@@ -19,6 +19,7 @@ Choose a length, turn your sound on, and press **Roll the film**.
 - The twelve doors are the changes that could come next, and a door is lit while its order is
   unused. As they go dark the piano tightens, and when one is left, a card gasps.
 - Click a ringer, or press 1 to 6, to bring that bell forward and trace its zigzag. P pauses.
+- At The End, **Play** and P do what **Watch again** does.
 - If you have to leave, press **That's all!** to hear the rescue as soon as it can come.
 - The address names the film, as in `?print=1&length=short`, so it can be seen again.
 

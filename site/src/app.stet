@@ -29,7 +29,7 @@ fn press(event: KeyEvent) {
   if event.repeat { return }
 
   match @listener.press(event, commands) {
-    some(:play_or_pause) => projector.play_or_pause()
+    some(:play_or_pause) => screen.play_or_pause()
     some(:follow(bell)) => projector.toggle_following(bell)
     none => {}
   }

@@ -95,7 +95,7 @@ pub fn change_film() {
 }
 
 // Threads the film that has just ended, with its requests and its call.
-pub fn rewind() {
+fn rewind() {
   @next_length = @length
   thread(so_far())
 }
@@ -131,7 +131,7 @@ pub fn play_or_pause() {
     :rolling => return pause()
     // At another length it's another film, so what the address records isn't for it.
     :waiting => thread(if @next_length == @length { copy @replay } else { Replay([]) })
-    :over => change_film()
+    :over => rewind()
     :paused => take_a_run_up()
   }
 

@@ -1,5 +1,7 @@
 import test_tabs { css, open_tab, wait }
-import ./audience { Silence, orders_on, sit_through, start_film, text_of, wait_for_frame, whole_film }
+import ./audience {
+  Silence, orders_on, sit_through, start_film, text_of, wait_for_frame, whole_film,
+}
 import ./ringing/helpers { expect_true_piece, named }
 import ./sound/score { Note }
 

@@ -5,8 +5,8 @@ import ../projector { Length }
 import ../show/request { name_of }
 
 pub view Playbill(on.roll) {
-  fn watch_again() {
-    projector.rewind()
+  fn roll_chosen() {
+    if projector.phase == :over { projector.change_film() }
     on.roll()
   }
 
@@ -14,7 +14,7 @@ pub view Playbill(on.roll) {
     if projector.phase == :over {
       <div class="row">
         <h2 class="the-end">"The End"</h2>
-        <button on.click={watch_again()}>"Watch again"</button>
+        <button on.click={on.roll()}>"Watch again"</button>
       </div>
       <p>
         "Home in {projector.frame} changes, with {projector.burned_count.with_noun("take", "takes")} burned."
@@ -44,7 +44,7 @@ pub view Playbill(on.roll) {
           </button>
         }
       </div>
-      <button class="primary" on.click={on.roll()}>
+      <button class="primary" on.click={roll_chosen()}>
         <Icon name={icons.play}/>
         if projector.phase == :over { "Roll another" } else { "Roll the film" }
       </button>

@@ -27,6 +27,11 @@ fn roll() {
   Window.scroll_into_view("screen")
 }
 
+// At The End, this is the same as the playbill's Watch again.
+pub fn play_or_pause() {
+  if projector.phase == :over { roll() } else { projector.play_or_pause() }
+}
+
 pub view Screen() {
   live view_box = "0 0 {layout.current.width} {layout.current.height}"
 
