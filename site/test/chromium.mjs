@@ -57,17 +57,28 @@ export async function launch(siteFolder) {
 
   return {
     // Opens a tab in which `preamble` runs before the page does, and works out `expression` there.
-    async evaluate(address, preamble, expression, [width, height] = [800, 600]) {
+    // A `theme` forces the colors. If there's a `judge`, it's then given a picture of the window, in
+    // the tab, and its result is returned instead.
+    async evaluate(address, preamble, expression, [width, height] = [800, 600], { theme, judge } = {}) {
       const url = `http://127.0.0.1:${server.address().port}${address}`
       const { targetId } = await send("Target.createTarget", { url: "about:blank" })
       const { sessionId: tab } = await send("Target.attachToTarget", { targetId, flatten: true })
       await send("Page.enable", {}, tab)
       const device = { width, height, deviceScaleFactor: 1, mobile: false }
       await send("Emulation.setDeviceMetricsOverride", device, tab)
+      if (theme) {
+        const features = [{ name: "forced-colors", value: "active" }, { name: "prefers-color-scheme", value: theme }]
+        await send("Emulation.setEmulatedMedia", { features }, tab)
+      }
       await send("Page.addScriptToEvaluateOnNewDocument", { source: preamble }, tab)
       await send("Page.navigate", { url }, tab, { until: "Page.loadEventFired" })
-      const options = { expression, awaitPromise: true, returnByValue: true }
-      const { result } = await send("Runtime.evaluate", options, tab)
+      const run = expression => send("Runtime.evaluate", { expression, awaitPromise: true, returnByValue: true }, tab)
+      let { result } = await run(expression)
+      if (judge) {
+        await run("document.getAnimations().forEach(animation => animation.finish())")
+        const { data } = await send("Page.captureScreenshot", {}, tab)
+        result = (await run(`eye.develop("${data}").then(${judge})`)).result
+      }
       await send("Target.closeTarget", { targetId })
       return result.value
     },

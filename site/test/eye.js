@@ -28,5 +28,23 @@ window.eye = (() => {
       })
       return texts.join("")
     },
+
+    // Takes a PNG of the window, in base64. Its `shades` lists the luminance of each pixel in a box,
+    // darkest first, and raised so that the ratio of two is their contrast as WCAG defines it.
+    async develop(png) {
+      const image = await createImageBitmap(new Blob([Uint8Array.from(atob(png), byte => byte.charCodeAt())]))
+      const paper = new OffscreenCanvas(image.width, image.height).getContext("2d", { willReadFrequently: true })
+      paper.drawImage(image, 0, 0)
+      const linear = level => (level <= 10 ? level / 3294.6 : ((level / 255 + 0.055) / 1.055) ** 2.4)
+      return {
+        shades({ x, y, width, height }) {
+          const { data } = paper.getImageData(x, y, Math.ceil(width), Math.ceil(height))
+          return Float64Array.from({ length: data.length / 4 }, (_, at) => {
+            const [red, green, blue] = [...data.subarray(4 * at, 4 * at + 3)].map(linear)
+            return 0.2126 * red + 0.7152 * green + 0.0722 * blue + 0.05
+          }).sort()
+        },
+      }
+    },
   }
 })()

@@ -22,9 +22,9 @@ export async function record(seconds, steps = () => {}, setUp = () => {}, addres
 }
 
 // Rolls a film without its sound, and returns what `steps` saw. They have `studio` and `eye`.
-export function watch(address, windowSize, steps) {
+export function watch(address, windowSize, steps, options) {
   const silent = [preamble, eye, "delete window.AudioContext"].join("\n")
-  return browser.evaluate(address, silent, `studio.click("Roll the film").then(${steps})`, windowSize)
+  return browser.evaluate(address, silent, `studio.click("Roll the film").then(${steps})`, windowSize, options)
 }
 
 // When the nth bell is due: six to an order, with a beat of rest after every second order.
