@@ -11,20 +11,26 @@ window.eye = (() => {
     return backgroundColor !== "rgba(0, 0, 0, 0)" || backgroundImage !== "none"
   }
 
-  function isInSight(element, letter) {
+  function boxOf(element, letter) {
     const range = new Range()
     range.setStart(element.firstChild, letter)
     range.setEnd(element.firstChild, letter + 1)
-    const { x, y, width, height } = range.getBoundingClientRect()
+    return range.getBoundingClientRect()
+  }
+
+  // Whether the middle of a box that's part of `element` is in the window, and not covered.
+  function isInSight(element, { x, y, width, height }) {
     const layers = document.elementsFromPoint(x + width / 2, y + height / 2)
     return layers.find(layer => layer === element || isOpaque(layer)) === element
   }
 
   return {
+    isInSight,
+
     // The text of all that matches, with a # for each letter that's covered or out of the window.
     read(selector) {
       const texts = [...document.querySelectorAll(selector)].map(element => {
-        return element.textContent.replace(/\S/g, (ink, at) => (isInSight(element, at) ? ink : "#"))
+        return element.textContent.replace(/\S/g, (ink, at) => (isInSight(element, boxOf(element, at)) ? ink : "#"))
       })
       return texts.join("")
     },
