@@ -21,6 +21,7 @@ Choose a length, turn your sound on, and press **Roll the film**.
 - Click a ringer, or press 1 to 6, to bring that bell forward and trace its zigzag. P pauses.
 - At The End, **Play** and P do what **Watch again** does.
 - If you have to leave, press **That's all!** to hear the rescue as soon as it can come.
+- With forced colors, the film and the doors keep their own, and the controls follow the theme.
 - The address names the film, as in `?print=1&length=short`, so it can be seen again.
 
 ## Requests

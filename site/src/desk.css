@@ -21,6 +21,12 @@ button { min-width: 5.5rem }
 .cornered .open { background: var(--amber); box-shadow: 0 0 10px var(--amber) }
 #ways-out { min-width: 2.6em }
 
+/* The doors bring their own darkness, so that in a light theme too it's the lit ones that are bright. */
+@media (forced-colors: active) {
+  .doors { forced-color-adjust: none; padding: 3px; border-radius: var(--radius); background: var(--ink) }
+  .door { border-color: var(--faded) }
+}
+
 @media (orientation: portrait) {
   .desk, .row { justify-content: center }
   .row { flex: 1; gap: 0.4rem }

@@ -20,7 +20,8 @@ function doorsAndCaption(picture) {
 for (const theme of ["light", "dark"]) {
   test(`the one way out is lit, and the caption can be read, in a ${theme} theme`, async () => {
     const toTheCorner = async () => {
-      while (document.querySelector("#changes").textContent !== "59") await studio.wait(1)
+      studio.hide()
+      while (document.querySelector("#changes").textContent !== "59") await studio.wait(1.02)
     }
     const seen = await watch("/?print=77", [1280, 800], toTheCorner, { theme, judge: doorsAndCaption })
     assert.deepEqual(seen, { lit: 1, isCaptionClear: true })
@@ -53,11 +54,11 @@ function faults(picture) {
   return found
 }
 
-// Between them, these moments have each thing that the screen can show.
+// Between them, these moments have each thing that the screen can show. The poster is up during the
+// prologue, and the sign during the request's card.
 const called = "/?print=77&requests=142536.0.4&call=1.8"
 const moments = [
   [called, ".prologue"],
-  [called, ".sign"],
   [called, ".request"],
   [called, ".saved"],
   [called, ".the-end"],
@@ -70,7 +71,7 @@ for (const theme of ["light", "dark"]) {
       for (const [address, moment] of moments) {
         const steps = `async () => {
           await studio.click("Vicar")
-          while (!document.querySelector("${moment}")) await studio.wait(0.25)
+          while (!document.querySelector("${moment}")) await studio.wait(0.5)
           await studio.wait(0.5)
         }`
         const found = await watch(address, windowSize, steps, { theme, judge: faults })

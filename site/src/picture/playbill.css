@@ -35,3 +35,8 @@ h2.the-end { font-size: 2.4em }
   h2 { font-size: 1.25em }
   button { padding: 0.65em 0.6em }
 }
+
+/* Unlike the film, it has controls, so it follows the viewer's theme. */
+@media (forced-colors: active) {
+  .playbill { forced-color-adjust: auto; background: Canvas }
+}

@@ -20,3 +20,8 @@ svg { display: block; width: 100%; height: auto; text-anchor: middle; stroke-lin
   background: radial-gradient(50% 90% at 50% 68%, #00000014 25%, #000000a8);
   transition: opacity 1.5s;
 }
+
+/* Forced colors would replace the film's backgrounds, but not the paints that were chosen to go on them. */
+@media (forced-colors: active) {
+  .screen { forced-color-adjust: none; color: var(--paper) }
+}
