@@ -154,6 +154,16 @@ test "whenever he's called, an order that he has kept for the ending is on the s
   }
 }
 
+test "if no way could leave room for the planned length, he still rings the order by a shortest one" {
+  set_time_limit(120s)
+  var conductor = composed_to(16, 77, 1000)
+  order = named("531246")
+  soonest = 16 + shortest_ways(conductor.touch.settled(), order)[0].size
+  expect conductor.take_request(order)
+  while conductor.touch.settled_count <= soonest { _ = conductor.compose_scene() }
+  expect conductor.touch.settled()[soonest] == order
+}
+
 test "a request that's walled off leaves the piece as it was" {
   var conductor = composed_to(52, 1, 160)
   expect not conductor.take_request(named("512643"))

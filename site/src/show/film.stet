@@ -150,13 +150,15 @@ pub fn Film.ask(edit self, order: Order, ringing: Size) -> Answer {
       and not rung.has(other)
       and any request in old @requests { request.order == other }
     :already_rung(frame) => is_free and 0 <= frame <= ringing and frames[frame] == order
-    :already_composed(frame) => (is_free or is_open) and ringing < frame < frames.size and frames[frame] == order
+    :already_composed(frame) =>
+      (is_free or is_open) and ringing < frame < frames.size and frames[frame] == order
     :too_late => is_free and not frames.has(order) and frames.size > 1 and frames.last() == home
     :walled_off => is_free
       and not frames.has(order)
       and old @closing_frame() is none
       and detour.is_out_of_reach(frames, order)
-    :on_his_way | :for_the_ending => is_open or (is_free and not frames.has(order) and old @closing_frame() is none)
+    :on_his_way | :for_the_ending =>
+      is_open or (is_free and not frames.has(order) and old @closing_frame() is none)
   }
 
   // Nobody who has been told yes is then told no, and asking twice is the same as asking once.
