@@ -51,8 +51,8 @@ way to it, that he's keeping it, or that it comes first, says instead that it wa
 frame. The End lists the requests.
 
 The address records each accepted request, so opening it, or **Watch again**, gives the same frames,
-takes and requests on any device. If a new request of your own is accepted during a replay, the recorded ones
-that are still to be made are dropped. One that's garbled, or that he'd refuse, is ignored. A new
+takes and requests on any device. If a new request of your own is accepted during a replay, the recorded
+ones that are still to be made are dropped. One that's garbled, or that he'd refuse, is ignored. A new
 film starts with none, and so does the same print at another length.
 
 In `&requests=654321.10.16`, Back Rounds was asked for at frame 10, when the film was composed up to
@@ -72,7 +72,7 @@ shown and heard as ever, and the film ends with the full rescue.
   frame being rung at the call.
 - If home is already composed, he names its frame and nothing else changes. That isn't a call, so
   requests are answered as before.
-- A second press changes nothing, not even his last answer.
+- A second press changes nothing in the film, or in his last answer.
 - A request that he has accepted is still rung. He takes the shortest way home that goes through it,
   even if that isn't the shortest way to it.
 
@@ -83,10 +83,12 @@ refuses it. A new film starts uncalled, and so does the same print at another le
 
 ## Limits
 
-- **A request may end a film early,** when the rules leave no other way, and he still accepts it.
-  Late in a piece, an order near home can lie on the last way there, and then he rings it and goes
-  home, perhaps with no gasp. Tittums at frame 98 of the 5-minute No. 228 gets home in 113 changes.
-  About one random request in 1,000 left a film over a tenth short.
+- **A request can still end a film early,** if he finds no way that leaves room, and he accepts it all
+  the same. Of 41,000 films with one random request, none fell over a tenth short, and nor did any of
+  18,000 with several requests near home. Of about 7,900 that were asked again and again for orders that
+  were nearly walled off, three did. Each ended with its last request, straight after it was made.
+- **An address from an older version of the page** still opens, but its film may differ after the first
+  request. He may then refuse a later one, which is ignored.
 - **The conductor is forgetful on purpose.** Each dead end is a take that he made and had to throw
   away, but the same search sees every old frame in order to keep a way home.
 - **The gasp and the length are sought, and not promised.** All of 170,000 prints gasped. About one
@@ -140,8 +142,9 @@ and from home, that don't cross and are shortest together.
 
 - What's typed is read as an order just when it's the six bells once each, ignoring spaces.
 - Until he's called home, the conductor gives the first of answers 2 to 7 that fits, and refuses the
-  plain scale. His reason is true, and so is any frame that he names in it. "Walled off" means that no
-  piece which keeps the rules could go on through that order.
+  plain scale. His reason is true when he gives it, and so is any frame that he names in it. "Walled
+  off" means that no piece which keeps the rules could go on through that order.
+- Until he's called home, asking again for an open request is accepted, and changes nothing in the film.
 - A refusal changes nothing in the film. No answer changes a frame or a take that's been composed,
   and a request that's already composed leaves the rest of the piece as it was too.
 - An accepted request is rung before home, and all that's proved of a piece still holds.
@@ -181,7 +184,7 @@ That a call gets the bells home any sooner is only tested.
   drawings or the speaker. Nor do they say that composing is quick enough to keep up with the bells.
 - Only composing and replaying are proved not to hang or panic, apart from those two checks.
 - They promise no length and no drama. They'd allow a piece of two changes with no villain or gasp, a
-  request that cut a film short for no reason, or no tension until the last way out.
+  request that cut a film short or was kept waiting for no reason, or no tension until the last way out.
 - They'd allow a score that had a bell twice.
 - Those about the score and the cards cover a film's first hour. No film lasts as long as 23 minutes.
 
@@ -190,15 +193,18 @@ That a call gets the bells home any sooner is only tested.
 - The search always finds a take to keep, so none is given up and the reserve is never needed. That's
   tried on generated prints of all three lengths, as is choosing a plot without a panic.
 - A piece comes down to one way out, and a short one meets villains and grows tense on the way.
-- He takes a shortest way to a request whenever they all leave a way home, and then keeps to about
-  the planned length. The first check above has never failed, in tests or in over 50,000 random
-  requests besides.
+- He takes a shortest way to a request whenever one leaves room, and a film keeps about its planned
+  length however often it's heckled. He measures room as a search of every path does, on small maps.
+  The first check above has never failed, in tests or in the 67,000 films under Limits.
+- A request that he says he's keeping for the ending is rung there, and a call brings it forward.
 - After a call, no way home is shorter than his, with or without a request to ring. That's compared
   with a search of every path, at many points in forty short prints.
 - The address shows the same frames, takes, requests and call at any lag, and six prints without
   requests or a call are the films that they always were. A script makes over a hundred requests of
   one 12-minute film, with and without a call, and then opens its address.
-- His answer says that a request was rung, and in which frame, once it has been.
+- His answer says that a request was rung, and in which frame, once it has been. Under random presses,
+  in a new film or a replay, it never disagrees with the poster or the sign.
+- At The End, no button or key but New film and Roll another changes the address.
 - The projector cues each note once and in time, through pauses, and to the end of a 12-minute film.
 - The frames, takes, villains, cards, posters, signs, stars, zigzags and figures that are drawn
   match the film. A script watches whole films on both layouts, to see that no villain, card, poster
@@ -210,7 +216,10 @@ That a call gets the bells home any sooner is only tested.
   headphones that lag by up to two seconds. The sound is rendered offline on a clock of their own, so
   no test hears a real sound card.
 - The instruments' tuning, the films' lengths, the controls, and the layout on three screens. A film
-  that's rolled is in sight, in fifty sizes of window.
+  that's rolled is in sight, in fifty sizes of window, and so are his answer, the sign and the rescue
+  after a call.
+- With forced colors, light and dark, a script measures the contrast of the doors and the words in
+  pictures of the page. That's Chromium's imitation of a contrast theme, and not Windows itself.
 
 To check it all, run these. The scripts need `chromium` on the PATH.
 

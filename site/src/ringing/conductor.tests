@@ -164,6 +164,18 @@ test "if no way could leave room for the planned length, he still rings the orde
   expect conductor.touch.settled()[soonest] == order
 }
 
+test "an order that can only be rung at once, and only leads home, is accepted all the same" {
+  var conductor = Conductor(783756, 60)
+  for (last, digits) in [(12, "213645"), (20, "213465"), (36, "124653"), (40, "214365")] {
+    while conductor.touch.settled_count <= last { _ = conductor.compose_scene() }
+    expect conductor.take_request(named(digits))
+  }
+
+  piece = finish(conductor)
+  expect written(piece[41..]) == "214365 123456"
+  expect piece[41].neighbors().all(next => piece[..=40].has(next))
+}
+
 test "a request that's walled off leaves the piece as it was" {
   var conductor = composed_to(52, 1, 160)
   expect not conductor.take_request(named("512643"))
