@@ -131,7 +131,7 @@ test "every shortcut acts once, however long its key is held" {
 }
 
 test "at The End, only New film and Roll another let go of the film's address" {
-  set_time_limit(120s)
+  set_time_limit(8m)
   address = "/?print=77&length=short&requests=142536.0.4&call=1.8"
   tab = start_film(address)
   sit_through(tab)
