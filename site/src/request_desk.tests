@@ -1,6 +1,6 @@
 import random
 import test_tabs { BrowserTab, css, open_tab, wait }
-import ./audience { Silence, orders_on, start_film, text_of, wait_for_frame }
+import ./audience { Silence, orders_on, sit_through, start_film, text_of, wait_for_frame }
 import ./sound/speaker { Speaker }
 
 with test_tabs, Speaker = Silence {}
@@ -110,6 +110,51 @@ test "asking again for the open request changes nothing, and he says again that 
 
   wait_for_frame(tab, 21)
   expect text_of(tab, "#answer") == "As promised, Queens was rung in frame 20."
+}
+
+test "after a call he refuses even the open request, which is still rung" {
+  set_time_limit(120s)
+  tab = start_film("/?print=77")
+  wait_for_frame(tab, 10)
+  tab.click("Queens")
+  tab.click("That's all!")
+  wait_for_frame(tab, 12)
+  tab.click("Queens")
+  expect text_of(tab, "#answer")
+    == "Refused: “That's all!” has been called, so he takes no more requests."
+  expect text_of(tab, ".poster .name") == "Queens"
+  expect tab.address() == "/?print=77&length=short&requests=135246.10.16&call=10.16"
+
+  sit_through(tab)
+  expect tab.is_visible("Home in 22 changes, with 0 takes burned.")
+  expect tab.texts(css(".playbill li")) == ["Queens at frame 20"]
+
+  tab.click("12 min")
+  tab.click("Roll another")
+  expect tab.address().ends_with("&length=epic") and not tab.address().contains("print=77&")
+  expect text_of(tab, "#play") == "Pause"
+}
+
+test "a replayed request comes first, and his refusal gives way to saying that it was rung" {
+  set_time_limit(120s)
+  address = "/?print=77&length=short&requests=654321.10.16"
+  tab = start_film(address)
+  wait_for_frame(tab, 12)
+  tab.click("Queens")
+  expect text_of(tab, "#answer") == "Refused: another request is open. Back Rounds comes first."
+  wait_for_frame(tab, 23)
+  expect text_of(tab, "#answer") == "As promised, Back Rounds was rung in frame 22."
+  sit_through(tab)
+  expect tab.address() == address and tab.is_visible("Home in 61 changes, with 12 takes burned.")
+}
+
+test "his answer that a request is already composed stays up after its frame" {
+  set_time_limit(120s)
+  tab = start_film("/?print=77")
+  wait_for_frame(tab, 10)
+  tab.click("Tittums")
+  wait_for_frame(tab, 14)
+  expect text_of(tab, "#answer") == "Accepted: Tittums is already composed, as frame 13."
 }
 
 test "his answer to a replayed call replaces an older one" {

@@ -33,3 +33,34 @@ for (const width of [300, 390, 667, 844, 1400]) {
     }
   })
 }
+
+// Calls "That's all!" at frame 10, and then asks for Queens or watches again. This runs in the tab.
+async function viewsAroundCall(next) {
+  const text = selector => document.querySelector(selector)?.textContent ?? ""
+  const box = selector => document.querySelector(selector).getBoundingClientRect()
+  const view = () => ({
+    hasHeading: getComputedStyle(document.querySelector("h1")).opacity === "1" && box("h1").bottom <= box(".screen").top + 1,
+    answer: box("#answer").bottom <= box(".screen").top + 1 ? "above" : box("#answer").top >= box(".screen").bottom ? "below" : "over",
+    sign: text(".sign"),
+  })
+
+  while (text("#changes") !== "10") await studio.wait(0.25)
+  await studio.click("That's all!")
+  const atCall = view()
+  if (next === "Watch again") {
+    while (text(".the-end") === "") await studio.wait(0.25)
+    await studio.click(next)
+  }
+  while (text("#changes") !== "12") await studio.wait(0.25)
+  if (next === "Queens") await studio.click(next)
+  return [atCall, view()]
+}
+
+for (const next of ["Queens", "Watch again"]) {
+  test(`in a low window, his answer to a call has the heading's place until ${next}`, async () => {
+    assert.deepEqual(await watch("/?print=77", [844, 390], `() => (${viewsAroundCall})("${next}")`), [
+      { hasHeading: false, answer: "above", sign: "Homeward!" },
+      { hasHeading: true, answer: "below", sign: "Homeward!" },
+    ])
+  })
+}

@@ -39,6 +39,16 @@ test "a request is open until its frame is in the gate, and no other is taken me
   expect ending(film).has("135246")
 }
 
+// A device whose sound lags may replay a request before the one ahead of it has reached the gate.
+test "if two requests are open, either can be asked for again, and the earlier comes first" {
+  var film = film_at(10)
+  (tittums, queens) = (named("142536"), named("135246"))
+  expect film.ask(tittums, 10).is_accepted() and film.ask(queens, 13).is_accepted()
+
+  expect film.ask(tittums, 11) == :already_composed(13) and film.ask(queens, 11) == :on_his_way
+  expect film.ask(named("531246"), 11) == :another_is_open(tittums) and film.requests.size == 2
+}
+
 test "a request that's already composed leaves the frames and takes as they were" {
   var film = film_at(10), untouched = film_at(60)
   tittums = named("142536")
