@@ -186,9 +186,9 @@ pub fn within_reach(goal: Order, blocked: [Order]) -> List<Order> {
   found
 }
 
-// The shortest way home from the end of `film` that repeats nothing, or none if it's cut off.
-pub fn way_home(film: [Order]) -> List<Order>? {
-  route(try film.last(), [home], film.filter(order => order != home))
+// The shortest way home from the end of `frames` that repeats nothing, or none if it's cut off.
+pub fn way_home(frames: [Order]) -> List<Order>? {
+  route(try frames.last(), [home], frames.filter(order => order != home))
 }
 
 // The orders after `start` on a shortest route to one of `goals`, or none if there's no route.

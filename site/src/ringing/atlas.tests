@@ -16,9 +16,9 @@ test "a route goes round a blocked order, but can start from one" {
 }
 
 test "the way home avoids what has been rung" {
-  film = [home] + walk([0, 1])
-  expect written(film) == "123456 213456 231456"
-  expect written(way_home(film) else []) == "213546 123456"
+  frames = [home] + walk([0, 1])
+  expect written(frames) == "123456 213456 231456"
+  expect written(way_home(frames) else []) == "213546 123456"
 }
 
 test "there's no way home once every door to it has been used" {

@@ -115,9 +115,9 @@ pub fn no_way_and_no_wall() -> never {
 }
 
 // The way to any request that he owes, and then the shortest way home.
-fn way_on(plot: Plot, film: [Order]) -> List<Order> {
-  errand = plot.way_to_request(film)
-  errand + (atlas.way_home(film + errand) else [])
+fn way_on(plot: Plot, frames: [Order]) -> List<Order> {
+  errand = plot.way_to_request(frames)
+  errand + (atlas.way_home(frames + errand) else [])
 }
 
 // Shoots takes until one doesn't fail.
@@ -157,20 +157,23 @@ fn shoot_from_memory(settled: [Order], remembered: [Order], plot: Plot, edit rng
     0 <= at < settled.size and not remembered.has(settled[at])
   }
 
-  takes.shoot(settled, film => best_door(plot, film, remembered + film[settled.size..], edit rng))
+  takes.shoot(
+    settled,
+    frames => best_door(plot, frames, remembered + frames[settled.size..], edit rng),
+  )
 }
 
 // The door that the conductor likes best, of those that he doesn't remember having used.
-fn best_door(plot: Plot, film: [Order], remembered: [Order], edit rng: Rng) -> Door? {
-  require film.size >= 1
+fn best_door(plot: Plot, frames: [Order], remembered: [Order], edit rng: Rng) -> Door? {
+  require frames.size >= 1
   claim if result is some(door) {
-    next = film[film.size - 1].through(door)
+    next = frames[frames.size - 1].through(door)
     next == home or not remembered.has(next)
   }
 
   var best: Door? = none, best_score = F64.min_value()
-  for door, appeal in plot.appeals(film) {
-    next = film[film.size - 1].through(door)
+  for door, appeal in plot.appeals(frames) {
+    next = frames[frames.size - 1].through(door)
     if next != home and remembered.has(next) { continue }
     score = (appeal else continue) + rng.float()
     if score > best_score {

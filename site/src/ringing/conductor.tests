@@ -25,7 +25,7 @@ test "a seed always gives the same piece, and another seed gives another" {
   expect written(compose(7, 60)) != written(compose(8, 60))
 }
 
-test "each dead end goes on from the film, to a frame that has left the bench" {
+test "each dead end goes on from the newest frame, to one that has left the bench" {
   var conductor = Conductor(each(1..=10), 60), count = 0
   while not conductor.touch.is_home() {
     before = copy conductor.touch.settled()
@@ -205,10 +205,10 @@ test "whatever is asked, and however often, the piece keeps about its planned le
   // Ways get used up near home, and at the far end of his lane.
   choices = atlas.huddle([home, atlas.farthest], [], each(20, 80), edit rng)
   while not conductor.touch.is_home() {
-    film = copy conductor.touch.settled()
+    frames = copy conductor.touch.settled()
     if rng.chance(0.3)
-        and conductor.touch.promised.all(order => film.has(order))
-        and rng.choice((choices + home.neighbors()).filter(order => not film.has(order)))
+        and conductor.touch.promised.all(order => frames.has(order))
+        and rng.choice((choices + home.neighbors()).filter(order => not frames.has(order)))
           is some(order) {
       _ = conductor.take_request(order)
     }
@@ -231,9 +231,9 @@ test "on his way to a request among old frames, he still runs into villains" {
   expect count > 0
 }
 
-// Every shortest way from the end of `film` to `goal`, through unused orders.
-fn shortest_ways(film: [Order], goal: Order) -> List<List<Order>> {
-  var ways: List<List<Order>> = [[film[film.size - 1]]], seen = Set.of(film)
+// Every shortest way from the end of `frames` to `goal`, through unused orders.
+fn shortest_ways(frames: [Order], goal: Order) -> List<List<Order>> {
+  var ways: List<List<Order>> = [[frames[frames.size - 1]]], seen = Set.of(frames)
   while not ways.is_empty() and not seen.has(goal) {
     ways = ways.flat_map(way => {
       way[way.size - 1].neighbors().filter(next => not seen.has(next)).map(next => way + [next])
@@ -245,17 +245,17 @@ fn shortest_ways(film: [Order], goal: Order) -> List<List<Order>> {
   ways.filter(way => way.last() == goal).map(way => way[1..].map(order => order))
 }
 
-// Whether a piece can go on from `film` to about 60 changes. It can if even the shortest way home
+// Whether a piece can go on from `frames` to about 60 changes. It can if even the shortest way home
 // is nearly long enough, or if it gets there by always going as far from home as it can.
-fn has_room_for_60(take film: List<Order>) -> Bool {
-  way = atlas.way_home(film) else return false
-  if film.size - 1 + way.size >= 54 { return true }
-  while film.size < 60 {
-    to_home = atlas.Distances([home], film[1..])
-    doors = film[film.size - 1].neighbors().filter(next => not film.has(next))
+fn has_room_for_60(take frames: List<Order>) -> Bool {
+  way = atlas.way_home(frames) else return false
+  if frames.size - 1 + way.size >= 54 { return true }
+  while frames.size < 60 {
+    to_home = atlas.Distances([home], frames[1..])
+    doors = frames[frames.size - 1].neighbors().filter(next => not frames.has(next))
     onward = doors.filter_map(next => (next, try to_home.from(next)))
     (farthest, _) = onward.max_by(((_, distance)) => distance) else return false
-    film.push(farthest)
+    frames.push(farthest)
   }
 
   true
@@ -268,8 +268,8 @@ test "whatever is asked, he takes a shortest way if any leaves room for the piec
   // It's near home that ways get used up.
   choices = atlas.huddle([home], [], each(70, 720), edit rng)
   while conductor.touch.settled_count < 90 and not conductor.touch.is_home() {
-    film = copy conductor.touch.settled()
-    order = rng.choice(choices.filter(order => not film.has(order))) else break
+    frames = copy conductor.touch.settled()
+    order = rng.choice(choices.filter(order => not frames.has(order))) else break
     if rng.chance(0.5) or not conductor.take_request(order) {
       expect conductor.compose_scene().kept is not none
       continue
@@ -279,9 +279,9 @@ test "whatever is asked, he takes a shortest way if any leaves room for the piec
       expect conductor.compose_scene().kept is not none
     }
 
-    ways = shortest_ways(film, order)
-    if conductor.touch.settled().find(order) != film.size - 1 + ways[0].size {
-      expect not ways.any(way => has_room_for_60(film + way))
+    ways = shortest_ways(frames, order)
+    if conductor.touch.settled().find(order) != frames.size - 1 + ways[0].size {
+      expect not ways.any(way => has_room_for_60(frames + way))
     }
   }
 
@@ -323,10 +323,10 @@ test "whenever he's called, no way home that keeps his promise is shorter than h
   var rng = random.new(seed), conductor = Conductor(seed, 60)
   choices = atlas.huddle([home], [], each(70, 720), edit rng)
   while conductor.touch.settled_count < 90 and not conductor.touch.is_home() {
-    film = copy conductor.touch.settled()
-    if rng.chance(0.3) and conductor.touch.promised.all(order => film.has(order)) {
+    frames = copy conductor.touch.settled()
+    if rng.chance(0.3) and conductor.touch.promised.all(order => frames.has(order)) {
       _ = conductor.take_request(
-        rng.choice(choices.filter(order => not film.has(order))) else break
+        rng.choice(choices.filter(order => not frames.has(order))) else break
       )
     }
 
@@ -336,10 +336,10 @@ test "whenever he's called, no way home that keeps his promise is shorter than h
 }
 
 fn expect_the_fewest_changes(take conductor: Conductor) {
-  film = copy conductor.touch.settled()
-  owed = conductor.touch.promised.first_where(order => not film.has(order))
+  frames = copy conductor.touch.settled()
+  owed = conductor.touch.promised.first_where(order => not frames.has(order))
   conductor.head_home()
-  expect finish(conductor).size - film.size == helpers.fewest_changes_home(film, owed)
+  expect finish(conductor).size - frames.size == helpers.fewest_changes_home(frames, owed)
 }
 
 test "on his way home from a call, he still runs into villains" {

@@ -43,13 +43,14 @@ fn split(way: [Order], order: Order) -> ([Order], [Order])? {
 // The way out to `goal` that makes the whole way home through it as short as can be. That may not
 // be the shortest way out, which could use up the best way back. It's none if `goal` is walled off.
 //
-// He lays a shortest way from the end of `film` to the goal, and then grows a second one from home,
-// which may take over parts of the first. This is Bhandari's search for two paths that don't cross.
-pub fn quickest_out(film: [Order], goal: Order) -> List<Order>? {
-  here = try film.last()
-  closed = Set.of(film)
+// He lays a shortest way from the end of `frames` to the goal, and then grows a second one from
+// home, which may take over parts of the first. This is Bhandari's search for two paths that don't
+// cross.
+pub fn quickest_out(frames: [Order], goal: Order) -> List<Order>? {
+  here = try frames.last()
+  closed = Set.of(frames)
   var best_by_tip = Map<Order, Ways>()
-  var improved: List<Ways> = [Ways { joined: [here] + try route(here, [goal], film), tip: home }]
+  var improved: List<Ways> = [Ways { joined: [here] + try route(here, [goal], frames), tip: home }]
   for _ in 0..atlas.order_count {
     for ways in replace(edit improved, []).flat_map(ways => ways.next_steps(closed, goal)) {
       if best_by_tip.get(ways.tip) is some(best) and best.size() <= ways.size() { continue }
@@ -91,26 +92,26 @@ fn Ways.next_steps(self, closed: Set<Order>, goal: Order) -> List<Ways> {
   steps
 }
 
-// No piece that begins with `film` and keeps the rules has `order` in it.
-pub spec fn is_out_of_reach(film: [Order], order: Order) -> Bool {
+// No piece that begins with `frames` and keeps the rules has `order` in it.
+pub spec fn is_out_of_reach(frames: [Order], order: Order) -> Bool {
   every future: [Order] {
-    not (is_true_touch(film + future) and (film + future).has(order))
+    not (is_true_touch(frames + future) and (frames + future).has(order))
   }
 }
 
 // An order is walled off if it lies in a pen that has at most one gate, since the bells would need
 // one to come in by and another to leave. Any such gate is on the shortest way there, or is home.
-pub fn is_walled_off(film: [Order], order: Order) -> Bool {
-  claim if result { is_out_of_reach(film, order) }
+pub fn is_walled_off(frames: [Order], order: Order) -> Bool {
+  claim if result { is_out_of_reach(frames, order) }
 
-  here = film.last() else return false
-  for gate in [home, here] + (route(here, [order], film) else []) {
-    pen = Set.of(atlas.within_reach(order, film + [gate]))
-    if pen.has(order) and check_pen(pen, gate, film) {
+  here = frames.last() else return false
+  for gate in [home, here] + (route(here, [order], frames) else []) {
+    pen = Set.of(atlas.within_reach(order, frames + [gate]))
+    if pen.has(order) and check_pen(pen, gate, frames) {
       prove every future: [Order] {
-        not (is_true_touch(film + future) and (film + future).has(order))
+        not (is_true_touch(frames + future) and (frames + future).has(order))
       } by {
-        nothing_is_rung_in_a_pen(pen, gate, film, film + future)
+        nothing_is_rung_in_a_pen(pen, gate, frames, frames + future)
       }
 
       return true
@@ -122,21 +123,21 @@ pub fn is_walled_off(film: [Order], order: Order) -> Bool {
 
 // Nothing in a pen has been rung, and each change out of it leads to its gate, or to an order that
 // the bells have left behind.
-spec fn is_pen(pen: Set<Order>, gate: Order, film: [Order]) -> Bool {
-  film.size >= 2 and (every order in film { not pen.has(order) }) and every order in pen {
+spec fn is_pen(pen: Set<Order>, gate: Order, frames: [Order]) -> Bool {
+  frames.size >= 2 and (every order in frames { not pen.has(order) }) and every order in pen {
     every next: Order {
       if is_change(order, next) {
-        pen.has(next) or next == gate or film[1..film.size - 1].has(next)
+        pen.has(next) or next == gate or frames[1..frames.size - 1].has(next)
       }
     }
   }
 }
 
-fn check_pen(pen: Set<Order>, gate: Order, film: [Order]) -> Bool {
-  claim if result { is_pen(pen, gate, film) }
+fn check_pen(pen: Set<Order>, gate: Order, frames: [Order]) -> Bool {
+  claim if result { is_pen(pen, gate, frames) }
 
-  if film.size < 2 or film.any(order => pen.has(order)) { return false }
-  var allowed = Set.of(film[1..film.size - 1]).union(pen)
+  if frames.size < 2 or frames.any(order => pen.has(order)) { return false }
+  var allowed = Set.of(frames[1..frames.size - 1]).union(pen)
   allowed.add(gate)
   pen.all(order => only_leads_to(order, allowed))
 }
@@ -152,41 +153,41 @@ fn only_leads_to(order: Order, allowed: Set<Order>) -> Bool {
 }
 
 // The gate would have to be rung twice, once on the way in and once on the way out.
-proof fn nothing_is_rung_in_a_pen(pen: Set<Order>, gate: Order, film: [Order], piece: [Order]) {
-  require is_pen(pen, gate, film), film.size <= piece.size and piece[..film.size] == film
+proof fn nothing_is_rung_in_a_pen(pen: Set<Order>, gate: Order, frames: [Order], piece: [Order]) {
+  require is_pen(pen, gate, frames), frames.size <= piece.size and piece[..frames.size] == frames
   claim if is_true_touch(piece) {
     every at in 0..piece.size { not pen.has(piece[at]) }
   }
 
   if is_true_touch(piece) {
     prove every at in 0..piece.size { not pen.has(piece[at]) } by {
-      gate_comes_before(pen, gate, film, piece, at)
-      gate_comes_after(pen, gate, film, piece, at)
+      gate_comes_before(pen, gate, frames, piece, at)
+      gate_comes_after(pen, gate, frames, piece, at)
     }
   }
 }
 
-proof fn gate_comes_before(pen: Set<Order>, gate: Order, film: [Order], piece: [Order], at: Int) {
-  require is_pen(pen, gate, film), film.size <= piece.size and piece[..film.size] == film
+proof fn gate_comes_before(pen: Set<Order>, gate: Order, frames: [Order], piece: [Order], at: Int) {
+  require is_pen(pen, gate, frames), frames.size <= piece.size and piece[..frames.size] == frames
   require is_true_touch(piece), 0 <= at < piece.size
   decreases at
   claim if pen.has(piece[at]) {
     any earlier in 1..at { piece[earlier] == gate }
   }
 
-  if at >= film.size {
+  if at >= frames.size {
     prove is_change(piece[at], piece[at - 1])
-    gate_comes_before(pen, gate, film, piece, at - 1)
+    gate_comes_before(pen, gate, frames, piece, at - 1)
   }
 }
 
-proof fn gate_comes_after(pen: Set<Order>, gate: Order, film: [Order], piece: [Order], at: Int) {
-  require is_pen(pen, gate, film), film.size <= piece.size and piece[..film.size] == film
+proof fn gate_comes_after(pen: Set<Order>, gate: Order, frames: [Order], piece: [Order], at: Int) {
+  require is_pen(pen, gate, frames), frames.size <= piece.size and piece[..frames.size] == frames
   require is_true_touch(piece), 0 <= at < piece.size
   decreases piece.size - at
   claim if pen.has(piece[at]) {
     any later in at + 1..piece.size { piece[later] == gate }
   }
 
-  if at < piece.size - 1 { gate_comes_after(pen, gate, film, piece, at + 1) }
+  if at < piece.size - 1 { gate_comes_after(pen, gate, frames, piece, at + 1) }
 }

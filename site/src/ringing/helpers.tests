@@ -33,15 +33,15 @@ pub fn expect_true_piece(rows: [Text]) {
   }
 }
 
-// The fewest changes in which `film` can get home, ringing `owed` on the way. It tries every path
+// The fewest changes in which `frames` can get home, ringing `owed` on the way. It tries every path
 // of each length in turn, with none of the page's searches.
-pub fn fewest_changes_home(film: [Order], owed: Order?) -> Int {
-  rung = Set.of(film)
+pub fn fewest_changes_home(frames: [Order], owed: Order?) -> Int {
+  rung = Set.of(frames)
   to_home = changes_to(home, rung)
   to_owed = changes_to(owed else home, rung)
   var trial = Trial { rung, owed: owed else home, to_home, to_owed }
   for changes in 1..=720 {
-    if trial.gets_home(film[film.size - 1], changes) { return changes }
+    if trial.gets_home(frames[frames.size - 1], changes) { return changes }
   }
 
   panic("there's no way home")

@@ -1,4 +1,6 @@
 // An order is one round of all six bells. A change leads from one order to the next.
+//
+// Throughout this folder, `frames` are the orders of a piece so far, beginning with home.
 
 // Bell 1 is the highest, and bell 6 the lowest.
 pub type Bell = Int where 1 <= it <= 6

@@ -40,7 +40,7 @@ pub type Plot {
   garden: List<Order>,
   haunts: List<Order>,
   // He's a creature of habit, and these tempt him again after they've been rung.
-  favorites: List<Order>,
+  temptations: List<Order>,
   // The way to the latest request, which comes before everything else.
   errand: List<Order> = [],
   // If he keeps the request for the ending, the errand only begins at the mouth.
@@ -64,8 +64,8 @@ pub fn Plot.new(planned_length: Size, edit rng: Rng) -> Plot {
   gate = rng.sample(home.neighbors().filter(door => side_doors.has(door)), 1)
   garden = atlas.huddle(gate, core + mouth.neighbors(), garden_size, edit rng)
   lane = atlas.route(mouth, [atlas.farthest], core) else []
-  favorites = (garden + haunts).filter(_ => rng.chance(0.5))
-  Plot { planned_length, mouth, passage, side_doors, lane, garden, haunts, favorites }
+  temptations = (garden + haunts).filter(_ => rng.chance(0.5))
+  Plot { planned_length, mouth, passage, side_doors, lane, garden, haunts, temptations }
 }
 
 fn side_doors_of(passage: [Order], mouth: Order) -> List<Order> {
@@ -91,86 +91,86 @@ fn dig_from_home(edit rng: Rng) -> List<Order> {
   path
 }
 
-// The plot that rings `order` after `film`. The piece's length comes before going straight, so he
+// The plot that rings `order` after `frames`. The piece's length comes before going straight, so he
 // goes round if he must, or keeps the order for the ending. If neither helps, he just goes for it.
-pub fn Plot.with_request(self, film: [Order], order: Order) -> Plot? {
-  here = try film.last()
+pub fn Plot.with_request(self, frames: [Order], order: Order) -> Plot? {
+  here = try frames.last()
   plot = Plot { ..self, is_errand_kept: false, has_had_request: true }
-  changes = changes_until(@least_length(), film)
-  if @way_to(order, film, changes) is some(way) { return plot.with_errand(film, way, order) }
+  changes = changes_until(@least_length(), frames)
+  if @way_to(order, frames, changes) is some(way) { return plot.with_errand(frames, way, order) }
 
-  story = Stretch { start: here, end: order, closed: film, changes }
-  if room.shortest_way(home, order, film, story) is some(way) {
-    return plot.with_ending(film, [home] + way.filter(other => other != order), order)
+  story = Stretch { start: here, end: order, closed: frames, changes }
+  if room.shortest_way(home, order, frames, story) is some(way) {
+    return plot.with_ending(frames, [home] + way.filter(other => other != order), order)
   }
 
-  way = @way_to(order, film, 0) else (try detour.toward(order, here, home, film[1..])).out
-  plot.with_errand(film, way, order)
+  way = @way_to(order, frames, 0) else (try detour.toward(order, here, home, frames[1..])).out
+  plot.with_errand(frames, way, order)
 }
 
 // Up to a tenth short is still about the planned length.
 fn Plot.least_length(self) -> Size { @planned_length - @planned_length / 10 }
 
-fn changes_until(length: Size, film: [Order]) -> Size { max(length - max(film.size - 1, 0), 0) }
+fn changes_until(length: Size, frames: [Order]) -> Size { max(length - max(frames.size - 1, 0), 0) }
 
 // The shortest way that leaves room to get home in at least `changes`, counting its own. Of
 // several, he likes one that spares a long way home, and his plot too.
-fn Plot.way_to(self, order: Order, film: [Order], changes: Size) -> List<Order>? {
-  here = try film.last()
-  sequel = Stretch { start: order, end: home, closed: film[1..] + [order], changes }
-  shortest = try room.shortest_way(here, order, film, sequel)
-  long_way = match long_way_to(home, film + [order]) {
+fn Plot.way_to(self, order: Order, frames: [Order], changes: Size) -> List<Order>? {
+  here = try frames.last()
+  sequel = Stretch { start: order, end: home, closed: frames[1..] + [order], changes }
+  shortest = try room.shortest_way(here, order, frames, sequel)
+  long_way = match long_way_to(home, frames + [order]) {
     some(way) => way.out + way.back
     none => []
   }
 
   saved = (@passage + [@mouth] + @lane).filter(other => other != order)
   for spared in [long_way + saved, long_way, saved] {
-    way = atlas.route(here, [order], film + spared) else continue
+    way = atlas.route(here, [order], frames + spared) else continue
     if way.size <= shortest.size and sequel.fits_beside(way, way.size) { return way }
   }
 
   shortest
 }
 
-// A way from the last order of `film` to `end`, which first goes as far as it can toward the other
-// side of the map.
-fn long_way_to(end: Order, film: [Order]) -> Detour? {
-  here = try film.last()
-  far = try atlas.within_reach(here, film[..film.size - 1] + [end]).last()
-  detour.toward(far, here, end, film.filter(order => order != end))
+// A way from the last order of `frames` to `end`, which first goes as far as it can toward the
+// other side of the map.
+fn long_way_to(end: Order, frames: [Order]) -> Detour? {
+  here = try frames.last()
+  far = try atlas.within_reach(here, frames[..frames.size - 1] + [end]).last()
+  detour.toward(far, here, end, frames.filter(order => order != end))
 }
 
 // He runs `errand` first. If that leaves no room for a passage, it's then time for the last act.
-fn Plot.with_errand(self, film: [Order], errand: [Order], order: Order) -> Plot {
-  sequel = @mended(film + errand) else Plot { ..self, mouth: order }
+fn Plot.with_errand(self, frames: [Order], errand: [Order], order: Order) -> Plot {
+  sequel = @mended(frames + errand) else Plot { ..self, mouth: order }
   Plot { ..sequel, errand }
 }
 
 // An errand may use the lane or the passage, or cut the bells off from them. So he clears a new
 // lane, and a new passage if he must.
-fn Plot.mended(self, film: [Order]) -> Plot? {
-  here = try film.last()
-  long_way = try long_way_to(home, film)
+fn Plot.mended(self, frames: [Order]) -> Plot? {
+  here = try frames.last()
+  long_way = try long_way_to(home, frames)
   turn = long_way.turn
-  if not film[1..].any(order => order == @mouth or @passage.has(order))
-      and detour.toward(turn, here, @mouth, film + @passage) is some(way)
+  if not frames[1..].any(order => order == @mouth or @passage.has(order))
+      and detour.toward(turn, here, @mouth, frames + @passage) is some(way)
       and way.turn == turn
-      and @stretch_after(film, @least_length()).fits() {
+      and @stretch_after(frames, @least_length()).fits() {
     return Plot { ..self, lane: way.back + [turn] }
   }
 
-  @with_passage(film, long_way.back.reversed() + [turn], passage_length)
+  @with_passage(frames, long_way.back.reversed() + [turn], passage_length)
 }
 
 // He goes home by `order`, and then by `ending` in reverse. That's his passage, which he digs
 // farther out if it's too short for a narrow escape.
-fn Plot.with_ending(self, film: [Order], ending: [Order], order: Order) -> Plot {
+fn Plot.with_ending(self, frames: [Order], ending: [Order], order: Order) -> Plot {
   plot = Plot { ..self, is_errand_kept: true }
-  if long_way_to(order, ending + film) is some(way) {
+  if long_way_to(order, ending + frames) is some(way) {
     from_home = ending + way.back.reversed() + [way.turn]
     length = max(ending.size, passage_length)
-    if plot.with_passage(film, from_home, length) is some(dug) {
+    if plot.with_passage(frames, from_home, length) is some(dug) {
       return Plot { ..dug, errand: from_home[ending.size..=length].reversed() }
     }
   }
@@ -181,22 +181,22 @@ fn Plot.with_ending(self, film: [Order], ending: [Order], order: Order) -> Plot 
 
 // The first `length` orders of `from_home` are the passage, and the rest are the lane. It's none if
 // that leaves no room for the story.
-fn Plot.with_passage(self, film: [Order], from_home: [Order], length: Size) -> Plot? {
+fn Plot.with_passage(self, frames: [Order], from_home: [Order], length: Size) -> Plot? {
   mouth = try from_home.get(length)
-  if film.has(mouth) { return none }
+  if frames.has(mouth) { return none }
   (passage, lane) = (from_home[..length], from_home[length..])
   plot = Plot { ..self, mouth, passage, side_doors: side_doors_of(passage, mouth), lane }
-  if plot.stretch_after(film, @least_length()).fits() { plot } else { none }
+  if plot.stretch_after(frames, @least_length()).fits() { plot } else { none }
 }
 
 // What's left of a piece of `length` changes, up to the mouth, or to home once he's past that.
-fn Plot.stretch_after(self, film: [Order], length: Size) -> Stretch {
-  start = film[film.size - 1]
-  if film.has(@mouth) {
-    return Stretch { start, end: home, closed: film[1..], changes: changes_until(length, film) }
+fn Plot.stretch_after(self, frames: [Order], length: Size) -> Stretch {
+  start = frames[frames.size - 1]
+  if frames.has(@mouth) {
+    return Stretch { start, end: home, closed: frames[1..], changes: changes_until(length, frames) }
   }
 
-  closed = film + @passage
+  closed = frames + @passage
   Stretch { start, end: @mouth, closed, changes: changes_until(length, closed) }
 }
 
@@ -209,67 +209,67 @@ pub fn Plot.give_up(edit self, errand: [Order]) {
 
 pub fn Plot.is_keeping(self, order: Order) -> Bool { @is_errand_kept and @errand.last() == order }
 
-// What's left of the errand at the end of `film`, unless he has yet to set out.
-fn Plot.errand_after(self, film: [Order]) -> List<Order> {
-  if @is_errand_kept and not film.has(@mouth) { return [] }
-  @errand.filter(order => not film.has(order))
+// What's left of the errand at the end of `frames`, unless he has yet to set out.
+fn Plot.errand_after(self, frames: [Order]) -> List<Order> {
+  if @is_errand_kept and not frames.has(@mouth) { return [] }
+  @errand.filter(order => not frames.has(order))
 }
 
-// The way from the end of `film` to the request, if he still owes one.
-pub fn Plot.way_to_request(self, film: [Order]) -> List<Order> {
-  if not @is_errand_kept or film.has(@mouth) { return @errand_after(film) }
-  here = film.last() else return []
-  approach = atlas.route(here, [@mouth], film + @passage) else []
-  approach + @errand_after(film + approach)
+// The way from the end of `frames` to the request, if he still owes one.
+pub fn Plot.way_to_request(self, frames: [Order]) -> List<Order> {
+  if not @is_errand_kept or frames.has(@mouth) { return @errand_after(frames) }
+  here = frames.last() else return []
+  approach = atlas.route(here, [@mouth], frames + @passage) else []
+  approach + @errand_after(frames + approach)
 }
 
-// How well the conductor likes each door at the end of `film`, where more is better. It's none if
+// How well the conductor likes each door at the end of `frames`, where more is better. It's none if
 // he'd have no way home from there. He may like a door whose order has been rung.
-pub fn Plot.appeals(self, film: [Order]) -> List<F64?> {
+pub fn Plot.appeals(self, frames: [Order]) -> List<F64?> {
   claim result.size == door_count
 
-  doors = film[film.size - 1].neighbors()
-  errand = @errand_after(film)
+  doors = frames[frames.size - 1].neighbors()
+  errand = @errand_after(frames)
   if errand.last() is some(request) {
     // He only strays from his way for an old frame that looks like a short cut.
-    to_request = Distances([request], film)
+    to_request = Distances([request], frames)
     return doors.map(door => {
       if door == errand[0] { return nearness(errand.size - 1) }
-      if door != home and film.has(door) { nearness(try to_request.from(door)) } else { none }
+      if door != home and frames.has(door) { nearness(try to_request.from(door)) } else { none }
     })
   }
 
-  var appeals = @appeals_in_story(film)
+  var appeals = @appeals_in_story(frames)
   if not @has_had_request or @is_called { return appeals }
 
   // An order that has been rung tempts him as much as ever.
-  safe = @stretch_after(film, max(@planned_length - last_act, 0)).safe_doors()
+  safe = @stretch_after(frames, max(@planned_length - last_act, 0)).safe_doors()
   for door, next in doors {
-    if safe.has(next) or film[1..].has(next) { continue }
+    if safe.has(next) or frames[1..].has(next) { continue }
     appeals[door] = appeals[door].map(appeal => appeal + 4.0 * last_resort)
   }
 
   appeals
 }
 
-fn Plot.appeals_in_story(self, film: [Order]) -> List<F64?> {
+fn Plot.appeals_in_story(self, frames: [Order]) -> List<F64?> {
   claim result.size == door_count
 
-  doors = film[film.size - 1].neighbors()
-  if @is_called or film.has(@mouth) {
-    to_home = Distances([home], film[1..])
-    may_go_home = @is_called or was_cornered(film)
+  doors = frames[frames.size - 1].neighbors()
+  if @is_called or frames.has(@mouth) {
+    to_home = Distances([home], frames[1..])
+    may_go_home = @is_called or was_cornered(frames)
     return doors.map(door => {
-      nearness(try to_home.from(door)) + if may_go_home { 0.0 } else { thrill(film, door) }
+      nearness(try to_home.from(door)) + if may_go_home { 0.0 } else { thrill(frames, door) }
     })
   }
 
-  closed = film + @passage
+  closed = frames + @passage
   to_mouth = Distances([@mouth], closed)
   saved = @lane + [@mouth]
   onward = doors.filter(door => to_mouth.from(door) is not none)
   to_open_country = atlas.roomiest(onward, closed + saved)
-  lure = @lure(film, closed + saved)
+  lure = @lure(frames, closed + saved)
   doors.map(door => {
     if @passage.has(door) { return none }
     distance = try to_mouth.from(door)
@@ -277,14 +277,14 @@ fn Plot.appeals_in_story(self, film: [Order]) -> List<F64?> {
 
     // Blocking the lane, or going where it's the only way on, would end the piece too soon.
     if saved.has(door) or to_open_country.from(door) is none { return last_resort }
-    fondness = if @favorites.has(door) { 0.3 } else { 0.0 }
+    fondness = if @temptations.has(door) { 0.3 } else { 0.0 }
     nearness(goals.from(door) else atlas.order_count) + fondness + @urgency(door, closed)
   })
 }
 
-fn was_cornered(film: [Order]) -> Bool {
-  for last in 0..film.size {
-    if peril.is_cornered(film[..last + 1]) { return true }
+fn was_cornered(frames: [Order]) -> Bool {
+  for last in 0..frames.size {
+    if peril.is_cornered(frames[..last + 1]) { return true }
   }
 
   false
@@ -292,17 +292,17 @@ fn was_cornered(film: [Order]) -> Bool {
 
 // The sooner a door leads to a narrow escape, the better. If none is in sight, he keeps away from
 // home, and saves the doors to it. An order that has been rung tempts him as much as ever.
-fn thrill(film: [Order], door: Order) -> F64 {
+fn thrill(frames: [Order], door: Order) -> F64 {
   if door == home { return 3.0 * last_resort }
-  if film.has(door) { return 0.0 }
-  if changes_to_a_corner(film, door) is some(changes) { return nearness(changes) }
+  if frames.has(door) { return 0.0 }
+  if changes_to_a_corner(frames, door) is some(changes) { return nearness(changes) }
   if door.leads_to(home) { 2.0 * last_resort } else { last_resort }
 }
 
 // Goes through `door`, and then always into the order with the fewest exits, until the bells are
 // cornered. It's none if that doesn't happen soon, or leaves them no way home.
-fn changes_to_a_corner(film: [Order], door: Order) -> Int? {
-  var dive: List<Order> = copy film, here = door
+fn changes_to_a_corner(frames: [Order], door: Order) -> Int? {
+  var dive: List<Order> = copy frames, here = door
   for changes in 0..longest_dive {
     dive.push(here)
     if peril.is_cornered(dive) { return atlas.way_home(dive).map(_ => changes) }
@@ -320,18 +320,18 @@ fn exits(order: Order, closed: [Order]) -> Int {
 fn nearness(distance: Int) -> F64 { -1.5 * F64(distance) }
 
 // The distances to wherever this part of the story leads, or none when it's time to go home.
-fn Plot.lure(self, film: [Order], closed: [Order]) -> Distances? {
-  if film.size < garden_size { return Distances(@garden, closed) }
-  if film.size < garden_size + dash_length { return Distances([atlas.farthest], closed) }
+fn Plot.lure(self, frames: [Order], closed: [Order]) -> Distances? {
+  if frames.size < garden_size { return Distances(@garden, closed) }
+  if frames.size < garden_size + dash_length { return Distances([atlas.farthest], closed) }
 
   // It takes about three changes to use up two side doors.
-  open_doors = @side_doors.filter(door => not film.has(door))
-  if film.size + open_doors.size * 3 / 2 + last_act < @planned_length {
+  open_doors = @side_doors.filter(door => not frames.has(door))
+  if frames.size + open_doors.size * 3 / 2 + last_act < @planned_length {
     return Distances(@haunts, closed)
   }
 
-  can_reach_one = Distances(open_doors, closed).from(film[film.size - 1]) is not none
-  if can_reach_one and film.size < @planned_length + overtime {
+  can_reach_one = Distances(open_doors, closed).from(frames[frames.size - 1]) is not none
+  if can_reach_one and frames.size < @planned_length + overtime {
     Distances(@side_doors, closed)
   } else {
     none

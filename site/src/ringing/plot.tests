@@ -18,14 +18,14 @@ test "with time to fill, he goes where there's most room, whatever has been rung
   saved = plot.passage + plot.lane + [plot.mouth]
 
   // With this many orders gone, the rest have broken up into regions of all sizes.
-  var film = [home] + rng.sample(room(home, Set()).filter(order => not saved.has(order)), 500)
-  shut = Set.of(film + saved)
+  var frames = [home] + rng.sample(room(home, Set()).filter(order => not saved.has(order)), 500)
+  shut = Set.of(frames + saved)
   for _ in 0..30 {
-    rng.shuffle(edit film[1..])
+    rng.shuffle(edit frames[1..])
     var choices = List<(F64, Int)>()
-    for door, appeal in plot.appeals(film) {
-      next = film[film.size - 1].through(door)
-      if not film.has(next) { choices.push((appeal else continue, room(next, shut).size)) }
+    for door, appeal in plot.appeals(frames) {
+      next = frames[frames.size - 1].through(door)
+      if not frames.has(next) { choices.push((appeal else continue, room(next, shut).size)) }
     }
 
     (_, room_chosen) = choices.max_by(choice => choice.0) else continue

@@ -53,14 +53,16 @@ data Attempt { way: List<Order>, avoided: List<Order> }
 
 // The shortest way from `start` to `goal` that `rest` fits beside, or none if he can't find one. If
 // a way leaves no room, he works out which of its orders are to blame, and tries going round each.
-pub fn shortest_way(start: Order, goal: Order, film: [Order], rest: Stretch) -> List<Order>? {
-  var waiting: List<Attempt> = [Attempt { way: try atlas.route(start, [goal], film), avoided: [] }]
+pub fn shortest_way(start: Order, goal: Order, frames: [Order], rest: Stretch) -> List<Order>? {
+  var waiting: List<Attempt> = [
+    Attempt { way: try atlas.route(start, [goal], frames), avoided: [] },
+  ]
   for _ in 0..ways_to_try {
     Attempt { way, avoided } = try waiting.pop()
     if rest.fits_beside(way, way.size) { return way }
     for culprit in culprits(way, rest) {
       more = copy avoided + [culprit]
-      round = atlas.route(start, [goal], film + more) else continue
+      round = atlas.route(start, [goal], frames + more) else continue
       waiting.push(Attempt { way: round, avoided: more })
     }
 

@@ -47,10 +47,10 @@ test "home is only a safe door once the stretch is long enough" {
 
 test "no way to the last door to home leaves room after it" {
   last_door = named("213456")
-  film = [home] + home.neighbors().filter(door => door != last_door) + [atlas.farthest]
-  rest = Stretch { start: last_door, end: home, closed: film[1..] + [last_door], changes: 100 }
-  expect shortest_way(atlas.farthest, last_door, film, rest) is none
+  frames = [home] + home.neighbors().filter(door => door != last_door) + [atlas.farthest]
+  rest = Stretch { start: last_door, end: home, closed: frames[1..] + [last_door], changes: 100 }
+  expect shortest_way(atlas.farthest, last_door, frames, rest) is none
 
-  way = shortest_way(atlas.farthest, last_door, film, Stretch { ..rest, changes: 0 }) else []
+  way = shortest_way(atlas.farthest, last_door, frames, Stretch { ..rest, changes: 0 }) else []
   expect written(way).ends_with("213456")
 }

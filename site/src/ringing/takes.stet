@@ -26,20 +26,20 @@ pub spec fn is_fairly_judged(shot: Take, settled: [Order]) -> Bool {
     }
 }
 
-// Goes on from the settled orders, through the doors that `choose` picks. It's given the whole film
+// Goes on from the settled orders, through the doors that `choose` picks. It's given all the frames
 // so far, with this take's orders on the end. The take is given up if it has no door to pick.
 pub fn shoot(settled: [Order], choose: fn([Order]) -> Door?) -> Take? {
   require settled.size >= 1
   claim if result is some(shot) { is_fairly_judged(shot, settled) }
 
-  var film: List<Order> = copy settled
+  var frames: List<Order> = copy settled
   var villain: Int? = none
   for _ in 0..frames_per_take {
-    next = film[film.size - 1].through(try choose(film))
-    if next != home { villain = film.find(next) }
-    film.push(next)
+    next = frames[frames.size - 1].through(try choose(frames))
+    if next != home { villain = frames.find(next) }
+    frames.push(next)
     if next == home or villain is not none { break }
   }
 
-  Take { orders: film[settled.size..], villain }
+  Take { orders: frames[settled.size..], villain }
 }

@@ -3,7 +3,7 @@ import ./helpers { walk, written }
 // Shoots a take from 123456 213456 213465.
 fn shoot_through(doors: [Door]) -> Take {
   settled = [home] + walk([0, 4])
-  shoot(settled, film => doors[film.size - settled.size]) else panic("there was always a door")
+  shoot(settled, frames => doors[frames.size - settled.size]) else panic("there was always a door")
 }
 
 test "a take of four new orders has no villain" {
@@ -25,5 +25,5 @@ test "a take stops at home, which is no villain" {
 }
 
 test "a take is given up when there's no door to go through" {
-  expect shoot([home], film => if film.size < 3 { Door.of(film.size) } else { none }) is none
+  expect shoot([home], frames => if frames.size < 3 { Door.of(frames.size) } else { none }) is none
 }
