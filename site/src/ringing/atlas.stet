@@ -1,5 +1,8 @@
 // A map of all 720 orders, for finding the way among those that haven't been rung. Its searches
 // run many times for each take, so they go by each order's number.
+//
+// The orders that a search has to avoid are called `blocked`. On the way to most goals that's all
+// the frames, since none may be rung twice, and passing through home would end the piece.
 import random { Rng }
 import ./order { Order, home }
 
@@ -34,6 +37,9 @@ fn every_order() -> List<Order> {
 
   found.sorted_by(number_of)
 }
+
+// What's blocked on the way home. The opening frame isn't, since home alone may be rung again.
+pub fn blocked_homeward(frames: [Order]) -> [Order] { frames[1..] }
 
 fn flags_of(members: [Order]) -> List<Bool> {
   var flags = List.filled(order_count, false)
@@ -188,7 +194,7 @@ pub fn within_reach(goal: Order, blocked: [Order]) -> List<Order> {
 
 // The shortest way home from the end of `frames` that repeats nothing, or none if it's cut off.
 pub fn way_home(frames: [Order]) -> List<Order>? {
-  route(try frames.last(), [home], frames.filter(order => order != home))
+  route(try frames.last(), [home], blocked_homeward(frames))
 }
 
 // The orders after `start` on a shortest route to one of `goals`, or none if there's no route.

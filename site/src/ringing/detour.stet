@@ -7,26 +7,27 @@ import ./touch { is_true_touch }
 pub data Detour { out: List<Order>, turn: Order, back: List<Order> }
 
 // Goes from `start` to `end`, by way of `goal` if that's possible, and otherwise turns as near to
-// it as he can. `closed` has `start`, and not `end`. It's none if either order is out of reach.
-pub fn toward(goal: Order, start: Order, end: Order, closed: [Order]) -> Detour? {
+// it as he can. `blocked` has `start`, and not `end`. It's none if either order is out of reach.
+pub fn toward(goal: Order, start: Order, end: Order, blocked: [Order]) -> Detour? {
   // He begins with the direct way, and bends it through each order that leads to the goal in turn.
-  var way = [start] + try route(start, [end], closed), turn = start
-  for next in try route(start, [goal], closed + [end]) {
-    if not way.has(next) { way = bend(way, turn, next, closed) else break }
+  var way = [start] + try route(start, [end], blocked), turn = start
+  for next in try route(start, [goal], blocked + [end]) {
+    if not way.has(next) { way = bend(way, turn, next, blocked) else break }
     turn = next
   }
 
   // The bends leave slack, which this takes up.
   (_, onward) = try split(way, turn)
-  out = try route(start, [turn], closed + onward)
-  Detour { out, turn, back: try route(turn, [end], closed + out) }
+  out = try route(start, [turn], blocked + onward)
+  Detour { out, turn, back: try route(turn, [end], blocked + out) }
 }
 
 // Has `way` go through `next`, which is beside its order `turn`. That takes a second link to
 // `next`.
-fn bend(way: [Order], turn: Order, next: Order, closed: [Order]) -> List<Order>? {
+fn bend(way: [Order], turn: Order, next: Order, blocked: [Order]) -> List<Order>? {
+  // The link may join the way anywhere but at the turn, even at its start, which is blocked.
   rest = way.filter(order => order != turn)
-  link = [next] + try route(next, rest, closed.filter(order => not rest.has(order)) + [turn])
+  link = [next] + try route(next, rest, blocked.filter(order => not rest.has(order)) + [turn])
   joint = try link.last()
   (before, after) = try split(way, turn)
   if split(after, joint) is some((_, ending)) { return before + [turn] + link + ending }
@@ -48,11 +49,11 @@ fn split(way: [Order], order: Order) -> ([Order], [Order])? {
 // cross.
 pub fn quickest_out(frames: [Order], goal: Order) -> List<Order>? {
   here = try frames.last()
-  closed = Set.of(frames)
+  blocked = Set.of(frames)
   var best_by_tip = Map<Order, Ways>()
   var improved: List<Ways> = [Ways { joined: [here] + try route(here, [goal], frames), tip: home }]
   for _ in 0..atlas.order_count {
-    for ways in replace(edit improved, []).flat_map(ways => ways.next_steps(closed, goal)) {
+    for ways in replace(edit improved, []).flat_map(ways => ways.next_steps(blocked, goal)) {
       if best_by_tip.get(ways.tip) is some(best) and best.size() <= ways.size() { continue }
       best_by_tip[ways.tip] = ways
       if ways.tip != goal { improved.push(ways) }
@@ -71,7 +72,7 @@ fn Ways.size(self) -> Int { @joined.size + @trail.size }
 
 // The tip can go back a step, or on through a door. If it runs into the joined way, it takes over
 // the rest of that, and the part that's cut off has to find the goal again.
-fn Ways.next_steps(self, closed: Set<Order>, goal: Order) -> List<Ways> {
+fn Ways.next_steps(self, blocked: Set<Order>, goal: Order) -> List<Ways> {
   var steps = List<Ways>()
   if @trail.last() is some(tip) {
     steps.push(Ways { joined: @joined, trail: @trail[..@trail.size - 1], tip })
@@ -79,7 +80,7 @@ fn Ways.next_steps(self, closed: Set<Order>, goal: Order) -> List<Ways> {
 
   trail = @trail + [@tip]
   for next in @tip.neighbors() {
-    if closed.has(next) or trail.has(next) { continue }
+    if blocked.has(next) or trail.has(next) { continue }
     if next != goal
         and split(@joined, next) is some((before, after))
         and before.last() is some(tip) {

@@ -5,7 +5,7 @@
 // it. By the time that he takes the passage, its side doors have really been used up. If he has
 // missed some, he looks for another tight corner before he goes home.
 import random { Rng }
-import ./atlas { Distances }
+import ./atlas { Distances, blocked_homeward }
 import ./detour { Detour }
 import ./order { Order, door_count, home }
 import ./peril
@@ -99,12 +99,13 @@ pub fn Plot.with_request(self, frames: [Order], order: Order) -> Plot? {
   changes = changes_until(@least_length(), frames)
   if @way_to(order, frames, changes) is some(way) { return plot.with_errand(frames, way, order) }
 
-  story = Stretch { start: here, end: order, closed: frames, changes }
+  story = Stretch { start: here, end: order, blocked: frames, changes }
   if room.shortest_way(home, order, frames, story) is some(way) {
     return plot.with_ending(frames, [home] + way.filter(other => other != order), order)
   }
 
-  way = @way_to(order, frames, 0) else (try detour.toward(order, here, home, frames[1..])).out
+  way = @way_to(order, frames, 0)
+    else (try detour.toward(order, here, home, blocked_homeward(frames))).out
   plot.with_errand(frames, way, order)
 }
 
@@ -117,9 +118,9 @@ fn changes_until(length: Size, frames: [Order]) -> Size { max(length - max(frame
 // several, he likes one that spares a long way home, and his plot too.
 fn Plot.way_to(self, order: Order, frames: [Order], changes: Size) -> List<Order>? {
   here = try frames.last()
-  sequel = Stretch { start: order, end: home, closed: frames[1..] + [order], changes }
+  sequel = Stretch { start: order, end: home, blocked: blocked_homeward(frames) + [order], changes }
   shortest = try room.shortest_way(here, order, frames, sequel)
-  long_way = match long_way_to(home, frames + [order]) {
+  long_way = match long_way_to(home, sequel.blocked) {
     some(way) => way.out + way.back
     none => []
   }
@@ -133,12 +134,14 @@ fn Plot.way_to(self, order: Order, frames: [Order], changes: Size) -> List<Order
   shortest
 }
 
-// A way from the last order of `frames` to `end`, which first goes as far as it can toward the
-// other side of the map.
-fn long_way_to(end: Order, frames: [Order]) -> Detour? {
-  here = try frames.last()
-  far = try atlas.within_reach(here, frames[..frames.size - 1] + [end]).last()
-  detour.toward(far, here, end, frames.filter(order => order != end))
+// A way to `end` that first goes as far as it can toward the other side of the map. It starts from
+// the last order of `blocked`, which doesn't have `end`.
+fn long_way_to(end: Order, blocked: [Order]) -> Detour? {
+  start = try blocked.last()
+
+  // The search for the far side sets out from the start, and mustn't pass through the end.
+  far = try atlas.within_reach(start, blocked[..blocked.size - 1] + [end]).last()
+  detour.toward(far, start, end, blocked)
 }
 
 // He runs `errand` first. If that leaves no room for a passage, it's then time for the last act.
@@ -151,9 +154,9 @@ fn Plot.with_errand(self, frames: [Order], errand: [Order], order: Order) -> Plo
 // lane, and a new passage if he must.
 fn Plot.mended(self, frames: [Order]) -> Plot? {
   here = try frames.last()
-  long_way = try long_way_to(home, frames)
+  long_way = try long_way_to(home, blocked_homeward(frames))
   turn = long_way.turn
-  if not frames[1..].any(order => order == @mouth or @passage.has(order))
+  if not blocked_homeward(frames).any(order => order == @mouth or @passage.has(order))
       and detour.toward(turn, here, @mouth, frames + @passage) is some(way)
       and way.turn == turn
       and @stretch_after(frames, @least_length()).fits() {
@@ -193,11 +196,16 @@ fn Plot.with_passage(self, frames: [Order], from_home: [Order], length: Size) ->
 fn Plot.stretch_after(self, frames: [Order], length: Size) -> Stretch {
   start = frames[frames.size - 1]
   if frames.has(@mouth) {
-    return Stretch { start, end: home, closed: frames[1..], changes: changes_until(length, frames) }
+    return Stretch {
+      start,
+      end: home,
+      blocked: blocked_homeward(frames),
+      changes: changes_until(length, frames),
+    }
   }
 
-  closed = frames + @passage
-  Stretch { start, end: @mouth, closed, changes: changes_until(length, closed) }
+  blocked = frames + @passage
+  Stretch { start, end: @mouth, blocked, changes: changes_until(length, blocked) }
 }
 
 // Gives up the story, to go home once he has run `errand`.
@@ -235,7 +243,7 @@ pub fn Plot.appeals(self, frames: [Order]) -> List<F64?> {
     to_request = Distances([request], frames)
     return doors.map(door => {
       if door == errand[0] { return nearness(errand.size - 1) }
-      if door != home and frames.has(door) { nearness(try to_request.from(door)) } else { none }
+      if blocked_homeward(frames).has(door) { nearness(try to_request.from(door)) } else { none }
     })
   }
 
@@ -245,7 +253,7 @@ pub fn Plot.appeals(self, frames: [Order]) -> List<F64?> {
   // An order that has been rung tempts him as much as ever.
   safe = @stretch_after(frames, max(@planned_length - last_act, 0)).safe_doors()
   for door, next in doors {
-    if safe.has(next) or frames[1..].has(next) { continue }
+    if safe.has(next) or blocked_homeward(frames).has(next) { continue }
     appeals[door] = appeals[door].map(appeal => appeal + 4.0 * last_resort)
   }
 
@@ -257,19 +265,19 @@ fn Plot.appeals_in_story(self, frames: [Order]) -> List<F64?> {
 
   doors = frames[frames.size - 1].neighbors()
   if @is_called or frames.has(@mouth) {
-    to_home = Distances([home], frames[1..])
+    to_home = Distances([home], blocked_homeward(frames))
     may_go_home = @is_called or was_cornered(frames)
     return doors.map(door => {
       nearness(try to_home.from(door)) + if may_go_home { 0.0 } else { thrill(frames, door) }
     })
   }
 
-  closed = frames + @passage
-  to_mouth = Distances([@mouth], closed)
+  blocked = frames + @passage
+  to_mouth = Distances([@mouth], blocked)
   saved = @lane + [@mouth]
   onward = doors.filter(door => to_mouth.from(door) is not none)
-  to_open_country = atlas.roomiest(onward, closed + saved)
-  lure = @lure(frames, closed + saved)
+  to_open_country = atlas.roomiest(onward, blocked + saved)
+  lure = @lure(frames, blocked + saved)
   doors.map(door => {
     if @passage.has(door) { return none }
     distance = try to_mouth.from(door)
@@ -278,7 +286,7 @@ fn Plot.appeals_in_story(self, frames: [Order]) -> List<F64?> {
     // Blocking the lane, or going where it's the only way on, would end the piece too soon.
     if saved.has(door) or to_open_country.from(door) is none { return last_resort }
     fondness = if @temptations.has(door) { 0.3 } else { 0.0 }
-    nearness(goals.from(door) else atlas.order_count) + fondness + @urgency(door, closed)
+    nearness(goals.from(door) else atlas.order_count) + fondness + @urgency(door, blocked)
   })
 }
 
@@ -312,33 +320,33 @@ fn changes_to_a_corner(frames: [Order], door: Order) -> Int? {
   none
 }
 
-fn exits(order: Order, closed: [Order]) -> Int {
-  order.neighbors().count(next => not closed.has(next))
+fn exits(order: Order, blocked: [Order]) -> Int {
+  order.neighbors().count(next => not blocked.has(next))
 }
 
 // One step nearer outweighs the conductor's whim, which is worth less than 1.
 fn nearness(distance: Int) -> F64 { -1.5 * F64(distance) }
 
 // The distances to wherever this part of the story leads, or none when it's time to go home.
-fn Plot.lure(self, frames: [Order], closed: [Order]) -> Distances? {
-  if frames.size < garden_size { return Distances(@garden, closed) }
-  if frames.size < garden_size + dash_length { return Distances([atlas.farthest], closed) }
+fn Plot.lure(self, frames: [Order], blocked: [Order]) -> Distances? {
+  if frames.size < garden_size { return Distances(@garden, blocked) }
+  if frames.size < garden_size + dash_length { return Distances([atlas.farthest], blocked) }
 
   // It takes about three changes to use up two side doors.
   open_doors = @side_doors.filter(door => not frames.has(door))
   if frames.size + open_doors.size * 3 / 2 + last_act < @planned_length {
-    return Distances(@haunts, closed)
+    return Distances(@haunts, blocked)
   }
 
-  can_reach_one = Distances(open_doors, closed).from(frames[frames.size - 1]) is not none
+  can_reach_one = Distances(open_doors, blocked).from(frames[frames.size - 1]) is not none
   if can_reach_one and frames.size < @planned_length + overtime {
-    Distances(@side_doors, closed)
+    Distances(@side_doors, blocked)
   } else {
     none
   }
 }
 
 // A side door that's nearly walled in has to be used now, or it never will be.
-fn Plot.urgency(self, door: Order, closed: [Order]) -> F64 {
-  if @side_doors.has(door) and exits(door, closed) <= 3 { 1.0 } else { 0.0 }
+fn Plot.urgency(self, door: Order, blocked: [Order]) -> F64 {
+  if @side_doors.has(door) and exits(door, blocked) <= 3 { 1.0 } else { 0.0 }
 }

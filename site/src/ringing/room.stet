@@ -6,8 +6,8 @@ import ./order { Order }
 const ways_to_try = 40
 
 // A part of the piece that's still to be composed. It should take at least `changes` to get from
-// `start` to `end`. `closed` has `start`, and not `end`.
-pub data Stretch { start: Order, end: Order, closed: List<Order>, changes: Size }
+// `start` to `end`. `blocked` has `start`, and not `end`.
+pub data Stretch { start: Order, end: Order, blocked: List<Order>, changes: Size }
 
 // Whether there's room for the stretch. If that's in doubt, he tries it, by the best doors.
 pub fn Stretch.fits(take self) -> Bool {
@@ -16,7 +16,7 @@ pub fn Stretch.fits(take self) -> Bool {
     if @is_plenty(room) { return true }
     if room < @changes - 1 { break }
     @start = door
-    @closed.push(door)
+    @blocked.push(door)
     @changes -= 1
   }
 
@@ -24,9 +24,10 @@ pub fn Stretch.fits(take self) -> Bool {
 }
 
 // Whether it still fits once another way has used up some orders, and made some of its changes.
+// That way may finish on the stretch's own end, which is never blocked.
 pub fn Stretch.fits_beside(self, used: [Order], made: Size) -> Bool {
-  closed = @closed + used.filter(order => order != @end)
-  Stretch { ..self, closed, changes: max(@changes - made, 0) }.fits()
+  blocked = @blocked + used.filter(order => order != @end)
+  Stretch { ..self, blocked, changes: max(@changes - made, 0) }.fits()
 }
 
 // The doors that have plenty of room behind them, or else just the best one.
@@ -42,7 +43,7 @@ fn Stretch.is_plenty(self, room: Size) -> Bool { room / 2 >= @changes - 1 }
 // The doors that lead on to the end, each with the room behind it. The best comes first. It has the
 // most room, and then the fewest exits, since such an order is the soonest walled off.
 fn Stretch.doors(self) -> List<(Order, Size)> {
-  rooms = Rooms(@end, @closed)
+  rooms = Rooms(@end, @blocked)
   @start.neighbors().filter_map(door => (door, try rooms.from(door))).sorted_by(((door, room)) => {
     (-room, door.neighbors().count(next => rooms.from(next) is not none))
   })

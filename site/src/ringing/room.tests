@@ -17,8 +17,8 @@ fn longest_way(edit path: List<Order>, unused: [Order]) -> Int {
 }
 
 fn stretch_through(unused: [Order], start: Order, changes: Size) -> Stretch {
-  closed = all_orders().filter(order => order != home and not unused.has(order))
-  Stretch { start, end: home, closed, changes }
+  blocked = all_orders().filter(order => order != home and not unused.has(order))
+  Stretch { start, end: home, blocked, changes }
 }
 
 test "with few orders left, a stretch only fits if some way is that long" {
@@ -41,14 +41,14 @@ test "with few orders left, a stretch only fits if some way is that long" {
 
 test "home is only a safe door once the stretch is long enough" {
   (start, changes) = (named("213456"), each(0, 1, 2, 300))
-  safe = Stretch { start, end: home, closed: [start], changes }.safe_doors()
+  safe = Stretch { start, end: home, blocked: [start], changes }.safe_doors()
   expect safe.size == (if changes <= 1 { 12 } else { 11 }) and safe.has(home) == (changes <= 1)
 }
 
 test "no way to the last door to home leaves room after it" {
   last_door = named("213456")
   frames = [home] + home.neighbors().filter(door => door != last_door) + [atlas.farthest]
-  rest = Stretch { start: last_door, end: home, closed: frames[1..] + [last_door], changes: 100 }
+  rest = Stretch { start: last_door, end: home, blocked: frames[1..] + [last_door], changes: 100 }
   expect shortest_way(atlas.farthest, last_door, frames, rest) is none
 
   way = shortest_way(atlas.farthest, last_door, frames, Stretch { ..rest, changes: 0 }) else []
