@@ -92,20 +92,24 @@ spec fn unreached_count(by_number: [Int?]) -> Int { by_number.count(distance => 
 pub fn Distances.from(self, order: Order) -> Int? { @by_number[number_of(order)] }
 
 // The distances to whichever of `goals` has the most unblocked orders in its reach.
-pub fn roomiest(goals: [Order], blocked: [Order]) -> Distances {
+//
+// Reach is a rougher measure than room, since it counts the orders down a blind alley too. The
+// story has always steered by it, so steering by Rooms would change the film at every address that
+// people have kept. Room is only measured once there's been a request, when reach isn't enough.
+pub fn widest_reach(goals: [Order], blocked: [Order]) -> Distances {
   is_blocked = flags_of(blocked)
-  var best = Distances([], []), most_room = 0
+  var best = Distances([], []), best_reach = 0
   for goal in goals {
     if is_blocked[number_of(goal)] or best.from(goal) is not none { continue }
     distances = Distances([goal], blocked)
-    var room = 0
+    var reach = 0
     for number, distance in distances.by_number {
-      if distance is not none and not is_blocked[number] { room += 1 }
+      if distance is not none and not is_blocked[number] { reach += 1 }
     }
 
-    if room > most_room {
+    if reach > best_reach {
       best = distances
-      most_room = room
+      best_reach = reach
     }
   }
 
@@ -122,15 +126,26 @@ pub fn Rooms.new(goal: Order, blocked: [Order]) -> Rooms {
   claim terminates
   claim never panics
 
-  // It wanders out from the goal, and only steps back when there's nowhere new to go.
+  survey = Survey(goal, blocked)
+  survey.rooms(survey.regions(survey.earliest_neighbors()))
+}
+
+// The other orders in reach of a goal, in the turn that they were found. `came_from` and `found_at`
+// go by each order's number, and the goal counts as found at 0.
+type Survey { goal: Number, found: List<Number>, came_from: List<Number>, found_at: List<Int?> }
+  claim @found.size <= 2 * order_count
+  claim @came_from.size == order_count and @found_at.size == order_count
+
+// It wanders out from the goal, and only steps back when there's nowhere new to go.
+fn Survey.new(goal: Order, blocked: [Order]) -> Survey {
   is_blocked = flags_of(blocked)
   root = number_of(goal)
-  var found: List<Number> = [root], here = root
+  var found = List<Number>(), here = root
   var came_from: List<Number> = List.filled(order_count, root)
   var found_at: List<Int?> = List.filled(order_count, none)
   found_at[root] = 0
   for step in 0..2 * order_count {
-    invariant found.size <= step + 1 and found_at.size == order_count
+    invariant found.size <= step and found_at.size == order_count
 
     unseen = neighbors[here].first_where(next => not is_blocked[next] and found_at[next] is none)
     next = unseen else {
@@ -139,40 +154,64 @@ pub fn Rooms.new(goal: Order, blocked: [Order]) -> Rooms {
       continue
     }
 
-    found_at[next] = found.size
     found.push(next)
+    found_at[next] = found.size
     came_from[next] = here
     here = next
   }
 
-  // The earliest find that's beside each order, or beside any that was found by way of it.
+  Survey { goal: root, found, came_from, found_at }
+}
+
+// The earliest find that's beside each order, or beside any that was found by way of it.
+fn Survey.earliest_neighbors(self) -> List<Int> {
+  claim result.size == order_count
+
   var earliest: List<Int> = List.filled(order_count, order_count)
-  for number in reverse found[1..] {
+  for number in reverse @found {
     for next in neighbors[number] {
-      if found_at[next] is some(at) { earliest[number] = min(earliest[number], at) }
+      if @found_at[next] is some(at) { earliest[number] = min(earliest[number], at) }
     }
 
-    earliest[came_from[number]] = min(earliest[came_from[number]], earliest[number])
+    earliest[@came_from[number]] = min(earliest[@came_from[number]], earliest[number])
   }
 
-  // An order opens a region if the one that it came from is the only way back.
-  var opener: List<Number> = List.filled(order_count, root)
-  var size: List<Int> = List.filled(order_count, 0)
-  for at, number in found[1..] {
-    invariant every count in size { 0 <= count <= at }
+  earliest
+}
 
-    gate = came_from[number]
-    opener[number] = if found_at[gate] == earliest[number] { number } else { opener[gate] }
-    size[opener[number]] += 1
+// The region of each order, which goes by the order that opens it. An order opens a region if the
+// one that it came from is the only way back.
+fn Survey.regions(self, earliest: [Int]) -> List<Number> {
+  require earliest.size == order_count
+  claim result.size == order_count
+
+  var regions: List<Number> = List.filled(order_count, @goal)
+  for number in @found {
+    gate = @came_from[number]
+    regions[number] = if @found_at[gate] == earliest[number] { number } else { regions[gate] }
+  }
+
+  regions
+}
+
+// An order's room is its own region, and all the room behind that region's gate.
+fn Survey.rooms(self, regions: [Number]) -> Rooms {
+  require regions.size == order_count
+
+  var sizes: List<Int> = List.filled(order_count, 0)
+  for at, number in @found {
+    invariant every size in sizes { 0 <= size <= at }
+
+    sizes[regions[number]] += 1
   }
 
   var by_number: List<Size?> = List.filled(order_count, none)
-  by_number[root] = 0
-  for at, number in found[1..] {
+  by_number[@goal] = 0
+  for at, number in @found {
     invariant every room in by_number { (room else 0) <= at * 2 * order_count }
 
-    region = opener[number]
-    by_number[number] = by_number[came_from[region]].map(beyond => size[region] + beyond)
+    region = regions[number]
+    by_number[number] = by_number[@came_from[region]].map(beyond => sizes[region] + beyond)
   }
 
   Rooms { by_number }

@@ -276,7 +276,7 @@ fn Plot.appeals_in_story(self, frames: [Order]) -> List<F64?> {
   to_mouth = Distances([@mouth], blocked)
   saved = @lane + [@mouth]
   onward = doors.filter(door => to_mouth.from(door) is not none)
-  to_open_country = atlas.roomiest(onward, blocked + saved)
+  to_open_country = atlas.widest_reach(onward, blocked + saved)
   lure = @lure(frames, blocked + saved)
   doors.map(door => {
     if @passage.has(door) { return none }
