@@ -1,5 +1,6 @@
 // The conductor composes the piece a scene at a time, by shooting takes until one can be kept.
 import random { Rng }
+import ./appeal { appeals }
 import ./atlas
 import ./detour
 import ./order { Door, Order, home, is_change }
@@ -172,7 +173,7 @@ fn best_door(plot: Plot, frames: [Order], remembered: [Order], edit rng: Rng) ->
   }
 
   var best: Door? = none, best_score = F64.min_value()
-  for door, appeal in plot.appeals(frames) {
+  for door, appeal in appeals(plot, frames) {
     next = frames[frames.size - 1].through(door)
     if next != home and remembered.has(next) { continue }
     score = (appeal else continue) + rng.float()

@@ -15,21 +15,10 @@ const passage_length = 3
 
 // The bells begin in a garden so small that they soon meet a villain. Then they make one dash for
 // the far side of the map, before they're drawn back to their haunts.
-const garden_size = 14
-const dash_length = 3
+pub const garden_size = 14
+pub const dash_length = 3
 
-// How far past the planned length the conductor will go to use up the last side doors.
-const overtime = 12
-
-// It takes about this many changes to get home, once the side doors are used up.
-const last_act = 6
-
-// How many changes ahead he looks for a tight corner, if he has yet to meet one at the mouth.
-const longest_dive = 4
-
-const last_resort = nearness(2 * atlas.order_count)
-
-pub type Plot {
+pub data Plot {
   planned_length: Size,
   // The passage runs from its mouth, through these orders, to home.
   mouth: Order,
@@ -193,7 +182,7 @@ fn Plot.with_passage(self, frames: [Order], from_home: [Order], length: Size) ->
 }
 
 // What's left of a piece of `length` changes, up to the mouth, or to home once he's past that.
-fn Plot.stretch_after(self, frames: [Order], length: Size) -> Stretch {
+pub fn Plot.stretch_after(self, frames: [Order], length: Size) -> Stretch {
   start = frames[frames.size - 1]
   if frames.has(@mouth) {
     return Stretch {
@@ -218,7 +207,7 @@ pub fn Plot.give_up(edit self, errand: [Order]) {
 pub fn Plot.is_keeping(self, order: Order) -> Bool { @is_errand_kept and @errand.last() == order }
 
 // What's left of the errand at the end of `frames`, unless he has yet to set out.
-fn Plot.errand_after(self, frames: [Order]) -> List<Order> {
+pub fn Plot.errand_after(self, frames: [Order]) -> List<Order> {
   if @is_errand_kept and not frames.has(@mouth) { return [] }
   @errand.filter(order => not frames.has(order))
 }
@@ -229,124 +218,4 @@ pub fn Plot.way_to_request(self, frames: [Order]) -> List<Order> {
   here = frames.last() else return []
   approach = atlas.route(here, [@mouth], frames + @passage) else []
   approach + @errand_after(frames + approach)
-}
-
-// How well the conductor likes each door at the end of `frames`, where more is better. It's none if
-// he'd have no way home from there. He may like a door whose order has been rung.
-pub fn Plot.appeals(self, frames: [Order]) -> List<F64?> {
-  claim result.size == door_count
-
-  doors = frames[frames.size - 1].neighbors()
-  errand = @errand_after(frames)
-  if errand.last() is some(request) {
-    // He only strays from his way for an old frame that looks like a short cut.
-    to_request = Distances([request], frames)
-    return doors.map(door => {
-      if door == errand[0] { return nearness(errand.size - 1) }
-      if blocked_homeward(frames).has(door) { nearness(try to_request.from(door)) } else { none }
-    })
-  }
-
-  var appeals = @appeals_in_story(frames)
-  if not @has_had_request or @is_called { return appeals }
-
-  // An order that has been rung tempts him as much as ever.
-  safe = @stretch_after(frames, max(@planned_length - last_act, 0)).safe_doors()
-  for door, next in doors {
-    if safe.has(next) or blocked_homeward(frames).has(next) { continue }
-    appeals[door] = appeals[door].map(appeal => appeal + 4.0 * last_resort)
-  }
-
-  appeals
-}
-
-fn Plot.appeals_in_story(self, frames: [Order]) -> List<F64?> {
-  claim result.size == door_count
-
-  doors = frames[frames.size - 1].neighbors()
-  if @is_called or frames.has(@mouth) {
-    to_home = Distances([home], blocked_homeward(frames))
-    may_go_home = @is_called or was_cornered(frames)
-    return doors.map(door => {
-      nearness(try to_home.from(door)) + if may_go_home { 0.0 } else { thrill(frames, door) }
-    })
-  }
-
-  blocked = frames + @passage
-  to_mouth = Distances([@mouth], blocked)
-  saved = @lane + [@mouth]
-  onward = doors.filter(door => to_mouth.from(door) is not none)
-  to_open_country = atlas.widest_reach(onward, blocked + saved)
-  lure = @lure(frames, blocked + saved)
-  doors.map(door => {
-    if @passage.has(door) { return none }
-    distance = try to_mouth.from(door)
-    goals = lure else return nearness(distance)
-
-    // Blocking the lane, or going where it's the only way on, would end the piece too soon.
-    if saved.has(door) or to_open_country.from(door) is none { return last_resort }
-    fondness = if @temptations.has(door) { 0.3 } else { 0.0 }
-    nearness(goals.from(door) else atlas.order_count) + fondness + @urgency(door, blocked)
-  })
-}
-
-fn was_cornered(frames: [Order]) -> Bool {
-  for last in 0..frames.size {
-    if peril.is_cornered(frames[..last + 1]) { return true }
-  }
-
-  false
-}
-
-// The sooner a door leads to a narrow escape, the better. If none is in sight, he keeps away from
-// home, and saves the doors to it. An order that has been rung tempts him as much as ever.
-fn thrill(frames: [Order], door: Order) -> F64 {
-  if door == home { return 3.0 * last_resort }
-  if frames.has(door) { return 0.0 }
-  if changes_to_a_corner(frames, door) is some(changes) { return nearness(changes) }
-  if door.leads_to(home) { 2.0 * last_resort } else { last_resort }
-}
-
-// Goes through `door`, and then always into the order with the fewest exits, until the bells are
-// cornered. It's none if that doesn't happen soon, or leaves them no way home.
-fn changes_to_a_corner(frames: [Order], door: Order) -> Int? {
-  var dive: List<Order> = copy frames, here = door
-  for changes in 0..longest_dive {
-    dive.push(here)
-    if peril.is_cornered(dive) { return atlas.way_home(dive).map(_ => changes) }
-    here = try here.neighbors().filter(next => not dive.has(next)).min_by(next => exits(next, dive))
-  }
-
-  none
-}
-
-fn exits(order: Order, blocked: [Order]) -> Int {
-  order.neighbors().count(next => not blocked.has(next))
-}
-
-// One step nearer outweighs the conductor's whim, which is worth less than 1.
-fn nearness(distance: Int) -> F64 { -1.5 * F64(distance) }
-
-// The distances to wherever this part of the story leads, or none when it's time to go home.
-fn Plot.lure(self, frames: [Order], blocked: [Order]) -> Distances? {
-  if frames.size < garden_size { return Distances(@garden, blocked) }
-  if frames.size < garden_size + dash_length { return Distances([atlas.farthest], blocked) }
-
-  // It takes about three changes to use up two side doors.
-  open_doors = @side_doors.filter(door => not frames.has(door))
-  if frames.size + open_doors.size * 3 / 2 + last_act < @planned_length {
-    return Distances(@haunts, blocked)
-  }
-
-  can_reach_one = Distances(open_doors, blocked).from(frames[frames.size - 1]) is not none
-  if can_reach_one and frames.size < @planned_length + overtime {
-    Distances(@side_doors, blocked)
-  } else {
-    none
-  }
-}
-
-// A side door that's nearly walled in has to be used now, or it never will be.
-fn Plot.urgency(self, door: Order, blocked: [Order]) -> F64 {
-  if @side_doors.has(door) and exits(door, blocked) <= 3 { 1.0 } else { 0.0 }
 }

@@ -1,3 +1,5 @@
+import random
+
 // The orders that can be reached from `start`, without touching one that's shut.
 fn reach(start: Order, shut: Set<Order>) -> List<Order> {
   var found = List<Order>(), waiting: List<Order> = [start], seen = copy shut
@@ -23,7 +25,7 @@ test "with time to fill, he goes where most orders are in reach, whatever has be
   for _ in 0..30 {
     rng.shuffle(edit frames[1..])
     var choices = List<(F64, Int)>()
-    for door, appeal in plot.appeals(frames) {
+    for door, appeal in appeals(plot, frames) {
       next = frames[frames.size - 1].through(door)
       if not frames.has(next) { choices.push((appeal else continue, reach(next, shut).size)) }
     }
