@@ -4,6 +4,7 @@
 import ./atlas { Distances, blocked_homeward }
 import ./order { Order, door_count, home }
 import ./peril
+import ./plan { Plan }
 import ./plot { Plot, dash_length, garden_size }
 
 // How far past the planned length the conductor will go to use up the last side doors.
@@ -33,25 +34,30 @@ fn nearness(distance: Int) -> F64 { -1.5 * F64(distance) }
 
 // The appeal of each door at the end of `frames`, where more is better. It's none if he'd have no
 // way home from there.
-pub fn appeals(plot: Plot, frames: [Order]) -> List<F64?> {
+pub fn appeals(plan: Plan, frames: [Order]) -> List<F64?> {
   claim result.size == door_count
 
-  doors = frames[frames.size - 1].neighbors()
-  errand = plot.errand_after(frames)
-  if errand.last() is some(request) {
-    // He only strays from his way for an old frame that looks like a short cut.
-    to_request = Distances([request], frames)
-    return doors.map(door => {
-      if door == errand[0] { return nearness(errand.size - 1) }
-      if blocked_homeward(frames).has(door) { nearness(try to_request.from(door)) } else { none }
-    })
+  match plan.pursuit(frames) {
+    :story(mouth) => minding_his_room(plan, frames, in_the_story(plan.plot, mouth, frames))
+    :errand(way) => on_an_errand(way, frames)
+    :last_act =>
+      minding_his_room(plan, frames, toward_home(frames, wants_a_gasp: not was_cornered(frames)))
+    :homeward => toward_home(frames)
   }
+}
 
-  var appeals = in_the_story(plot, frames)
-  if not plot.has_had_request or plot.is_called { return appeals }
+fn doors_after(frames: [Order]) -> List<Order> { frames[frames.size - 1].neighbors() }
 
-  safe = plot.stretch_after(frames, max(plot.planned_length - last_act_length, 0)).safe_doors()
-  for door, next in doors {
+// A request can leave the lane leading nowhere, so once he has had one, he looks at the room behind
+// each door.
+fn minding_his_room(plan: Plan, frames: [Order], take appeals: List<F64?>) -> List<F64?> {
+  require appeals.size == door_count
+  claim result.size == door_count
+
+  if plan.duty is :free { return appeals }
+  length = max(plan.plot.planned_length - last_act_length, 0)
+  safe = plan.plot.stretch_after(frames, length).safe_doors()
+  for door, next in doors_after(frames) {
     if safe.has(next) or blocked_homeward(frames).has(next) { continue }
     appeals[door] = appeals[door].map(appeal => appeal + Drawback.loses_his_room.penalty())
   }
@@ -59,21 +65,33 @@ pub fn appeals(plot: Plot, frames: [Order]) -> List<F64?> {
   appeals
 }
 
-fn in_the_story(plot: Plot, frames: [Order]) -> List<F64?> {
+// He only strays from his way for an old frame that looks like a short cut.
+fn on_an_errand(way: [Order], frames: [Order]) -> List<F64?> {
   claim result.size == door_count
 
-  doors = frames[frames.size - 1].neighbors()
-  if plot.is_called or frames.has(plot.mouth) {
-    to_home = Distances([home], blocked_homeward(frames))
-    may_go_home = plot.is_called or was_cornered(frames)
-    return doors.map(door => {
-      nearness(try to_home.from(door)) + if may_go_home { 0.0 } else { thrill(frames, door) }
-    })
-  }
+  to_request = Distances([way[way.size - 1]], frames)
+  doors_after(frames).map(door => {
+    if door == way[0] { return nearness(way.size - 1) }
+    if blocked_homeward(frames).has(door) { nearness(try to_request.from(door)) } else { none }
+  })
+}
 
+fn toward_home(frames: [Order], wants_a_gasp: Bool = false) -> List<F64?> {
+  claim result.size == door_count
+
+  to_home = Distances([home], blocked_homeward(frames))
+  doors_after(frames).map(door => {
+    nearness(try to_home.from(door)) + if wants_a_gasp { thrill(frames, door) } else { 0.0 }
+  })
+}
+
+fn in_the_story(plot: Plot, mouth: Order, frames: [Order]) -> List<F64?> {
+  claim result.size == door_count
+
+  doors = doors_after(frames)
   blocked = frames + plot.passage
-  to_mouth = Distances([plot.mouth], blocked)
-  saved = plot.lane + [plot.mouth]
+  to_mouth = Distances([mouth], blocked)
+  saved = plot.lane + [mouth]
   onward = doors.filter(door => to_mouth.from(door) is not none)
   to_open_country = atlas.widest_reach(onward, blocked + saved)
   lured_to = lure(plot, frames, blocked + saved)

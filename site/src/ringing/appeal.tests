@@ -17,7 +17,7 @@ test "with time to fill, he goes where most orders are in reach, whatever has be
   set_time_limit(120s)
   var rng = random.new(each(1..=20))
   plot = Plot(atlas.order_count, edit rng)
-  saved = plot.passage + plot.lane + [plot.mouth]
+  saved = plot.passage + plot.lane + [plot.mouth else panic("a new plot has a mouth")]
 
   // With this many orders gone, the rest have broken up into regions of all sizes.
   var frames = [home] + rng.sample(reach(home, Set()).filter(order => not saved.has(order)), 500)
@@ -25,7 +25,7 @@ test "with time to fill, he goes where most orders are in reach, whatever has be
   for _ in 0..30 {
     rng.shuffle(edit frames[1..])
     var choices = List<(F64, Int)>()
-    for door, appeal in appeals(plot, frames) {
+    for door, appeal in appeals(Plan { plot }, frames) {
       next = frames[frames.size - 1].through(door)
       if not frames.has(next) { choices.push((appeal else continue, reach(next, shut).size)) }
     }

@@ -3,7 +3,9 @@ import random { Rng }
 import ./appeal { appeals }
 import ./atlas
 import ./detour
+import ./errand
 import ./order { Door, Order, home, is_change }
+import ./plan { Plan }
 import ./plot { Plot }
 import ./takes { Take, frames_per_take }
 import ./touch { Touch }
@@ -22,7 +24,7 @@ pub data DeadEnd { orders: List<Order>, villain: Int }
 // The takes of one scene. If none could be kept, the bells go on by the way home that's in reserve.
 pub data Scene { dead_ends: List<DeadEnd>, kept: List<Order>? }
 
-pub type Conductor { pub readonly touch: Touch, plot: Plot, rng: Rng }
+pub type Conductor { pub readonly touch: Touch, plan: Plan, rng: Rng }
 
 pub fn Conductor.new(seed: Int, planned_length: Int) -> Conductor {
   claim result.touch.settled_count == 1
@@ -30,7 +32,7 @@ pub fn Conductor.new(seed: Int, planned_length: Int) -> Conductor {
 
   var rng = random.new(seed)
   plot = Plot(planned_length, edit rng)
-  Conductor { touch: Touch(), plot, rng }
+  Conductor { touch: Touch(), plan: Plan { plot }, rng }
 }
 
 // A real dead end goes on from the settled orders by fair changes, and ends in a repeat.
@@ -65,11 +67,11 @@ pub fn Conductor.compose_scene(edit self) -> Scene {
   claim if result.kept is some(kept) { @touch.settled()[first..] == kept }
 
   if @touch.is_home() { return Scene { dead_ends: [], kept: none } }
-  var scene = search(@touch.settled(), @plot, edit @rng)
+  var scene = search(@touch.settled(), @plan, edit @rng)
 
   // If the search had gone wrong, the touch would refuse this, and go on by its own way home.
   future = match scene.kept {
-    some(kept) => kept + way_on(@plot, @touch.settled() + kept)
+    some(kept) => kept + way_on(@plan, @touch.settled() + kept)
     none => []
   }
 
@@ -89,26 +91,26 @@ pub fn Conductor.take_request(edit self, order: Order) -> Bool {
   claim @touch.settled() == old @touch.settled() and not @touch.is_home()
 
   if detour.is_walled_off(@touch.settled(), order) { return false }
-  plot = @plot.with_request(@touch.settled(), order) else no_way_and_no_wall()
-  if not @touch.promise(order, way_on(plot, @touch.settled())) { no_way_and_no_wall() }
-  @plot = plot
+  plan = errand.plan_request(@plan.plot, @touch.settled(), order) else no_way_and_no_wall()
+  if not @touch.promise(order, way_on(plan, @touch.settled())) { no_way_and_no_wall() }
+  @plan = plan
   true
 }
 
 // Whether he has chosen to keep this request for the ending.
-pub fn Conductor.is_keeping(self, order: Order) -> Bool { @plot.is_keeping(order) }
+pub fn Conductor.is_keeping(self, order: Order) -> Bool { @plan.is_keeping(order) }
 
 // From now on he gets home in as few changes as he can, without breaking a promise.
 pub fn Conductor.head_home(edit self) {
   claim identical(@touch, old @touch)
 
   // He takes one request at a time, so he owes no more than one.
-  errand = match @touch.promised.first_where(order => not @touch.settled().has(order)) {
+  way = match @touch.promised.first_where(order => not @touch.settled().has(order)) {
     some(owed) => detour.quickest_out(@touch.settled(), owed) else no_way_and_no_wall()
     none => []
   }
 
-  @plot.give_up(errand)
+  @plan.duty = :called(way)
 }
 
 pub fn no_way_and_no_wall() -> never {
@@ -116,13 +118,13 @@ pub fn no_way_and_no_wall() -> never {
 }
 
 // The way to any request that he owes, and then the shortest way home.
-fn way_on(plot: Plot, frames: [Order]) -> List<Order> {
-  errand = plot.way_to_request(frames)
-  errand + (atlas.way_home(frames + errand) else [])
+fn way_on(plan: Plan, frames: [Order]) -> List<Order> {
+  way = plan.way_to_request(frames)
+  way + (atlas.way_home(frames + way) else [])
 }
 
 // Shoots takes until one doesn't fail.
-fn search(settled: [Order], plot: Plot, edit rng: Rng) -> Scene {
+fn search(settled: [Order], plan: Plan, edit rng: Rng) -> Scene {
   require settled.size >= 1
   claim every dead_end in result.dead_ends { is_real(dead_end, settled) }
   claim result.dead_ends.size <= hasty_takes
@@ -141,7 +143,7 @@ fn search(settled: [Order], plot: Plot, edit rng: Rng) -> Scene {
     }
 
     if attempt == hasty_takes { remembered = settled }
-    shot = shoot_from_memory(settled, remembered, plot, edit rng) else break
+    shot = shoot_from_memory(settled, remembered, plan, edit rng) else break
     villain = shot.villain else return Scene { dead_ends, kept: shot.orders }
     remembered.push(shot.orders[shot.orders.size - 1])
     dead_ends.push(DeadEnd { orders: shot.orders, villain })
@@ -151,7 +153,7 @@ fn search(settled: [Order], plot: Plot, edit rng: Rng) -> Scene {
 }
 
 // He can only run into a frame that he has forgotten.
-fn shoot_from_memory(settled: [Order], remembered: [Order], plot: Plot, edit rng: Rng) -> Take? {
+fn shoot_from_memory(settled: [Order], remembered: [Order], plan: Plan, edit rng: Rng) -> Take? {
   require settled.size >= 1
   claim if result is some(shot) { takes.is_fairly_judged(shot, settled) }
   claim if result is some(shot) and shot.villain is some(at) {
@@ -160,12 +162,12 @@ fn shoot_from_memory(settled: [Order], remembered: [Order], plot: Plot, edit rng
 
   takes.shoot(
     settled,
-    frames => best_door(plot, frames, remembered + frames[settled.size..], edit rng),
+    frames => best_door(plan, frames, remembered + frames[settled.size..], edit rng),
   )
 }
 
 // The door that the conductor likes best, of those that he doesn't remember having used.
-fn best_door(plot: Plot, frames: [Order], remembered: [Order], edit rng: Rng) -> Door? {
+fn best_door(plan: Plan, frames: [Order], remembered: [Order], edit rng: Rng) -> Door? {
   require frames.size >= 1
   claim if result is some(door) {
     next = frames[frames.size - 1].through(door)
@@ -173,7 +175,7 @@ fn best_door(plot: Plot, frames: [Order], remembered: [Order], edit rng: Rng) ->
   }
 
   var best: Door? = none, best_score = F64.min_value()
-  for door, appeal in appeals(plot, frames) {
+  for door, appeal in appeals(plan, frames) {
     next = frames[frames.size - 1].through(door)
     if next != home and remembered.has(next) { continue }
     score = (appeal else continue) + rng.float()

@@ -62,7 +62,7 @@ test "whatever the seed and length, what's settled is the take that the search k
   while not conductor.touch.is_home() {
     first = conductor.touch.settled_count
     var rng = copy conductor.rng
-    scene = search(conductor.touch.settled(), conductor.plot, edit rng)
+    scene = search(conductor.touch.settled(), conductor.plan, edit rng)
     expect conductor.compose_scene() == scene
     expect conductor.touch.settled()[first..] == (scene.kept else [])
   }
@@ -89,7 +89,7 @@ test "a take that the touch refuses isn't reported as kept, and the bells still 
 test "with every door used, the search gives up, and makes no villain of a recent frame" {
   var rng = random.new(1)
   here = atlas.farthest
-  scene = search([home] + here.neighbors() + [here], Conductor(1, 60).plot, edit rng)
+  scene = search([home] + here.neighbors() + [here], Conductor(1, 60).plan, edit rng)
 
   // The hasty takes run into frames that he has forgotten, and the careful one finds no door.
   expect scene.dead_ends.size == 3 and scene.dead_ends.all(dead_end => dead_end.villain < 9)
@@ -309,7 +309,7 @@ test "called home, he still rings a request, but gives up a way to it that spare
   var conductor = composed_to(36, 77, 60)
   order = named("231564")
   expect conductor.take_request(order)
-  expect way_on(conductor.plot, conductor.touch.settled()).size == 10
+  expect way_on(conductor.plan, conductor.touch.settled()).size == 10
 
   conductor.head_home()
   piece = finish(conductor)
