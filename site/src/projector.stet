@@ -3,7 +3,7 @@ import router
 import ./ringing/order { Bell, Order }
 import ./ringing/peril
 import ./show/film { Film, Shot }
-import ./show/replay { Replay, read_call, read_record, record, record_call }
+import ./show/replay { Replay, read_timing, read_record, record, record_timing }
 import ./show/request { Reply }
 import ./sound/score
 import ./sound/speaker { Speaker }
@@ -80,7 +80,7 @@ fn length_in_address() -> Length? { Length.from_name(try router.query("length"))
 // Requests and a call mean nothing without the print that they were made of.
 fn replay_in_address() -> Replay {
   if print_in_address() is none { return Replay([]) }
-  Replay(read_record(router.query("requests") else ""), read_call(router.query("call") else ""))
+  Replay(read_record(router.query("requests") else ""), read_timing(router.query("call") else ""))
 }
 
 fn any_print() -> Print { 1 + Random.below(999_999) }
@@ -117,7 +117,7 @@ fn thread(recorded: Replay) {
 
 // The address names the film, so that it can be seen again or sent to a friend.
 fn write_address(recorded: Replay) {
-  match (record(recorded.waiting), recorded.call.map(record_call)) {
+  match (record(recorded.waiting), recorded.call.map(record_timing)) {
     ("", none) => router.replace("?print={@print}&length={@length.name}")
     ("", some(call)) => router.replace("?print={@print}&length={@length.name}&call={call}")
     (asked, none) => router.replace("?print={@print}&length={@length.name}&requests={asked}")
@@ -171,25 +171,16 @@ pub fn ask(typed: Str) -> Bool {
 // Passes the viewer's "That's all!" to the conductor.
 pub fn call_home() {
   @is_answering_call = true
-  match @film.call_home(@frame) {
-    :already_called => {}
-    :home_is_composed(closing) => @reply = :home_is_composed(closing)
-    :homeward => {
-      acknowledge_call()
-      take_over()
-    }
-  }
-}
-
-fn acknowledge_call() {
-  if @film.call is some(call) { @reply = :homeward(@film.open_request(call.asked_at)) }
+  verdict = @film.call_home(@frame) else return
+  @reply = :to_call(verdict)
+  if verdict is :homeward(_) { take_over() }
 }
 
 // A call that's replayed has its answer too, or the button would seem to do nothing.
 fn compose_until(horizon: F64) {
   was_called = @film.call is not none
   @replay.run(edit @film, @frame, horizon)
-  if not was_called { acknowledge_call() }
+  if not was_called and @film.answer_to_call() is some(verdict) { @reply = :to_call(verdict) }
 }
 
 // The viewer has made the film their own, so whatever was recorded and is still to come is dropped.

@@ -221,7 +221,7 @@ const called_at_10 = "/?print=77&length=short&call=10.16"
 fn film_called_at_10() -> Film {
   var reel = Film(77, 60)
   reel.compose_until(22.0)
-  expect reel.call_home(10) == :homeward
+  expect reel.call_home(10) == :homeward(none)
   reel.compose_until(1000.0)
   reel
 }

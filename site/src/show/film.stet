@@ -4,7 +4,7 @@ import ../ringing/conductor { Conductor, DeadEnd, Scene, hasty_takes }
 import ../ringing/detour
 import ../ringing/order { Bell, Order, home }
 import ../ringing/takes { frames_per_take }
-import ./request { Answer, Call, CallAnswer, Request }
+import ./request { Answer, CallAnswer, Request, Timing }
 import ./tempo { frame_start, frame_tick, ticks_per_beat, time_follows_ticks, time_of }
 
 // How many ticks it takes to splice a good take on, and the most that a doomed one is dwelt on.
@@ -67,7 +67,8 @@ pub type Film {
   pub readonly shots: List<Shot>,
   // The requests that have been accepted, in turn.
   pub readonly requests: List<Request> = [],
-  pub readonly call: Call? = none,
+  // When "That's all!" was called, if it has been.
+  pub readonly call: Timing? = none,
 }
   claim every request in @requests {
     request.order != home
@@ -166,7 +167,9 @@ pub fn Film.ask(edit self, order: Order, ringing: Size) -> Answer {
 
   // A refusal changes nothing, and no answer changes what has been composed.
   claim if result.is_accepted() and not is_open {
-    @requests == old @requests + [Request { order, asked_at: ringing, last: frames.size - 1 }]
+    @requests
+      == old @requests
+        + [Request { order, timing: Timing { asked_at: ringing, last: frames.size - 1 } }]
   } else {
     identical(self, old self)
   }
@@ -190,34 +193,35 @@ pub fn Film.ask(edit self, order: Order, ringing: Size) -> Answer {
     return :walled_off
   }
 
-  request = Request { order, asked_at: ringing, last: @frames().size - 1 }
+  request = Request { order, timing: Timing { asked_at: ringing, last: @frames().size - 1 } }
   @requests.push(request)
   @acceptance(request)
 }
 
 // What he said when he accepted a request.
 fn Film.acceptance(self, request: Request) -> Answer {
-  if @frames().find(request.order) is some(frame) and frame <= request.last {
+  if @frames().find(request.order) is some(frame) and frame <= request.timing.last {
     return :already_composed(frame)
   }
 
   if @conductor.is_keeping(request.order) { :for_the_ending } else { :on_his_way }
 }
 
-// The conductor's answer to "That's all!", called while frame `ringing` is in the gate.
-pub fn Film.call_home(edit self, ringing: Size) -> CallAnswer {
+// The conductor's answer to "That's all!", called while frame `ringing` is in the gate. He has none
+// if he has been called already.
+pub fn Film.call_home(edit self, ringing: Size) -> CallAnswer? {
   require ringing < @frames().size
 
   // Only the first call counts, and only if there's still something to compose.
   spec frames = old @frames()
   claim match result {
-    :already_called => old @call is not none
-    :home_is_composed(frame) => old @call is none and frame > 0 and frames.get(frame) == home
-    :homeward => old @call is none and not frames[1..].has(home)
+    none => old @call is not none
+    some(:home_is_composed(frame)) => old @call is none and frame > 0 and frames.get(frame) == home
+    some(:homeward(_)) => old @call is none and not frames[1..].has(home)
   }
 
-  claim if result == :homeward {
-    @call == Call { asked_at: ringing, last: frames.size - 1 }
+  claim if result is some(:homeward(_)) {
+    @call == Timing { asked_at: ringing, last: frames.size - 1 }
   } else {
     identical(self, old self)
   }
@@ -225,11 +229,17 @@ pub fn Film.call_home(edit self, ringing: Size) -> CallAnswer {
   // No call changes what has been composed, or takes back a request.
   claim @frames() == frames and @shots == old @shots and @requests == old @requests
 
-  if @call is not none { return :already_called }
+  if @call is not none { return none }
   if @closing_frame() is some(frame) { return :home_is_composed(frame) }
   @conductor.head_home()
-  @call = Call { asked_at: ringing, last: @frames().size - 1 }
-  :homeward
+  @call = Timing { asked_at: ringing, last: @frames().size - 1 }
+  @answer_to_call()
+}
+
+// What he said when he was called home, if he has been.
+pub fn Film.answer_to_call(self) -> CallAnswer? {
+  call = try @call
+  :homeward(@open_request(call.asked_at))
 }
 
 // The order that has been asked for, and that frame `ringing` hasn't reached.

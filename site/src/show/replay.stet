@@ -5,39 +5,38 @@
 import ../ringing/conductor
 import ../ringing/order { Order }
 import ./film { Film }
-import ./request { Call, Request }
+import ./request { Request, Timing }
 import ./tempo { frame_start }
 
 // Such as "654321.10.16-135246.30.36".
 pub fn record(requests: [Request]) -> Text {
-  requests.map(request => "{request.order.digits()}.{request.asked_at}.{request.last}").join("-")
+  requests.map(request => "{request.order.digits()}.{record_timing(request.timing)}").join("-")
 }
 
 // A garbled request is left out.
 pub fn read_record(text: Str) -> List<Request> { text.split('-').list().filter_map(read_request) }
 
 fn read_request(text: Str) -> Request? {
-  (digits, moment) = text.cut('.')
-  Call { asked_at, last } = try read_call(try moment)
-  Request { order: try Order.parse(digits), asked_at, last }
+  (digits, timing) = text.cut('.')
+  Request { order: try Order.parse(digits), timing: try read_timing(try timing) }
 }
 
 // Such as "10.16".
-pub fn record_call(call: Call) -> Text { "{call.asked_at}.{call.last}" }
+pub fn record_timing(timing: Timing) -> Text { "{timing.asked_at}.{timing.last}" }
 
-pub fn read_call(text: Str) -> Call? {
+pub fn read_timing(text: Str) -> Timing? {
   [ringing, composed] = text.split('.').list() else return none
   asked_at = try Size.of(try ringing.parse_digits(10))
   last = try Size.of(try composed.parse_digits(10))
-  if asked_at <= last { Call { asked_at, last } } else { none }
+  if asked_at <= last { Timing { asked_at, last } } else { none }
 }
 
 // The recorded requests and call that are still to be made.
-pub type Replay { pub readonly waiting: List<Request>, pub readonly call: Call? }
+pub type Replay { pub readonly waiting: List<Request>, pub readonly call: Timing? }
 
 // They're sorted, so that one whose turn never comes can't hold up the others.
-pub fn Replay.new(requests: [Request], call: Call? = none) -> Replay {
-  Replay { waiting: requests.sorted_by(request => request.last), call }
+pub fn Replay.new(requests: [Request], call: Timing? = none) -> Replay {
+  Replay { waiting: requests.sorted_by(request => request.timing.last), call }
 }
 
 // Whether there's a scene to compose by `horizon`, or a request or a call to make while `ringing`
@@ -50,21 +49,22 @@ pub fn Replay.is_due(self, film: Film, ringing: Int, horizon: F64) -> Bool {
 
 fn Replay.due_request(self, film: Film, ringing: Int, horizon: F64) -> Request? {
   request = try @waiting.first()
-  is_due = if film.frames().size > request.last {
+  is_due = if film.frames().size > request.timing.last {
     // It can't be put off past the next scene, which may depend on it.
-    ringing >= request.asked_at or film.is_scene_due(horizon)
+    ringing >= request.timing.asked_at or film.is_scene_due(horizon)
   } else {
     // One that's already composed mustn't wait for more frames, or it could miss its card.
-    ringing >= request.asked_at and film.frames().has(request.order)
+    ringing >= request.timing.asked_at and film.frames().has(request.order)
   }
 
   if is_due { request } else { none }
 }
 
 // The call waits for the requests that were made before it, since it would have them refused.
-fn Replay.due_call(self, film: Film, ringing: Int, horizon: F64) -> Call? {
+fn Replay.due_call(self, film: Film, ringing: Int, horizon: F64) -> Timing? {
   call = try @call
-  is_next = film.frames().size > call.last and @waiting.all(request => request.last > call.last)
+  is_next =
+    film.frames().size > call.last and @waiting.all(request => request.timing.last > call.last)
   if is_next and (ringing >= call.asked_at or film.is_scene_due(horizon)) { call } else { none }
 }
 
@@ -102,7 +102,7 @@ pub fn Replay.run(edit self, edit film: Film, ringing: Int, horizon: F64) {
     }
 
     _ = @waiting.remove(0)
-    if is_possible(request, film) { _ = film.ask(request.order, request.asked_at) }
+    if is_possible(request, film) { _ = film.ask(request.order, request.timing.asked_at) }
   }
 
   film.compose_until(horizon)
@@ -111,7 +111,7 @@ pub fn Replay.run(edit self, edit film: Film, ringing: Int, horizon: F64) {
 // A request that makes him set out has to come between two scenes.
 fn is_possible(request: Request, film: Film) -> Bool {
   match film.frames().find(request.order) {
-    some(frame) => frame <= request.last
-    none => film.frames().size - 1 == request.last
+    some(frame) => frame <= request.timing.last
+    none => film.frames().size - 1 == request.timing.last
   }
 }

@@ -10,7 +10,7 @@ import ./tempo
 data Showing { film: Film, replay: Replay, lead: F64, time: F64 = 0.0 }
 
 fn showing(recorded: Str, lead: F64 = 1.5, print: Int = 77, call: Str = "") -> Showing {
-  Showing { film: Film(print, 60), replay: Replay(read_record(recorded), read_call(call)), lead }
+  Showing { film: Film(print, 60), replay: Replay(read_record(recorded), read_timing(call)), lead }
 }
 
 fn Showing.frame(self) -> Int { @film.frame_at(@time) }
@@ -137,7 +137,7 @@ test "a recorded call is made in the frame where it first was, and no sooner" {
   friend.run_to(9)
   expect friend.film.call is none
   friend.run_to(10)
-  expect friend.film.call.map(record_call) == "10.16"
+  expect friend.film.call.map(record_timing) == "10.16"
 }
 
 test "a call that's garbled, or too late, is ignored and holds up no request" {
@@ -166,7 +166,7 @@ test "whenever I call, and whatever I've asked, my record shows a friend the sam
   frames = mine.film.requests.filter_map(request => mine.film.frames().find(request.order))
   expect frames.size == mine.film.requests.size
 
-  call = mine.film.call.map(record_call) else ""
+  call = mine.film.call.map(record_timing) else ""
   var friend = showing(record(mine.film.requests), 1.5 + 4.0 * rng.float(), print: seed, call)
   expect friend.finish() == (shots, frames) and friend.film.call == mine.film.call
 }

@@ -2,11 +2,11 @@
 import ../ringing/order { Order }
 import ../ringing/peril
 
-// It was accepted while frame `asked_at` was in the gate, and the film was composed up to `last`.
-pub data Request { order: Order, asked_at: Size, last: Size } where asked_at <= last
+// When a request was accepted, or "That's all!" was called. Frame `asked_at` was in the gate, and
+// the film was composed up to `last`.
+pub data Timing { asked_at: Size, last: Size } where asked_at <= last
 
-// "That's all!" was called at such a moment.
-pub data Call { asked_at: Size, last: Size } where asked_at <= last
+pub data Request { order: Order, timing: Timing }
 
 // The orders that ringers love.
 pub table Favorite | title: Str    | digits: Str {
@@ -36,25 +36,27 @@ pub fn Answer.is_accepted(self) -> Bool {
   self is :already_composed(_) | :on_his_way | :for_the_ending
 }
 
-pub type CallAnswer = already_called | home_is_composed(frame: Int) | homeward
+pub type CallAnswer = home_is_composed(frame: Int) | homeward(open_request: Order?)
 
 // Something that the conductor has said. Its words depend on what has been rung since.
-pub type Reply =
-  | not_an_order
-  | to_request(Order, Answer)
-  | homeward(open_request: Order?)
-  | home_is_composed(frame: Int)
+pub type Reply = not_an_order | to_request(Order, Answer) | to_call(CallAnswer)
 
 pub fn Reply.words(self, rung: [Order]) -> Text {
   match self {
     :not_an_order => "Refused: give each of the bells 1 to 6 once, as in 135246."
     :to_request(order, answer) => answer.words(order, rung)
+    :to_call(answer) => answer.words(rung)
+  }
+}
+
+fn CallAnswer.words(self, rung: [Order]) -> Text {
+  match self {
+    :home_is_composed(frame) => "No need to hurry: home is already frame {frame}."
     :homeward(open_request) => {
       takes = if peril.is_rescued(rung) { "took" } else { "is taking" }
       through = open_request.map(order => " through {name_of(order)}") else ""
       "“That's all!” He {takes} the shortest way home{through}."
     }
-    :home_is_composed(frame) => "No need to hurry: home is already frame {frame}."
   }
 }
 

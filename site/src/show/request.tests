@@ -25,7 +25,8 @@ test "a request is open until its frame is in the gate, and no other is taken me
   var film = film_at(10)
   (back_rounds, queens) = (named("654321"), named("135246"))
   expect film.ask(back_rounds, 10) == :on_his_way
-  expect film.requests == [Request { order: back_rounds, asked_at: 10, last: 16 }]
+  expect film.requests
+    == [Request { order: back_rounds, timing: Timing { asked_at: 10, last: 16 } }]
 
   film.compose_until(tempo.frame_start(22))
   expect film.ask(named("123456"), 18) == :plain_scale
@@ -120,14 +121,15 @@ test "he says that he's keeping a request for the ending just when he doesn't se
 test "a call brings forward a request that he was keeping for the ending" {
   set_time_limit(120s)
   var film = film_at(102, print: 936, changes: 360)
-  expect film.ask(named("214365"), 102) == :for_the_ending and film.call_home(102) == :homeward
+  expect film.ask(named("214365"), 102) == :for_the_ending
+    and film.call_home(102) == :homeward(named("214365"))
   rows = ending(film)
   expect rows.find("214365") == 115 and rows.size - 1 == 116
 }
 
 test "a call keeps the frames and takes that are composed, and the rest are shot as ever" {
   var film = film_at(10), untouched = film_at(10)
-  expect film.call_home(10) == :homeward and film.call == Call { asked_at: 10, last: 16 }
+  expect film.call_home(10) == :homeward(none) and film.call == Timing { asked_at: 10, last: 16 }
   film.compose_until(tempo.hour)
   expect film.frames()[..=16] == untouched.frames() and film.closing_frame() == 19
   expect film.shots[..untouched.shots.size] == untouched.shots
@@ -140,7 +142,7 @@ test "a second call changes nothing, even once home is composed" {
   _ = film.call_home(10)
   ringing = each(10, 14, 19)
   film.compose_until(tempo.frame_start(ringing))
-  expect film.call_home(ringing) == :already_called and film.call?.asked_at == 10
+  expect film.call_home(ringing) is none and film.call?.asked_at == 10
   expect ending(film).size - 1 == 19
 }
 
@@ -164,7 +166,8 @@ test "after a call, that's his reason for refusing any order at all" {
 test "a request that's open at the call is still rung" {
   (digits, frame, closing) = each(("654321", 22, 28), ("142536", 13, 19))
   var film = film_at(10)
-  expect film.ask(named(digits), 10).is_accepted() and film.call_home(10) == :homeward
+  expect film.ask(named(digits), 10).is_accepted()
+    and film.call_home(10) == :homeward(named(digits))
   rows = ending(film)
   expect rows.find(digits) == frame and rows.size - 1 == closing
 }
