@@ -159,12 +159,9 @@ pub fn ask(typed: Str) -> Bool {
     return false
   }
 
-  count_before = @film.requests.size
   verdict = @film.ask(order, @frame)
   @reply = :to_request(order, verdict)
-
-  // Asking again for the open request adds none, so a replay goes on.
-  if @film.requests.size > count_before { take_over() }
+  if verdict is :accepted(_) { take_over() }
   verdict.is_accepted()
 }
 

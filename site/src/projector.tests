@@ -108,7 +108,7 @@ fn notes_cued(first_call: Int) -> List<Note> {
 fn film_with_back_rounds() -> Film {
   var reel = Film(77, 60)
   reel.compose_until(22.0)
-  expect reel.ask(named("654321"), 10) == :on_his_way
+  expect reel.ask(named("654321"), 10) == :accepted(:on_his_way)
   reel.compose_until(1000.0)
   reel
 }

@@ -4,7 +4,7 @@ import ../ringing/conductor { Conductor, DeadEnd, Scene, hasty_takes }
 import ../ringing/detour
 import ../ringing/order { Bell, Order, home }
 import ../ringing/takes { frames_per_take }
-import ./request { Answer, CallAnswer, Request, Timing }
+import ./request { Acceptance, Answer, CallAnswer, Request, Timing }
 import ./tempo { frame_start, frame_tick, ticks_per_beat, time_follows_ticks, time_of }
 
 // How many ticks it takes to splice a good take on, and the most that a doomed one is dwelt on.
@@ -151,22 +151,24 @@ pub fn Film.ask(edit self, order: Order, ringing: Size) -> Answer {
       and not rung.has(other)
       and any request in old @requests { request.order == other }
     :already_rung(frame) => is_free and 0 <= frame <= ringing and frames[frame] == order
-    :already_composed(frame) =>
-      (is_free or is_open) and ringing < frame < frames.size and frames[frame] == order
     :too_late => is_free and not frames.has(order) and frames.size > 1 and frames.last() == home
     :walled_off => is_free
       and not frames.has(order)
       and old @closing_frame() is none
       and detour.is_out_of_reach(frames, order)
-    :on_his_way | :for_the_ending =>
-      is_open or (is_free and not frames.has(order) and old @closing_frame() is none)
+    :accepted(:already_composed(frame)) =>
+      is_free and ringing < frame < frames.size and frames[frame] == order
+    :accepted(_) => is_free and not frames.has(order) and old @closing_frame() is none
+    :accepted_again(:already_composed(frame)) =>
+      is_open and ringing < frame < frames.size and frames[frame] == order
+    :accepted_again(_) => is_open
   }
 
-  // Nobody who has been told yes is then told no, and asking twice is the same as asking once.
-  claim if is_open and old @call is none { result.is_accepted() and identical(self, old self) }
+  // Nobody who has been told yes is then told no.
+  claim if is_open and old @call is none { result is :accepted_again(_) }
 
-  // A refusal changes nothing, and no answer changes what has been composed.
-  claim if result.is_accepted() and not is_open {
+  // A refusal changes nothing, nor does asking again, and no answer changes what has been composed.
+  claim if result is :accepted(_) {
     @requests
       == old @requests
         + [Request { order, timing: Timing { asked_at: ringing, last: frames.size - 1 } }]
@@ -175,16 +177,18 @@ pub fn Film.ask(edit self, order: Order, ringing: Size) -> Answer {
   }
 
   claim @frames() == frames and @shots == old @shots and @call == old @call
-  claim result is :on_his_way | :for_the_ending or identical(@conductor, old @conductor)
+  claim result is :accepted(:on_his_way | :for_the_ending) or identical(@conductor, old @conductor)
 
   if @call is not none { return :called_home }
   if order == home { return :plain_scale }
-  if not @frames()[..ringing + 1].has(order)
-      and @requests.first_where(request => request.order == order) is some(request) {
-    return @acceptance(request)
+
+  open = @open_requests(ringing)
+  if open.first() is some(first) {
+    repeated =
+      open.first_where(request => request.order == order) else return :another_is_open(first.order)
+    return :accepted_again(@acceptance(repeated))
   }
 
-  if @open_request(ringing) is some(other) { return :another_is_open(other) }
   if @frames().find(order) is some(frame) {
     if frame <= ringing { return :already_rung(frame) }
   } else if @conductor.touch.is_home() {
@@ -195,11 +199,11 @@ pub fn Film.ask(edit self, order: Order, ringing: Size) -> Answer {
 
   request = Request { order, timing: Timing { asked_at: ringing, last: @frames().size - 1 } }
   @requests.push(request)
-  @acceptance(request)
+  :accepted(@acceptance(request))
 }
 
 // What he said when he accepted a request.
-fn Film.acceptance(self, request: Request) -> Answer {
+fn Film.acceptance(self, request: Request) -> Acceptance {
   if @frames().find(request.order) is some(frame) and frame <= request.timing.last {
     return :already_composed(frame)
   }
@@ -242,11 +246,15 @@ pub fn Film.answer_to_call(self) -> CallAnswer? {
   :homeward(@open_request(call.asked_at))
 }
 
-// The order that has been asked for, and that frame `ringing` hasn't reached.
-pub fn Film.open_request(self, ringing: Size) -> Order? {
+// The requests that frame `ringing` hasn't reached. There's only more than one if a device's lag
+// has made it replay a request early.
+fn Film.open_requests(self, ringing: Size) -> List<Request> {
   rung = @frames()[..ringing + 1]
-  @requests.first_where(request => not rung.has(request.order))?.order
+  @requests.filter(request => not rung.has(request.order))
 }
+
+// The order that comes first, of any that are open.
+pub fn Film.open_request(self, ringing: Size) -> Order? { @open_requests(ringing).first()?.order }
 
 pub fn Film.is_requested(self, frame: Int) -> Bool {
   @requests.any(request => request.order == @frames()[frame])

@@ -25,9 +25,8 @@ fn Showing.run_to(edit self, frame: Int) {
 }
 
 fn Showing.ask(edit self, order: Order) -> Answer {
-  count_before = @film.requests.size
   answer = @film.ask(order, @frame())
-  if @film.requests.size > count_before { @replay = Replay([]) }
+  if answer is :accepted(_) { @replay = Replay([]) }
   answer
 }
 

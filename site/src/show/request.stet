@@ -26,15 +26,16 @@ pub type Answer =
   | plain_scale
   | another_is_open(Order)
   | already_rung(frame: Int)
-  | already_composed(frame: Int)
   | too_late
   | walled_off
-  | on_his_way
-  | for_the_ending
+  // This is the only answer that adds a request to the film.
+  | accepted(Acceptance)
+  // The request was open already, so he repeats what he said then.
+  | accepted_again(Acceptance)
 
-pub fn Answer.is_accepted(self) -> Bool {
-  self is :already_composed(_) | :on_his_way | :for_the_ending
-}
+pub type Acceptance = already_composed(frame: Int) | on_his_way | for_the_ending
+
+pub fn Answer.is_accepted(self) -> Bool { self is :accepted(_) | :accepted_again(_) }
 
 pub type CallAnswer = home_is_composed(frame: Int) | homeward(open_request: Order?)
 
@@ -68,9 +69,16 @@ fn Answer.words(self, order: Order, rung: [Order]) -> Text {
     :another_is_open(other) =>
       news_of(other, rung) else "Refused: another request is open. {name_of(other)} comes first."
     :already_rung(frame) => "Refused: {name} was already rung, in frame {frame}."
-    :already_composed(frame) => "Accepted: {name} is already composed, as frame {frame}."
     :too_late => "Refused: it's too late for {name}, since home is already composed."
     :walled_off => "Refused: {name} is walled off. No way leads through it and on to home."
+    :accepted(acceptance) | :accepted_again(acceptance) => acceptance.words(order, rung)
+  }
+}
+
+fn Acceptance.words(self, order: Order, rung: [Order]) -> Text {
+  name = name_of(order)
+  match self {
+    :already_composed(frame) => "Accepted: {name} is already composed, as frame {frame}."
     :on_his_way => news_of(order, rung) else "Accepted: he'll find a way to {name}."
     :for_the_ending => news_of(order, rung) else "Accepted: he's keeping {name} for the ending."
   }

@@ -24,19 +24,20 @@ test "an order goes by its name, if it has one" {
 test "a request is open until its frame is in the gate, and no other is taken meanwhile" {
   var film = film_at(10)
   (back_rounds, queens) = (named("654321"), named("135246"))
-  expect film.ask(back_rounds, 10) == :on_his_way
+  expect film.ask(back_rounds, 10) == :accepted(:on_his_way)
   expect film.requests
     == [Request { order: back_rounds, timing: Timing { asked_at: 10, last: 16 } }]
 
   film.compose_until(tempo.frame_start(22))
   expect film.ask(named("123456"), 18) == :plain_scale
-  expect film.ask(back_rounds, each(18, 21)) == :on_his_way and film.requests.size == 1
+  expect film.ask(back_rounds, each(18, 21)) == :accepted_again(:on_his_way)
+    and film.requests.size == 1
   for order in [queens, film.frames()[3]] {
     expect film.ask(order, each(18, 21)) == :another_is_open(back_rounds)
   }
 
   expect film.ask(back_rounds, 22) == :already_rung(22)
-  expect film.ask(queens, 22) == :on_his_way
+  expect film.ask(queens, 22) == :accepted(:on_his_way)
   expect ending(film).has("135246")
 }
 
@@ -46,14 +47,16 @@ test "if two requests are open, either can be asked for again, and the earlier c
   (tittums, queens) = (named("142536"), named("135246"))
   expect film.ask(tittums, 10).is_accepted() and film.ask(queens, 13).is_accepted()
 
-  expect film.ask(tittums, 11) == :already_composed(13) and film.ask(queens, 11) == :on_his_way
+  expect film.ask(tittums, 11) == :accepted_again(:already_composed(13))
+  expect film.ask(queens, 11) == :accepted_again(:on_his_way)
   expect film.ask(named("531246"), 11) == :another_is_open(tittums) and film.requests.size == 2
 }
 
 test "a request that's already composed leaves the frames and takes as they were" {
   var film = film_at(10), untouched = film_at(60)
   tittums = named("142536")
-  for ringing in [10, 12] { expect film.ask(tittums, ringing) == :already_composed(13) }
+  expect film.ask(tittums, 10) == :accepted(:already_composed(13))
+  expect film.ask(tittums, 12) == :accepted_again(:already_composed(13))
   film.compose_until(tempo.hour)
   expect film.ask(tittums, each(13, 38)) == :already_rung(13)
   expect film.shots == untouched.shots and film.burned_count(tempo.hour) == 18
@@ -62,7 +65,7 @@ test "a request that's already composed leaves the frames and takes as they were
 test "once home is composed it's too late, unless the order is on the way there" {
   var film = film_at(54)
   expect film.ask(named("135246"), 54) == :too_late and film.requests.is_empty()
-  expect film.ask(named("214356"), 54) == :already_composed(59)
+  expect film.ask(named("214356"), 54) == :accepted(:already_composed(59))
 }
 
 test "a request that's walled off leaves the film as if nobody had asked" {
@@ -73,11 +76,13 @@ test "a request that's walled off leaves the film as if nobody had asked" {
 }
 
 test "a request whose shortest way would use up the way home is rung all the same" {
-  (ringing, last, digits, answer, soonest) =
-    each((50, 56, "531246", Answer.on_his_way, 63), (42, 48, "214536", Answer.for_the_ending, 51))
+  (ringing, last, digits, answer, soonest) = each(
+    (50, 56, "531246", Acceptance.on_his_way, 63),
+    (42, 48, "214536", Acceptance.for_the_ending, 51),
+  )
 
   var film = film_at(ringing)
-  expect film.frames().size == last + 1 and film.ask(named(digits), ringing) == answer
+  expect film.frames().size == last + 1 and film.ask(named(digits), ringing) == :accepted(answer)
   expect (ending(film).find(digits) else 0) >= soonest
 }
 
@@ -85,7 +90,7 @@ test "a request whose shortest way leaves room is rung by it, and the film keeps
   set_time_limit(120s)
   (print, ringing, frame) = each((462, 230, 240), (125, 30, 43), (829852, 110, 117), (8, 74, 81))
   var film = film_at(ringing, print, changes: 360)
-  expect film.ask(named("654321"), ringing) == :on_his_way
+  expect film.ask(named("654321"), ringing) == :accepted(:on_his_way)
   rows = ending(film)
   expect rows.find("654321") == frame and rows.size - 1 >= 324
 }
@@ -108,12 +113,13 @@ test "a request that would end the film if he went straight for it is rung later
 test "he says that he's keeping a request for the ending just when he doesn't set out for it" {
   set_time_limit(120s)
   (print, ringing, digits, answer, is_late) = each(
-    (213, 42, "132456", Answer.on_his_way, false),
-    (228, 98, "142536", Answer.for_the_ending, true),
+    (213, 42, "132456", Acceptance.on_his_way, false),
+    (228, 98, "142536", Acceptance.for_the_ending, true),
   )
 
   var film = film_at(ringing, print, changes: 160)
-  for _ in 0..2 { expect film.ask(named(digits), ringing) == answer }
+  expect film.ask(named(digits), ringing) == :accepted(answer)
+  expect film.ask(named(digits), ringing) == :accepted_again(answer)
   rows = ending(film)
   expect rows[rows.size - 4..].has(digits) == is_late
 }
@@ -121,7 +127,7 @@ test "he says that he's keeping a request for the ending just when he doesn't se
 test "a call brings forward a request that he was keeping for the ending" {
   set_time_limit(120s)
   var film = film_at(102, print: 936, changes: 360)
-  expect film.ask(named("214365"), 102) == :for_the_ending
+  expect film.ask(named("214365"), 102) == :accepted(:for_the_ending)
     and film.call_home(102) == :homeward(named("214365"))
   rows = ending(film)
   expect rows.find("214365") == 115 and rows.size - 1 == 116
@@ -149,12 +155,15 @@ test "a second call changes nothing, even once home is composed" {
 test "once home is composed, a call only names its frame" {
   var film = film_at(54)
   expect film.call_home(54) == :home_is_composed(60) and film.call is none
-  expect film.ask(named("214356"), 54) == :already_composed(59)
+  expect film.ask(named("214356"), 54) == :accepted(:already_composed(59))
 }
 
 test "after a call, that's his reason for refusing any order at all" {
   var film = film_at(10)
-  if each(false, true) { expect film.ask(named("654321"), 10) == :on_his_way }
+  if each(false, true) {
+    expect film.ask(named("654321"), 10) == :accepted(:on_his_way)
+  }
+
   _ = film.call_home(10)
 
   // These are unused, composed, rung and home.
