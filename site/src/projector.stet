@@ -1,9 +1,10 @@
 // The projector holds the page's state: which film is on, and how far it has run.
-import router
+import ./address
+import ./catalog { Length, Print, any_print }
 import ./ringing/order { Bell, Order }
 import ./ringing/peril
 import ./show/film { Film, Shot }
-import ./show/replay { Replay, read_timing, read_record, record, record_timing }
+import ./show/replay { Replay }
 import ./show/request { Reply }
 import ./sound/score
 import ./sound/speaker { Speaker }
@@ -12,22 +13,12 @@ import ./sound/speaker { Speaker }
 // timers may only fire once a second.
 const lookahead = 1.5
 
-// Each print number is the seed of a different piece.
-type Print = Int where 1 <= it <= 999_999
-
 pub type Phase = waiting | rolling | paused | over
 
-// A film is planned to have about this many changes.
-pub table Length | changes: Int | minutes: Int {
-  short          | 60           | 2
-  feature        | 160          | 5
-  epic           | 360          | 12
-}
-
 pub var phase = Phase.waiting
-pub var print: Print = print_in_address() else any_print()
-pub var length = length_in_address() else :short
-pub var next_length = length_in_address() else :short
+pub var print: Print = address.read_print() else any_print()
+pub var length = address.read_length() else :short
+pub var next_length = address.read_length() else :short
 pub var film = Film(@print, @length.changes)
 pub var time = 0.0
 pub var followed: Bell? = none
@@ -39,7 +30,7 @@ var reply: Reply? = none
 // Whether the last thing that the viewer said to him was "That's all!".
 pub var is_answering_call = false
 
-var replay = replay_in_address()
+var replay = address.read_replay()
 var last_tick = Clock.monotonic()
 var ready_until = 0.0
 
@@ -73,18 +64,6 @@ pub live villain: Int? = if @judged is some(shot) and @time < @film.villain_exit
   none
 }
 
-fn print_in_address() -> Print? { Print.of(try router.query("print")?.to_int()) }
-
-fn length_in_address() -> Length? { Length.from_name(try router.query("length")) }
-
-// Requests and a call mean nothing without the print that they were made of.
-fn replay_in_address() -> Replay {
-  if print_in_address() is none { return Replay([]) }
-  Replay(read_record(router.query("requests") else ""), read_timing(router.query("call") else ""))
-}
-
-fn any_print() -> Print { 1 + Random.below(999_999) }
-
 pub fn choose(choice: Length) { @next_length = choice }
 
 // Stops the film that's on, and threads a different one.
@@ -112,18 +91,7 @@ fn thread(recorded: Replay) {
   @phase = :waiting
   @reply = none
   @is_answering_call = false
-  write_address(recorded)
-}
-
-// The address names the film, so that it can be seen again or sent to a friend.
-fn write_address(recorded: Replay) {
-  match (record(recorded.waiting), recorded.call.map(record_timing)) {
-    ("", none) => router.replace("?print={@print}&length={@length.name}")
-    ("", some(call)) => router.replace("?print={@print}&length={@length.name}&call={call}")
-    (asked, none) => router.replace("?print={@print}&length={@length.name}&requests={asked}")
-    (asked, some(call)) =>
-      router.replace("?print={@print}&length={@length.name}&requests={asked}&call={call}")
-  }
+  address.write(@print, @length, recorded)
 }
 
 pub fn play_or_pause() {
@@ -183,7 +151,7 @@ fn compose_until(horizon: F64) {
 // The viewer has made the film their own, so whatever was recorded and is still to come is dropped.
 fn take_over() {
   @replay = Replay([])
-  write_address(so_far())
+  address.write(@print, @length, so_far())
 }
 
 pub fn set_volume(percent: Int) {

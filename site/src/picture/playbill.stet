@@ -1,7 +1,8 @@
 // Before and after a film, the playbill stands where its next frames would be, or on a narrow
 // screen, below them.
 import icons { Icon }
-import ../projector { Length }
+import ../catalog { Length }
+import ../projector
 import ../show/request { name_of }
 
 pub view Playbill(on.roll) {

@@ -1,35 +1,11 @@
-// Requests and the call as the address records them, and making them again.
+// Making recorded requests and a recorded call again.
 //
 // How far ahead a film is composed depends on the device's lag, so each records that too. It's
 // made again from just the same frames, even if that's a little sooner or later on the clock.
 import ../ringing/conductor
-import ../ringing/order { Order }
 import ./film { Film }
 import ./request { Request, Timing }
 import ./tempo { frame_start }
-
-// Such as "654321.10.16-135246.30.36".
-pub fn record(requests: [Request]) -> Text {
-  requests.map(request => "{request.order.digits()}.{record_timing(request.timing)}").join("-")
-}
-
-// A garbled request is left out.
-pub fn read_record(text: Str) -> List<Request> { text.split('-').list().filter_map(read_request) }
-
-fn read_request(text: Str) -> Request? {
-  (digits, timing) = text.cut('.')
-  Request { order: try Order.parse(digits), timing: try read_timing(try timing) }
-}
-
-// Such as "10.16".
-pub fn record_timing(timing: Timing) -> Text { "{timing.asked_at}.{timing.last}" }
-
-pub fn read_timing(text: Str) -> Timing? {
-  [ringing, composed] = text.split('.').list() else return none
-  asked_at = try Size.of(try ringing.parse_digits(10))
-  last = try Size.of(try composed.parse_digits(10))
-  if asked_at <= last { Timing { asked_at, last } } else { none }
-}
 
 // The recorded requests and call that are still to be made.
 pub type Replay { pub readonly waiting: List<Request>, pub readonly call: Timing? }

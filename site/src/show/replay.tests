@@ -1,7 +1,8 @@
 import random
+import ../address { read_record, read_timing, record, record_timing }
 import ../ringing/atlas
 import ../ringing/helpers { all_orders, expect_true_piece, named }
-import ../ringing/order { home }
+import ../ringing/order { Order, home }
 import ./film { Shot }
 import ./request { Answer }
 import ./tempo
@@ -51,11 +52,6 @@ fn seen(
 ) -> (List<Shot>, List<Int>) {
   var friend = showing(recorded, lead, print, call)
   friend.finish()
-}
-
-test "a record reads back as it was written" {
-  recorded = each("", "654321.10.16", "654321.10.16-135246.30.36")
-  expect record(read_record(recorded)) == recorded
 }
 
 test "a recorded request is made in the frame where it first was, and no sooner" {
