@@ -1,6 +1,7 @@
 // The Perils of Six Bells: change ringing, composed as it plays, and shown as a silent melodrama.
 import site
 import widgets/shortcuts { Command }
+import ./controls
 import ./desk { Desk }
 import ./picture/screen { Screen }
 import ./program_notes { ProgramNotes }
@@ -29,7 +30,7 @@ fn press(event: KeyEvent) {
   if event.repeat { return }
 
   match @listener.press(event, commands) {
-    some(:play_or_pause) => screen.play_or_pause()
+    some(:play_or_pause) => controls.press(:play)
     some(:follow(bell)) => projector.toggle_following(bell)
     none => {}
   }

@@ -1,6 +1,6 @@
 // The projectionist's desk, under the screen.
 import icons { Icon }
-import ./picture/screen
+import ./controls
 import ./projector
 import ./ringing/atlas { order_count }
 import ./ringing/peril
@@ -18,7 +18,7 @@ fn call_home() {
 pub view Desk() {
   <div class="desk">
     <div class="row">
-      <button id="play" on.click={screen.play_or_pause()}>
+      <button id="play" on.click={controls.press(:play)}>
         if projector.phase == :rolling { "Pause" } else { "Play" }
       </button>
       <button disabled={projector.phase == :waiting} on.click={projector.change_film()}>

@@ -73,12 +73,6 @@ pub fn change_film() {
   thread(Replay([]))
 }
 
-// Threads the film that has just ended, with its requests and its call.
-fn rewind() {
-  @next_length = @length
-  thread(so_far())
-}
-
 // What it would take to see this film again, as far as it has gone.
 fn so_far() -> Replay { Replay(@film.requests, @film.call) }
 
@@ -94,25 +88,34 @@ fn thread(recorded: Replay) {
   address.write(@print, @length, recorded)
 }
 
-pub fn play_or_pause() {
-  match @phase {
-    :rolling => return pause()
-    // At another length it's another film, so what the address records isn't for it.
-    :waiting => thread(if @next_length == @length { copy @replay } else { Replay([]) })
-    :over => rewind()
-    :paused => take_a_run_up()
-  }
+// Starts the film that's waiting. At another length it's another film, so what the address records
+// isn't for it.
+pub fn roll() {
+  thread(if @next_length == @length { copy @replay } else { Replay([]) })
+  start_motor()
+}
 
+// Starts the film that has just ended, with its requests and its call.
+pub fn watch_again() {
+  @next_length = @length
+  thread(so_far())
+  start_motor()
+}
+
+// If slower headphones were put on during the pause, the next note needs longer to reach them.
+pub fn resume() {
+  @time = (@ready_until - Speaker.latency()).clamp(0.0, @time)
+  start_motor()
+}
+
+fn start_motor() {
   Speaker.wake()
   update_mix()
   @last_tick = Clock.monotonic()
   @phase = :rolling
 }
 
-// If slower headphones were put on during the pause, the next note needs longer to reach them.
-fn take_a_run_up() { @time = (@ready_until - Speaker.latency()).clamp(0.0, @time) }
-
-fn pause() {
+pub fn pause() {
   if @phase != :rolling { return }
   catch_up()
   @ready_until = Speaker.cancel(@time) else @ready_until

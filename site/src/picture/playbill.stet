@@ -2,20 +2,16 @@
 // screen, below them.
 import icons { Icon }
 import ../catalog { Length }
+import ../controls
 import ../projector
 import ../show/request { name_of }
 
-pub view Playbill(on.roll) {
-  fn roll_chosen() {
-    if projector.phase == :over { projector.change_film() }
-    on.roll()
-  }
-
+pub view Playbill() {
   <div class="playbill">
     if projector.phase == :over {
       <div class="row">
         <h2 class="the-end">"The End"</h2>
-        <button on.click={on.roll()}>"Watch again"</button>
+        <button on.click={controls.press(:play)}>"Watch again"</button>
       </div>
       <p>
         "Home in {projector.frame} changes, with {projector.burned_count.with_noun("take", "takes")} burned."
@@ -45,7 +41,7 @@ pub view Playbill(on.roll) {
           </button>
         }
       </div>
-      <button class="primary" on.click={roll_chosen()}>
+      <button class="primary" on.click={controls.press(:roll)}>
         <Icon name={icons.play}/>
         if projector.phase == :over { "Roll another" } else { "Roll the film" }
       </button>

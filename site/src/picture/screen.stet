@@ -18,20 +18,6 @@ import ./villain { Shadow, Villain }
 import ./wear { Wear }
 import ./zigzag { Reel }
 
-// The playbill's button is about to go, so the focus moves to the one that can pause the film.
-fn roll() {
-  projector.play_or_pause()
-  Window.focus("play")
-
-  // In a small window, the browser scrolls away from the film to show what has the focus.
-  Window.scroll_into_view("screen")
-}
-
-// At The End, this is the same as the playbill's Watch again.
-pub fn play_or_pause() {
-  if projector.phase == :over { roll() } else { projector.play_or_pause() }
-}
-
 pub view Screen() {
   live view_box = "0 0 {layout.current.width} {layout.current.height}"
 
@@ -64,6 +50,6 @@ pub view Screen() {
     <Cards/>
     // A villain, a request or a call may come during a gasp, so they're in front of the cards.
     <svg class="foreground" viewBox={@view_box} aria-hidden="true"><Poster/><Sign/><Villain/></svg>
-    if projector.phase is :waiting | :over { <Playbill on.roll={roll()}/> }
+    if projector.phase is :waiting | :over { <Playbill/> }
   </div>
 }
