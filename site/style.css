@@ -19,8 +19,8 @@
 
 html, body, main { background: #070606; color: var(--paper) }
 
-/* The screen is as large as it can be while the desks still fit under it. */
-main { width: min(100% - 1.5rem, max((100svh - 11.2rem) * 1280 / 664, 40rem)); margin: 0 auto; padding: 0 }
+/* The screen is as large as it can be while the desks still fit under it. Its shape comes from layout.stet. */
+main { width: min(100% - 1.5rem, max((100svh - 11.2rem) * var(--screen-shape), 40rem)); margin: 0 auto; padding: 0 }
 
 h1 {
   margin: 0;
@@ -33,17 +33,16 @@ h1 {
 }
 
 @media (orientation: portrait) {
-  main { width: min(100% - 0.5rem, max((100svh - 18rem) * 600 / 880, 24rem)) }
+  main { width: min(100% - 0.5rem, max((100svh - 18rem) * var(--screen-shape), 24rem)) }
 }
 
 /* In a low window, his answer to a call takes the heading's place, so it's seen along with the rescue. */
 @media (max-height: 36rem), (orientation: portrait) and (max-height: 48rem) {
-  .answering-call { position: relative; --answer-height: 2.5rem; --screen-shape: 1280 / 664 }
+  .answering-call { position: relative; --answer-height: 2.5rem }
   .answering-call h1 { height: var(--answer-height); padding: 0; overflow: hidden; opacity: 0 }
   .answering-call #answer { position: absolute; inset: 0 0 auto; min-height: var(--answer-height); justify-content: center; text-align: center }
   .answering-call #screen { max-width: calc((100svh - var(--answer-height)) * var(--screen-shape)); margin-inline: auto }
 
-  @media (orientation: portrait) { .answering-call { --screen-shape: 600 / 880 } }
   @media (orientation: landscape) and (min-width: 36rem) { .answering-call { --answer-height: 1.5rem } }
 }
 

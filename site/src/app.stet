@@ -3,6 +3,7 @@ import site
 import widgets/shortcuts { Command }
 import ./controls
 import ./desk { Desk }
+import ./picture/layout
 import ./picture/screen { Screen }
 import ./program_notes { ProgramNotes }
 import ./projector
@@ -37,7 +38,12 @@ fn press(event: KeyEvent) {
 }
 
 view Page() {
-  <main class="dark" class.answering-call={projector.is_answering_call} on.keydown={press(event)}>
+  <main
+    class="dark"
+    class.answering-call={projector.is_answering_call}
+    style.--screen-shape="{layout.current.width} / {layout.current.height}"
+    on.keydown={press(event)}
+  >
     <h1>"The Perils of Six Bells"</h1>
     <Screen/>
     <Desk/>
