@@ -6,9 +6,8 @@ import { watch } from "./recorder.mjs"
 
 // Each line of The End. This runs in the tab.
 async function theEnd() {
-  studio.hide()
-  while (!document.querySelector(".the-end")) await studio.wait(1.02)
-  return [...document.querySelectorAll(".playbill p, .playbill li")].map(line => line.textContent)
+  await viewer.sitThrough()
+  return eye.texts(".playbill p, .playbill li")
 }
 
 const endings = {

@@ -17,24 +17,22 @@ for (const windowSize of [[320, 664], [390, 664], [844, 390], [1280, 720]]) {
 
 // Calls "That's all!" at a frame, and watches to The End. This runs in the tab.
 async function callAt(frame, request) {
-  const text = selector => document.querySelector(selector)?.textContent ?? ""
-  const boxes = selector => [...document.querySelectorAll(selector)].map(node => node.getBoundingClientRect())
   const meet = (a, b) => a.left < b.right && b.left < a.right && a.top < b.bottom && b.top < a.bottom
-  while (text("#changes") !== `${frame}`) await studio.wait(0.25)
+  await viewer.waitForFrame(frame)
   if (request) await studio.click(request)
   await studio.click("That's all!")
 
   const signs = new Set(), covered = new Set()
-  while (text("#ways-out") !== "Home") {
+  while (eye.text("#ways-out") !== "Home") {
     signs.add(eye.read(".sign text"))
     for (const part of [".strip", ".bench .bell", ".reel", "#caption", ".poster", ".title-card p"]) {
-      if (boxes(part).some(box => meet(boxes(".sign")[0], box))) covered.add(part)
+      if (eye.boxes(part).some(box => meet(eye.box(".sign"), box))) covered.add(part)
     }
     await studio.wait(0.25)
   }
 
   await studio.wait(10)
-  return { signs: [...signs], covered: [...covered], home: text("#changes"), end: eye.read(".called") }
+  return { signs: [...signs], covered: [...covered], home: eye.text("#changes"), end: eye.read(".called") }
 }
 
 test("on a phone, the sign covers neither the strip nor the overview of a long film", async () => {

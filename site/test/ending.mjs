@@ -6,22 +6,13 @@ import { watch } from "./recorder.mjs"
 
 // Makes each request at its frame, and watches to The End. This runs in the tab.
 async function askFor(requests) {
-  const text = selector => document.querySelector(selector)?.textContent ?? ""
-  const field = document.querySelector("[aria-label='Request an order']")
-  const frames = [], answers = []
-  studio.hide()
-  while (text(".the-end") === "") {
-    await studio.wait(1.02)
-    const frame = Number(text("#changes"))
-    frames[frame] = [...document.querySelectorAll(".in_gate .bell")].map(bell => bell.textContent).join("")
-    if (frame !== requests[0]?.at) continue
-    field.value = requests.shift().order
-    field.dispatchEvent(new Event("input", { bubbles: true }))
-    await studio.click("Ask")
-    answers.push(text("#answer"))
-  }
-
-  return { answers, film: { frames, burned: text("#burned"), rung: text(".playbill li"), address: location.search } }
+  const answers = []
+  const film = await viewer.sitThrough(async frame => {
+    if (frame !== requests[0]?.at) return
+    await viewer.ask(requests.shift().order)
+    answers.push(eye.text("#answer"))
+  })
+  return { answers, film }
 }
 
 test("a request that's kept for the ending stays open, and is rung there for a friend too", async () => {
@@ -33,6 +24,6 @@ test("a request that's kept for the ending stays open, and is rung there for a f
   ])
   assert.ok(film.frames.length - 1 >= 324)
   assert.equal(film.frames.at(-2), "214365")
-  assert.equal(film.rung, `214365 at frame ${film.frames.length - 2}`)
-  assert.deepEqual((await watch(`/${film.address}`, size, `() => (${askFor})([])`)).film, film)
+  assert.deepEqual(film.rung, [`214365 at frame ${film.frames.length - 2}`])
+  assert.deepEqual(await watch(`/${film.address}`, size, () => viewer.sitThrough()), film)
 })

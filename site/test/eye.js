@@ -24,12 +24,20 @@ window.eye = (() => {
     return layers.find(layer => layer === element || isOpaque(layer)) === element
   }
 
+  const all = selector => [...document.querySelectorAll(selector)]
+
   return {
     isInSight,
 
+    // These four go by what's drawn, whether or not it's covered. `text` is "" if nothing matches.
+    texts: selector => all(selector).map(element => element.textContent),
+    text: selector => document.querySelector(selector)?.textContent ?? "",
+    boxes: selector => all(selector).map(element => element.getBoundingClientRect()),
+    box: selector => document.querySelector(selector).getBoundingClientRect(),
+
     // The text of all that matches, with a # for each letter that's covered or out of the window.
     read(selector) {
-      const texts = [...document.querySelectorAll(selector)].map(element => {
+      const texts = all(selector).map(element => {
         return element.textContent.replace(/\S/g, (ink, at) => (isInSight(element, boxOf(element, at)) ? ink : "#"))
       })
       return texts.join("")

@@ -4,14 +4,14 @@ import { readFile } from "node:fs/promises"
 import { after } from "node:test"
 import { launch } from "./chromium.mjs"
 
-const preamble = await readFile(new URL("studio.js", import.meta.url), "utf8")
-const eye = await readFile(new URL("eye.js", import.meta.url), "utf8")
+const source = file => readFile(new URL(file, import.meta.url), "utf8")
+const [studio, eye, viewer] = await Promise.all(["studio.js", "eye.js", "viewer.js"].map(source))
 const browser = await launch(process.env.SITE)
 after(() => browser.close())
 
 // Rolls a film and records it. `steps` and `setUp` run in the tab, where `studio` is.
 export async function record(seconds, steps = () => {}, setUp = () => {}, address = "/?print=1") {
-  const { tracks, seen } = await browser.evaluate(address, preamble, `
+  const { tracks, seen } = await browser.evaluate(address, studio, `
     studio.record(${seconds}, async () => {
       await (${setUp})()
       await studio.click("Roll the film")
@@ -21,9 +21,9 @@ export async function record(seconds, steps = () => {}, setUp = () => {}, addres
   return { tape: tracks.map(decode), seen }
 }
 
-// Rolls a film without its sound, and returns what `steps` saw. They have `studio` and `eye`.
+// Rolls a film without its sound, and returns what `steps` saw. They have `studio`, `eye` and `viewer`.
 export function watch(address, windowSize, steps, options) {
-  const silent = [preamble, eye, "delete window.AudioContext"].join("\n")
+  const silent = [studio, eye, viewer, "delete window.AudioContext"].join("\n")
   return browser.evaluate(address, silent, `studio.click("Roll the film").then(${steps})`, windowSize, options)
 }
 

@@ -15,12 +15,9 @@ test("a recorded request is heard in its frame, through headphones that lag", as
   assertRung(heard.slice(66), "142536", count => due(66 + count) - 2)
 })
 
-// Sits through a film, and may ask for something whenever no request is open. From frame `callAt` it
-// calls "That's all!" too. This runs in the tab.
-async function sitThrough(isHeckling, callAt = Infinity) {
-  const texts = selector => [...document.querySelectorAll(selector)].map(node => node.textContent)
-  const field = document.querySelector("[aria-label='Request an order']")
-  const frames = []
+// Asks for something whenever no request is open, and from frame `callAt` calls "That's all!" too.
+// This runs in the tab.
+function heckle(callAt = Infinity) {
   let dice = 1
 
   function anyOrder() {
@@ -28,36 +25,28 @@ async function sitThrough(isHeckling, callAt = Infinity) {
     return [6, 5, 4, 3, 2, 1].map(left => bells.splice((dice = (dice * 75) % 65537) % left, 1)).join("")
   }
 
-  studio.hide()
-  while (texts(".the-end").length === 0) {
-    await studio.wait(1.02)
-    const frame = Number(texts("#changes")[0])
-    frames[frame] = texts(".in_gate .bell").join("")
-    if (isHeckling && texts(".poster").length === 0 && !field.disabled) {
-      field.value = frame % 10 === 0 ? anyOrder() : texts(".strip .coming .bell").slice(0, 6).join("")
-      field.dispatchEvent(new Event("input", { bubbles: true }))
-      await studio.click("Ask")
+  return viewer.sitThrough(async frame => {
+    if (eye.text(".poster") === "" && !viewer.isAtTheEnd()) {
+      await viewer.ask(frame % 10 === 0 ? anyOrder() : eye.texts(".strip .coming .bell").slice(0, 6).join(""))
     }
     if (frame >= callAt) await studio.click("That's all!")
-  }
-
-  return { frames, burned: texts("#burned"), rung: texts(".playbill li"), address: location.search }
+  })
 }
 
 test("a 12-minute film with over a hundred requests is the same for a friend", async () => {
   const size = [1280, 800]
-  const mine = await watch("/?print=2&length=epic", size, `() => (${sitThrough})(true)`)
+  const mine = await watch("/?print=2&length=epic", size, `() => (${heckle})()`)
   assert.ok(mine.rung.length > 100 && mine.rung.length === mine.address.split("-").length)
   assert.equal(new Set(mine.frames).size, mine.frames.length - 1)
-  assert.deepEqual(await watch(`/${mine.address}`, size, `() => (${sitThrough})(false)`), mine)
+  assert.deepEqual(await watch(`/${mine.address}`, size, () => viewer.sitThrough()), mine)
 })
 
 test("such a film is also the same for a friend if it's called home with a request open", async () => {
   const size = [1280, 800]
-  const mine = await watch("/?print=2&length=epic", size, `() => (${sitThrough})(true, 300)`)
+  const mine = await watch("/?print=2&length=epic", size, `() => (${heckle})(300)`)
   assert.match(mine.address, /&call=300\.\d+$/)
   assert.equal(mine.rung.length, mine.address.split("-").length)
   assert.ok(Number(mine.rung.at(-1).match(/\d+$/)) > 300, "no request was open")
   assert.equal(new Set(mine.frames).size, mine.frames.length - 1)
-  assert.deepEqual(await watch(`/${mine.address}`, size, `() => (${sitThrough})(false)`), mine)
+  assert.deepEqual(await watch(`/${mine.address}`, size, () => viewer.sitThrough()), mine)
 })

@@ -6,19 +6,18 @@ import { watch } from "./recorder.mjs"
 
 // All that could be read from the press to The End. This runs in the tab.
 async function pressAt(frame) {
-  const text = selector => document.querySelector(selector)?.textContent ?? ""
-  while (text("#changes") !== `${frame}`) await studio.wait(0.25)
+  await viewer.waitForFrame(frame)
   const button = [...document.querySelectorAll("button")].find(button => button.textContent === "That's all!")
   button.scrollIntoView({ block: "nearest" })
   await studio.click("That's all!")
 
   const read = new Set()
-  while (text(".the-end") === "") {
+  while (!viewer.isAtTheEnd()) {
     for (const words of ["#answer", ".sign text", ".saved"].map(eye.read)) if (words !== "") read.add(words)
     await studio.wait(0.25)
   }
 
-  return { read: [...read], home: text("#changes") }
+  return { read: [...read], home: eye.text("#changes") }
 }
 
 for (const windowSize of [[844, 390], [667, 375], [932, 430], [375, 553]]) {

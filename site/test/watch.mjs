@@ -15,16 +15,15 @@ test("a villain who comes during a gasp isn't hidden by its card", async () => {
 for (const windowSize of [[1280, 800], [390, 800]]) {
   test(`every villain and card of a film can be read, at ${windowSize.join(" by ")}`, async () => {
     const pictures = await watch("/?print=2&length=feature", windowSize, async () => {
-      const text = selector => document.querySelector(selector)?.textContent ?? ""
       const seen = []
       let verdict = ""
-      while (text(".the-end") === "") {
+      while (!viewer.isAtTheEnd()) {
         await studio.wait(0.25)
-        if (!text("#caption").includes("trying")) verdict = text("#caption")
+        if (!eye.text("#caption").includes("trying")) verdict = eye.text("#caption")
         seen.push({
           verdict,
           villain: eye.read(".villain .bell"),
-          card: { words: text(".title-card p"), read: eye.read(".title-card p") },
+          card: { words: eye.text(".title-card p"), read: eye.read(".title-card p") },
         })
       }
       return seen
@@ -47,13 +46,12 @@ for (const windowSize of [[1280, 800], [390, 800]]) {
     const address = "/?print=77&requests=654321.0.4-135246.24.28-531246.46.52"
     const { hidden, posted, end } = await watch(address, windowSize, async () => {
       const hidden = [], posted = new Set()
-      while (!document.querySelector(".the-end")) {
+      while (!viewer.isAtTheEnd()) {
         await studio.wait(1)
         posted.add(eye.read(".poster .name"))
         hidden.push(...[".poster text", ".title-card p"].map(eye.read).filter(text => /#/.test(text)))
       }
-      const box = selector => document.querySelector(selector).getBoundingClientRect()
-      const gap = Math.max(box(".playbill").top - box(".reel").bottom, box(".reel").top - box(".playbill").bottom)
+      const gap = Math.max(eye.box(".playbill").top - eye.box(".reel").bottom, eye.box(".reel").top - eye.box(".playbill").bottom)
       return { hidden, posted: [...posted], end: { list: eye.read(".playbill li"), gap } }
     })
 

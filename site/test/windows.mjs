@@ -6,8 +6,6 @@ import { watch } from "./recorder.mjs"
 
 // What's wrong with the view after a call. This runs in the tab.
 async function faultsAfterCall() {
-  const boxes = selector => [...document.querySelectorAll(selector)].map(node => node.getBoundingClientRect())
-
   // This gives his longest answer, and leaves the window scrolled as far as the button allows.
   await studio.click("Back Rounds")
   document.querySelector(".desk .row").scrollIntoView()
@@ -15,10 +13,10 @@ async function faultsAfterCall() {
 
   const isInSight = box => box.top >= -1 && box.bottom <= innerHeight + 1
   const faults = ["#answer", ".sign", ".poster .name", ".ringer .face", ".strip .in_gate"]
-    .filter(part => boxes(part).length === 0 || !boxes(part).every(isInSight))
+    .filter(part => eye.boxes(part).length === 0 || !eye.boxes(part).every(isInSight))
 
   // The rescue and its card fill the belfry, which can spare a little of its loft.
-  const [[answer], [belfry], [screen]] = ["#answer", ".cards", ".screen"].map(boxes)
+  const [answer, belfry, screen] = ["#answer", ".cards", ".screen"].map(eye.box)
   if (belfry.top < -belfry.height / 5) faults.push("the belfry")
   if (answer.bottom > screen.top + 1 && answer.top < screen.bottom) faults.push("his answer covers the film")
   return faults
@@ -36,22 +34,20 @@ for (const width of [300, 390, 667, 844, 1400]) {
 
 // Calls "That's all!" at frame 10, and then asks for Queens or watches again. This runs in the tab.
 async function viewsAroundCall(next) {
-  const text = selector => document.querySelector(selector)?.textContent ?? ""
-  const box = selector => document.querySelector(selector).getBoundingClientRect()
   const view = () => ({
-    hasHeading: getComputedStyle(document.querySelector("h1")).opacity === "1" && box("h1").bottom <= box(".screen").top + 1,
-    answer: box("#answer").bottom <= box(".screen").top + 1 ? "above" : box("#answer").top >= box(".screen").bottom ? "below" : "over",
-    sign: text(".sign"),
+    hasHeading: getComputedStyle(document.querySelector("h1")).opacity === "1" && eye.box("h1").bottom <= eye.box(".screen").top + 1,
+    answer: eye.box("#answer").bottom <= eye.box(".screen").top + 1 ? "above" : eye.box("#answer").top >= eye.box(".screen").bottom ? "below" : "over",
+    sign: eye.text(".sign"),
   })
 
-  while (text("#changes") !== "10") await studio.wait(0.25)
+  await viewer.waitForFrame(10)
   await studio.click("That's all!")
   const atCall = view()
   if (next === "Watch again") {
-    while (text(".the-end") === "") await studio.wait(0.25)
+    while (!viewer.isAtTheEnd()) await studio.wait(0.25)
     await studio.click(next)
   }
-  while (text("#changes") !== "12") await studio.wait(0.25)
+  await viewer.waitForFrame(12)
   if (next === "Queens") await studio.click(next)
   return [atCall, view()]
 }
