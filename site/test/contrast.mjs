@@ -4,33 +4,16 @@ import assert from "node:assert/strict"
 import { test } from "node:test"
 import { watch } from "./recorder.mjs"
 
-// How many doors are plainly brighter than the darkest, and whether the caption stands out.
-function doorsAndCaption(picture) {
-  const doors = [...document.querySelectorAll(".door")].map(door => {
-    const { x, y, width, height } = door.getBoundingClientRect()
-    return picture.shades({ x: x + width / 2, y: y + height / 2, width: 1, height: 1 })[0]
-  })
-  const caption = picture.shades(document.querySelector("#caption").getBoundingClientRect())
-  return {
-    lit: doors.filter(door => door / Math.min(...doors) >= 4.5).length,
-    isCaptionClear: caption.at(-caption.length / 50) / caption.at(caption.length / 50) >= 4.5,
+// Judges a picture of the window. `faults` are the words in sight that don't stand out from what's
+// behind them, and the doors that look wrong. This runs in the tab.
+function judge(picture) {
+  // This leaves out the brightest and darkest few pixels.
+  function contrast(box) {
+    const shades = picture.shades(box)
+    return shades.at(-1 - shades.length / 50) / shades.at(shades.length / 50)
   }
-}
 
-for (const theme of ["light", "dark"]) {
-  test(`the one way out is lit, and the caption can be read, in a ${theme} theme`, async () => {
-    const toTheCorner = async () => {
-      studio.hide()
-      while (document.querySelector("#changes").textContent !== "59") await studio.wait(1.02)
-    }
-    const seen = await watch("/?print=77", [1280, 800], toTheCorner, { theme, judge: doorsAndCaption })
-    assert.deepEqual(seen, { lit: 1, isCaptionClear: true })
-  })
-}
-
-// The words in sight that don't stand out from what's behind them, and the doors that look wrong.
-function faults(picture) {
-  const found = []
+  const faults = []
   const texts = document.createTreeWalker(document.querySelector("main"), NodeFilter.SHOW_TEXT)
   while (texts.nextNode()) {
     const { data, parentElement } = texts.currentNode
@@ -41,17 +24,32 @@ function faults(picture) {
     // A disabled control is meant to be faint, and so is the countdown on the strip's leader.
     if (data.trim() === "" || box.width === 0 || parentElement.closest(":disabled, .leader")) continue
     if (!eye.isInSight(parentElement, box)) continue
-    const shades = picture.shades(box)
-    if (shades.at(-1 - shades.length / 50) / shades.at(shades.length / 50) < 3) found.push(data)
+    if (contrast(box) < 3) faults.push(data)
   }
 
+  // Any lit door is then at least five times as bright as any dark one.
+  let lit = 0
   for (const door of document.querySelectorAll(".door")) {
     const { x, y, width, height } = door.getBoundingClientRect()
     const [shade] = picture.shades({ x: x + width / 2, y: y + height / 2, width: 1, height: 1 })
-    if (door.matches(".open") ? shade < 0.5 : shade > 0.1) found.push(door.className)
+    const look = shade >= 0.5 ? "lit" : shade <= 0.1 ? "dark" : "dim"
+    if (look !== (door.matches(".open") ? "lit" : "dark")) faults.push(door.className)
+    if (look === "lit") lit += 1
   }
 
-  return found
+  const caption = eye.box("#caption")
+  return { faults, lit, isCaptionClear: caption.width > 0 && contrast(caption) >= 4.5 }
+}
+
+for (const theme of ["light", "dark"]) {
+  test(`the one way out is lit, and the caption can be read, in a ${theme} theme`, async () => {
+    const toTheCorner = () => {
+      studio.hide()
+      return viewer.waitForFrame(59)
+    }
+    const seen = await watch("/?print=77", [1280, 800], toTheCorner, { theme, judge })
+    assert.deepEqual(seen, { faults: [], lit: 1, isCaptionClear: true })
+  })
 }
 
 // Between them, these moments have each thing that the screen can show. The poster is up during the
@@ -74,8 +72,8 @@ for (const theme of ["light", "dark"]) {
           while (!document.querySelector("${moment}")) await studio.wait(0.5)
           await studio.wait(0.5)
         }`
-        const found = await watch(address, windowSize, steps, { theme, judge: faults })
-        assert.deepEqual({ moment, found }, { moment, found: [] })
+        const { faults } = await watch(address, windowSize, steps, { theme, judge })
+        assert.deepEqual({ moment, faults }, { moment, faults: [] })
       }
     })
   }

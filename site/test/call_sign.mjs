@@ -1,19 +1,8 @@
 #!/usr/bin/env node
-// Calls "That's all!" in the built page, to see that its answer and its sign can be read.
+// Follows the sign from "That's all!" to home, to see that it can be read, and that it covers nothing.
 import assert from "node:assert/strict"
 import { test } from "node:test"
 import { watch } from "./recorder.mjs"
-
-for (const windowSize of [[320, 664], [390, 664], [844, 390], [1280, 720]]) {
-  test(`the answer to a call comes into sight, at ${windowSize.join(" by ")}`, async () => {
-    const answer = await watch("/?print=77", windowSize, async () => {
-      await studio.wait(1)
-      await studio.click("That's all!")
-      return eye.read("#answer")
-    })
-    assert.equal(answer, "“That's all!” He is taking the shortest way home.")
-  })
-}
 
 // Calls "That's all!" at a frame, and watches to The End. This runs in the tab.
 async function callAt(frame, request) {

@@ -1,5 +1,5 @@
 #!/usr/bin/env node
-// Asks the built page for the last door to home, early in a 12-minute film.
+// Asks the built page for the last door to home early in a 12-minute film, so that he keeps it for the ending.
 import assert from "node:assert/strict"
 import { test } from "node:test"
 import { watch } from "./recorder.mjs"

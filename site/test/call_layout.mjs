@@ -1,8 +1,19 @@
 #!/usr/bin/env node
-// Presses "That's all!" in windows of all shapes, and looks at what's left in sight.
+// Presses "That's all!" in windows of all shapes, and looks at where that puts the film and his answer.
 import assert from "node:assert/strict"
 import { test } from "node:test"
 import { watch } from "./recorder.mjs"
+
+for (const windowSize of [[320, 664], [390, 664], [844, 390], [1280, 720]]) {
+  test(`the answer to a call comes into sight, at ${windowSize.join(" by ")}`, async () => {
+    const answer = await watch("/?print=77", windowSize, async () => {
+      await studio.wait(1)
+      await studio.click("That's all!")
+      return eye.read("#answer")
+    })
+    assert.equal(answer, "“That's all!” He is taking the shortest way home.")
+  })
+}
 
 // What's wrong with the view after a call. This runs in the tab.
 async function faultsAfterCall() {
@@ -34,11 +45,12 @@ for (const width of [300, 390, 667, 844, 1400]) {
 
 // Calls "That's all!" at frame 10, and then asks for Queens or watches again. This runs in the tab.
 async function viewsAroundCall(next) {
-  const view = () => ({
-    hasHeading: getComputedStyle(document.querySelector("h1")).opacity === "1" && eye.box("h1").bottom <= eye.box(".screen").top + 1,
-    answer: eye.box("#answer").bottom <= eye.box(".screen").top + 1 ? "above" : eye.box("#answer").top >= eye.box(".screen").bottom ? "below" : "over",
-    sign: eye.text(".sign"),
-  })
+  function view() {
+    const [heading, screen, answer] = ["h1", ".screen", "#answer"].map(eye.box)
+    const side = box => (box.bottom <= screen.top + 1 ? "above" : box.top >= screen.bottom ? "below" : "over")
+    const isHeadingHidden = getComputedStyle(document.querySelector("h1")).opacity === "0"
+    return { heading: isHeadingHidden ? "hidden" : side(heading), answer: side(answer), sign: eye.text(".sign") }
+  }
 
   await viewer.waitForFrame(10)
   await studio.click("That's all!")
@@ -55,8 +67,8 @@ async function viewsAroundCall(next) {
 for (const next of ["Queens", "Watch again"]) {
   test(`in a low window, his answer to a call has the heading's place until ${next}`, async () => {
     assert.deepEqual(await watch("/?print=77", [844, 390], `() => (${viewsAroundCall})("${next}")`), [
-      { hasHeading: false, answer: "above", sign: "Homeward!" },
-      { hasHeading: true, answer: "below", sign: "Homeward!" },
+      { heading: "hidden", answer: "above", sign: "Homeward!" },
+      { heading: "above", answer: "below", sign: "Homeward!" },
     ])
   })
 }
