@@ -1,4 +1,4 @@
-import ./helpers { walk, written }
+import ./helpers { all_but, on_a_way_home, small_map, walk, written }
 
 test "the atlas has each of the 720 orders under its own number" {
   expect orders.size == 720
@@ -33,26 +33,13 @@ test "a huddle has its core, and nothing twice or that it was to avoid" (seed: I
   expect not members.any(order => avoided.has(order))
 }
 
-// Tries every path on from the end of `path`, and notes each order of those that get home.
-fn explore(edit path: List<Order>, unused: [Order], edit found: Set<Order>) {
-  for next in path[path.size - 1].neighbors() {
-    if next == home { found.extend(path) }
-    if path.has(next) or not unused.has(next) { continue }
-    path.push(next)
-    explore(edit path, unused, edit found)
-    _ = path.pop()
-  }
-}
-
 test "the room behind an order is just the orders that some path from it to home goes through" {
   set_time_limit(120s)
-  var rng = random.new(each(1..=60))
-  unused = rng.sample(huddle([home], [], 48, edit rng)[1..], 14)
-  rooms = Rooms(home, orders.filter(order => order != home and not unused.has(order)))
+  unused = small_map(each(1..=60), 14)
+  rooms = Rooms(home, all_but(unused))
   expect rooms.from(home) == 0 and rooms.from(farthest) is none
   for order in unused {
-    var path: List<Order> = [order], found = Set<Order>()
-    explore(edit path, unused, edit found)
+    found = on_a_way_home(order, unused)
     expect rooms.from(order) == if found.is_empty() { none } else { some(found.size) }
   }
 }

@@ -1,5 +1,7 @@
-import random
-import ./helpers { all_orders, compose, expect_true_piece, fewest_changes_home, named, written }
+import ./helpers {
+  all_but, all_orders, compose, expect_true_piece, fewest_changes_home, named, on_a_way_home,
+  small_map, written,
+}
 
 fn way_through(frames: [Order], order: Order) -> List<Order>? {
   detour = try toward(order, frames[frames.size - 1], home, frames[1..])
@@ -26,17 +28,6 @@ test "nothing is walled off from the opening scale" {
   expect not is_walled_off([home], named(each("213456", "654321")))
 }
 
-// Tries every path from the end of `frames`, and notes each order on those that get home.
-fn explore(edit frames: List<Order>, edit found: Set<Order>) {
-  for next in frames[frames.size - 1].neighbors() {
-    if next == home { found.extend(frames) }
-    if frames.has(next) { continue }
-    frames.push(next)
-    explore(edit frames, edit found)
-    _ = frames.pop()
-  }
-}
-
 // How many changes it takes to get home by the quickest way out to `order`.
 fn quickest_changes(frames: [Order], order: Order) -> Int? {
   out = try quickest_out(frames, order)
@@ -48,12 +39,10 @@ test "with few orders left, one is walled off just when no path at all goes thro
   set_time_limit(120s)
   var walled_count = 0, detour_count = 0
   for seed in 1..=80 {
-    var rng = random.new(seed)
-    var unused = rng.sample(atlas.huddle([home], [], 48, edit rng)[1..], 15)
+    var unused = small_map(seed, 15)
     here = unused.remove(0)
-    rung = all_orders().filter(order => order != home and order != here and not unused.has(order))
-    var frames = [home] + rung + [here], found = Set<Order>()
-    explore(edit frames, edit found)
+    frames = [home] + all_but(unused + [here]) + [here]
+    found = on_a_way_home(here, unused)
     if found.is_empty() { continue }
     for order in unused {
       expect is_walled_off(frames, order) == not found.has(order)

@@ -1,3 +1,4 @@
+import random
 import ./atlas
 import ./conductor { Conductor }
 import ./order { Door, Order, home }
@@ -78,4 +79,38 @@ fn changes_to(goal: Order, rung: Set<Order>) -> Map<Order, Int> {
   }
 
   found
+}
+
+// A map that's small enough to try every path: `size` unused orders, drawn from those near home.
+pub fn small_map(seed: Int, size: Size) -> List<Order> {
+  var rng = random.new(seed)
+  rng.sample(atlas.huddle([home], [], 48, edit rng)[1..], size)
+}
+
+// What's blocked on a small map, which is all but its unused orders and home.
+pub fn all_but(unused: [Order]) -> List<Order> {
+  all_orders().filter(order => order != home and not unused.has(order))
+}
+
+// Every way home through `unused`, with none of the page's searches. Each has its start, and not
+// home, so it has as many orders as changes.
+pub fn every_way_home(start: Order, unused: [Order]) -> List<List<Order>> {
+  var path: List<Order> = [start], ways = List<List<Order>>()
+  explore(edit path, unused, edit ways)
+  ways
+}
+
+fn explore(edit path: List<Order>, unused: [Order], edit ways: List<List<Order>>) {
+  for next in path[path.size - 1].neighbors() {
+    if next == home { ways.push(path) }
+    if path.has(next) or not unused.has(next) { continue }
+    path.push(next)
+    explore(edit path, unused, edit ways)
+    _ = path.pop()
+  }
+}
+
+// The orders that lie on any of those ways.
+pub fn on_a_way_home(start: Order, unused: [Order]) -> Set<Order> {
+  Set.of(every_way_home(start, unused).flat_map(way => copy way))
 }

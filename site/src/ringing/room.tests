@@ -1,35 +1,17 @@
-import random
-import ./helpers { all_orders, named, written }
+import ./helpers { all_but, every_way_home, named, small_map, written }
 import ./order { home }
 
-// The most changes in which `path` can get home, by trying every way through `unused`.
-fn longest_way(edit path: List<Order>, unused: [Order]) -> Int {
-  var longest = 0
-  for next in path[path.size - 1].neighbors() {
-    if next == home { longest = max(longest, path.size) }
-    if path.has(next) or not unused.has(next) { continue }
-    path.push(next)
-    longest = max(longest, longest_way(edit path, unused))
-    _ = path.pop()
-  }
-
-  longest
-}
-
 fn stretch_through(unused: [Order], start: Order, changes: Size) -> Stretch {
-  blocked = all_orders().filter(order => order != home and not unused.has(order))
-  Stretch { start, end: home, blocked, changes }
+  Stretch { start, end: home, blocked: all_but(unused), changes }
 }
 
 test "with few orders left, a stretch only fits if some way is that long" {
   set_time_limit(120s)
   var found_count = 0, possible_count = 0
   for seed in 1..=80 {
-    var rng = random.new(seed)
-    var unused = rng.sample(atlas.huddle([home], [], 48, edit rng)[1..], 15)
+    var unused = small_map(seed, 15)
     start = unused.remove(0)
-    var path: List<Order> = [start]
-    longest = longest_way(edit path, unused)
+    longest = every_way_home(start, unused).map(way => way.size).max() else 0
     expect not stretch_through(unused, start, longest + 1).fits()
     if longest > 0 { possible_count += 1 }
     if stretch_through(unused, start, longest * 3 / 4).fits() { found_count += 1 }
