@@ -16,6 +16,49 @@ pub fn compose(seed: Int, planned_length: Int) -> List<Order> {
   conductor.touch.settled()
 }
 
+pub fn composed_to(frame: Int, seed: Int, planned_length: Int) -> Conductor {
+  var conductor = Conductor(seed, planned_length)
+  while conductor.touch.settled_count <= frame { _ = conductor.compose_scene() }
+  conductor
+}
+
+// Composes the rest of the piece, which mustn't need the reserve.
+pub fn finish(take conductor: Conductor) -> List<Order> {
+  while not conductor.touch.is_home() { expect conductor.compose_scene().kept is not none }
+  expect_true_piece(conductor.touch.settled().map(order => order.digits()))
+  conductor.touch.settled()
+}
+
+// The conductor as he stood before a scene, and any request that he had just accepted.
+pub data Turn { conductor: Conductor, accepted: Order? }
+
+// Composes up to frame `until` or home, which mustn't need the reserve. Before each scene, if he
+// owes no request, there's a `chance` that he's asked for an unused order of the `choices`.
+pub fn heckle(
+  edit conductor: Conductor,
+  choices: [Order],
+  chance: F64,
+  edit rng: random.Rng,
+  until: Int = 720,
+) -> List<Turn> {
+  var turns = List<Turn>()
+  while conductor.touch.settled_count < until and not conductor.touch.is_home() {
+    frames = copy conductor.touch.settled()
+    var accepted: Order? = none
+    if rng.chance(chance)
+        and conductor.touch.promised.all(order => frames.has(order))
+        and rng.choice(choices.filter(order => not frames.has(order))) is some(order)
+        and conductor.take_request(order) {
+      accepted = order
+    }
+
+    turns.push(Turn { conductor, accepted })
+    expect conductor.compose_scene().kept is not none
+  }
+
+  turns
+}
+
 pub fn all_orders() -> List<Order> { atlas.within_reach(home, []) }
 
 pub fn named(digits: Str) -> Order { Order.parse(digits) else panic("no such order") }
