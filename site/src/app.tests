@@ -1,14 +1,15 @@
 import test_tabs { css, open_tab, wait }
-import ./audience { Silence, orders_on, sit_through, start_film, text_of, whole_film }
+import ./audience { Silence, orders_on, sit_through, start_film, text_of }
 import ./ringing/helpers { expect_true_piece }
 import ./show/film { Film }
+import ./show/films { rows_of, whole_film }
 import ./sound/speaker { Speaker }
 
 with test_tabs, Speaker = Silence {}
 
 test "the frames that pass through the gate make a true piece, at a steady pace" {
   set_time_limit(120s)
-  piece = whole_film().frames().map(order => order.digits())
+  piece = rows_of(whole_film())
   tab = start_film()
   wait(4s)
 

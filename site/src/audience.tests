@@ -1,6 +1,5 @@
 // What the page tests share.
 import test_tabs { BrowserTab, css, open_tab, wait }
-import ./show/film { Film }
 import ./ringing/order { Bell }
 import ./sound/score { Note }
 import ./sound/speaker { Speaker }
@@ -22,13 +21,6 @@ pub fn start_film(address: Str = "/?print=1") -> BrowserTab {
   tab.set_frame_rate(4)
   tab.click("Roll the film")
   tab
-}
-
-// Print 1, composed to its end.
-pub fn whole_film() -> Film {
-  var film = Film(1, 60)
-  film.compose_until(1000.0)
-  film
 }
 
 // The orders on the frames that match a selector, each as six digits.

@@ -1,8 +1,8 @@
 import test_tabs { css, open_tab, wait }
-import ./audience {
-  Silence, orders_on, sit_through, start_film, text_of, wait_for_frame, whole_film,
-}
+import ./audience { Silence, orders_on, sit_through, start_film, text_of, wait_for_frame }
 import ./ringing/helpers { expect_true_piece, named }
+import ./show/films { film_at, finished, rows_of, whole_film }
+import ./show/tempo
 import ./sound/score { Note }
 
 with test_tabs, Speaker = Silence {}
@@ -20,7 +20,7 @@ fn expect_rung_without_a_stall(reel: Film) {
   bells = strikes.map(note => "{1 + (scale.find(note.pitch) else panic("it's out of the scale"))}")
   heard = bells.chunks(6).map(digits => digits.join(""))
   expect_true_piece(heard)
-  expect heard == reel.frames().map(order => order.digits())
+  expect heard == rows_of(reel)
 
   // No gap is shorter than a beat, or much longer than the two at the end of every second order.
   for at in 1..strikes.size { expect 0.289 < strikes[at].at - strikes[at - 1].at < 0.6 }
@@ -37,9 +37,7 @@ test "the bells that are heard ring the whole piece without a stall, even in a h
 
 test "a 12-minute film rings to its end without a stall" {
   set_time_limit(5m)
-  var reel = Film(2, 360)
-  reel.compose_until(1000.0)
-
+  reel = whole_film(2, 360)
   tab = open_tab("/?print=2&length=epic")
   tab.click("Roll the film")
   tab.hide()
@@ -105,12 +103,17 @@ fn notes_cued(first_call: Int) -> List<Note> {
   Speaker.cue.calls[first_call..].flat_map(call => copy call.args.notes)
 }
 
-fn film_with_back_rounds() -> Film {
-  var reel = Film(77, 60)
-  reel.compose_until(22.0)
-  expect reel.ask(named("654321"), 10) == :accepted(:on_his_way)
-  reel.compose_until(1000.0)
-  reel
+type Press = back_rounds | thats_all
+
+// The whole of print 77, with a button pressed at frame 10.
+fn film_after(press: Press) -> Film {
+  var reel = film_at(10)
+  match press {
+    :back_rounds => expect reel.ask(named("654321"), 10) == :accepted(:on_his_way)
+    :thats_all => expect reel.call_home(10) == :homeward(none)
+  }
+
+  finished(reel)
 }
 
 test "a request goes in the address, and watching again gives the same frames and takes" {
@@ -120,7 +123,7 @@ test "a request goes in the address, and watching again gives the same frames an
   tab.click("Back Rounds")
   expect tab.address() == back_rounds_at_10
   sit_through(tab)
-  expect_rung_without_a_stall(film_with_back_rounds())
+  expect_rung_without_a_stall(film_after(:back_rounds))
   first_time = notes_cued(0)
 
   // The length that's chosen is for the next new film.
@@ -162,7 +165,7 @@ test "the address gives the same film through headphones that lag"
   set_time_limit(120s)
   tab = start_film(back_rounds_at_10)
   sit_through(tab)
-  expect notes_cued(0) == score.notes_between(film_with_back_rounds(), 0.0, 1000.0)
+  expect notes_cued(0) == score.notes_between(film_after(:back_rounds), 0.0, tempo.hour)
   expect tab.texts(css(".playbill li")) == ["Back Rounds at frame 22"]
 }
 
@@ -218,14 +221,6 @@ test "recorded requests are only for their own print and length, and garbled one
 
 const called_at_10 = "/?print=77&length=short&call=10.16"
 
-fn film_called_at_10() -> Film {
-  var reel = Film(77, 60)
-  reel.compose_until(22.0)
-  expect reel.call_home(10) == :homeward(none)
-  reel.compose_until(1000.0)
-  reel
-}
-
 test "the bells keep their pace through a call, which goes in the address and is watched again" {
   set_time_limit(120s)
   tab = start_film("/?print=77")
@@ -233,9 +228,9 @@ test "the bells keep their pace through a call, which goes in the address and is
   tab.click("That's all!")
   expect tab.address() == called_at_10
   sit_through(tab)
-  expect_rung_without_a_stall(film_called_at_10())
+  expect_rung_without_a_stall(film_after(:thats_all))
   first_time = notes_cued(0)
-  expect first_time == score.notes_between(film_called_at_10(), 0.0, 1000.0)
+  expect first_time == score.notes_between(film_after(:thats_all), 0.0, tempo.hour)
 
   calls_so_far = Speaker.cue.calls.size
   tab.click("Watch again")
@@ -256,7 +251,7 @@ test "the address gives the same call through headphones that lag"
   set_time_limit(120s)
   tab = start_film(called_at_10)
   sit_through(tab)
-  expect notes_cued(0) == score.notes_between(film_called_at_10(), 0.0, 1000.0)
+  expect notes_cued(0) == score.notes_between(film_after(:thats_all), 0.0, tempo.hour)
   expect tab.is_visible("Called home at frame 10")
 }
 

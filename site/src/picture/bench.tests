@@ -1,5 +1,6 @@
 import test_tabs { css }
-import ../audience { Silence, orders_on, start_film, text_of, wait_seconds, whole_film }
+import ../audience { Silence, orders_on, start_film, text_of, wait_seconds }
+import ../show/films { whole_film }
 import ../sound/speaker { Speaker }
 
 with test_tabs, Speaker = Silence {}

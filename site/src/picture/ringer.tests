@@ -1,5 +1,6 @@
 import test_tabs { css, wait }
-import ../audience { Silence, start_film, text_of, whole_film }
+import ../audience { Silence, start_film, text_of }
+import ../show/films { whole_film }
 import ../sound/speaker { Speaker }
 
 with test_tabs, Speaker = Silence {}

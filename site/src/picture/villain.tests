@@ -1,5 +1,6 @@
 import test_tabs { css }
-import ../audience { Silence, orders_on, start_film, text_of, wait_seconds, whole_film }
+import ../audience { Silence, orders_on, start_film, text_of, wait_seconds }
+import ../show/films { rows_of, whole_film }
 import ../sound/speaker { Speaker }
 
 with test_tabs, Speaker = Silence {}
@@ -7,7 +8,7 @@ with test_tabs, Speaker = Silence {}
 test "a doomed take burns while the frame that it repeated looms, and a good one does neither" {
   set_time_limit(120s)
   reel = whole_film()
-  piece = reel.frames().map(order => order.digits())
+  piece = rows_of(reel)
   tab = start_film()
   var now = 0.0
   for shot in reel.shots {

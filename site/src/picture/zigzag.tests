@@ -1,5 +1,6 @@
 import test_tabs { BrowserTab, css, wait }
-import ../audience { Silence, orders_on, start_film, whole_film }
+import ../audience { Silence, orders_on, start_film }
+import ../show/films { whole_film }
 import ../sound/speaker { Speaker }
 
 with test_tabs, Speaker = Silence {}

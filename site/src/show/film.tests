@@ -1,6 +1,7 @@
 import crc
 import ../ringing/helpers { written }
 import ../ringing/order { home }
+import ./films { whole_film }
 
 test "the piece is composed as it plays, and each frame is on the strip before it's due" {
   var film = Film(each(1..=5), 60), time = 0.0
@@ -18,10 +19,8 @@ test "the piece is composed as it plays, and each frame is on the strip before i
 
 test "the shots are all of the conductor's takes, in the order that he tried them" {
   seed = each(1..=5)
-  var film = Film(seed, 60), conductor = Conductor(seed, 60)
-  film.compose_until(1000.0)
-
-  var tried = List<(List<Order>, Int?)>()
+  film = whole_film(seed)
+  var conductor = Conductor(seed, 60), tried = List<(List<Order>, Int?)>()
   while not conductor.touch.is_home() {
     scene = conductor.compose_scene()
     for dead_end in scene.dead_ends { tried.push((dead_end.orders, dead_end.villain)) }
@@ -29,13 +28,12 @@ test "the shots are all of the conductor's takes, in the order that he tried the
   }
 
   expect film.shots.map(shot => (shot.orders, shot.villain)) == tried
-  expect film.burned_count(1000.0) == tried.count(((_, villain)) => villain is not none)
+  expect film.burned_count(tempo.hour) == tried.count(((_, villain)) => villain is not none)
 }
 
 test "shots come one at a time, ahead of the sound, and a villain has already been heard" {
   set_time_limit(120s)
-  var film = Film(each(1..=5), each(60, 160, 360))
-  film.compose_until(1000.0)
+  film = whole_film(each(1..=5), each(60, 160, 360))
   for at, shot in film.shots {
     expect shot.number == at + 1
     expect shot.start() >= if at == 0 { 0.0 } else { film.shots[at - 1].end() }
@@ -58,16 +56,14 @@ test "a scene that kept no take ends with the reserve, which is marked as that" 
 test "a print lasts about as long as the playbill says, and isn't cut short" {
   set_time_limit(120s)
   (changes, minutes) = each((60, 2.0), (160, 5.0), (360, 12.0))
-  var film = Film(each(1..=10), changes)
-  film.compose_until(tempo.hour)
+  film = whole_film(each(1..=10), changes)
   last_strike = film.last_strike() else panic("it never got home")
   expect (last_strike / 60.0).is_near(minutes, 0.25 * minutes)
 }
 
 test "any print gets home, and is over soon after its last bell" (seed: Int) {
   set_time_limit(120s)
-  var film = Film(seed, each(60, 160, 360))
-  film.compose_until(tempo.hour)
+  film = whole_film(seed, each(60, 160, 360))
   last_strike = film.last_strike() else panic("it never got home")
   expect not film.is_over(last_strike + 5.0) and film.is_over(last_strike + 6.0)
 }
@@ -89,7 +85,6 @@ test "a print that nobody asks anything of is the film that it always was" {
     (16957, 360, 660633293),
   )
 
-  var film = Film(print, changes)
-  film.compose_until(tempo.hour)
+  film = whole_film(print, changes)
   expect Int(fingerprint(film)) == expected
 }

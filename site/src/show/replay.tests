@@ -4,6 +4,7 @@ import ../ringing/atlas
 import ../ringing/helpers { all_orders, expect_true_piece, named }
 import ../ringing/order { Order, home }
 import ./film { Shot }
+import ./films { rows_of }
 import ./request { Answer }
 import ./tempo
 
@@ -40,7 +41,7 @@ fn Showing.finish(edit self) -> (List<Shot>, List<Int>) {
     if @frame() > before and @film.is_requested(@frame()) { cards.push(@frame()) }
   }
 
-  expect_true_piece(@film.frames().map(order => order.digits()))
+  expect_true_piece(rows_of(@film))
   (@film.shots, cards)
 }
 

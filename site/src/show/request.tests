@@ -1,20 +1,6 @@
-import ../ringing/helpers { expect_true_piece, named }
-import ./film { Film }
+import ../ringing/helpers { named }
+import ./films { film_at, finished, rows_of, whole_film }
 import ./tempo
-
-// The film as the projector has it, a little way into `frame`.
-fn film_at(frame: Int, print: Int = 77, changes: Int = 60) -> Film {
-  var film = Film(print, changes)
-  film.compose_until(tempo.frame_start(frame) + 1.6)
-  film
-}
-
-fn ending(take film: Film) -> List<Text> {
-  film.compose_until(tempo.hour)
-  rows = film.frames().map(order => order.digits())
-  expect_true_piece(rows)
-  rows
-}
 
 test "an order goes by its name, if it has one" {
   expect ["135246", "531246", "142536", "654321", "214536"].map(digits => name_of(named(digits)))
@@ -38,7 +24,7 @@ test "a request is open until its frame is in the gate, and no other is taken me
 
   expect film.ask(back_rounds, 22) == :already_rung(22)
   expect film.ask(queens, 22) == :accepted(:on_his_way)
-  expect ending(film).has("135246")
+  expect rows_of(finished(film)).has("135246")
 }
 
 // A device whose sound lags may replay a request before the one ahead of it has reached the gate.
@@ -53,13 +39,13 @@ test "if two requests are open, either can be asked for again, and the earlier c
 }
 
 test "a request that's already composed leaves the frames and takes as they were" {
-  var film = film_at(10), untouched = film_at(60)
+  var film = film_at(10)
   tittums = named("142536")
   expect film.ask(tittums, 10) == :accepted(:already_composed(13))
   expect film.ask(tittums, 12) == :accepted_again(:already_composed(13))
-  film.compose_until(tempo.hour)
+  film = finished(film)
   expect film.ask(tittums, each(13, 38)) == :already_rung(13)
-  expect film.shots == untouched.shots and film.burned_count(tempo.hour) == 18
+  expect film.shots == whole_film(77).shots and film.burned_count(tempo.hour) == 18
 }
 
 test "once home is composed it's too late, unless the order is on the way there" {
@@ -71,8 +57,7 @@ test "once home is composed it's too late, unless the order is on the way there"
 test "a request that's walled off leaves the film as if nobody had asked" {
   var film = film_at(46, print: 1, changes: 160)
   expect film.ask(named("512643"), 46) == :walled_off and film.requests.is_empty()
-  film.compose_until(tempo.hour)
-  expect film.shots == film_at(720, print: 1, changes: 160).shots
+  expect finished(film).shots == whole_film(1, 160).shots
 }
 
 test "a request whose shortest way would use up the way home is rung all the same" {
@@ -83,7 +68,7 @@ test "a request whose shortest way would use up the way home is rung all the sam
 
   var film = film_at(ringing)
   expect film.frames().size == last + 1 and film.ask(named(digits), ringing) == :accepted(answer)
-  expect (ending(film).find(digits) else 0) >= soonest
+  expect (rows_of(finished(film)).find(digits) else 0) >= soonest
 }
 
 test "a request whose shortest way leaves room is rung by it, and the film keeps its length" {
@@ -91,7 +76,7 @@ test "a request whose shortest way leaves room is rung by it, and the film keeps
   (print, ringing, frame) = each((462, 230, 240), (125, 30, 43), (829852, 110, 117), (8, 74, 81))
   var film = film_at(ringing, print, changes: 360)
   expect film.ask(named("654321"), ringing) == :accepted(:on_his_way)
-  rows = ending(film)
+  rows = rows_of(finished(film))
   expect rows.find("654321") == frame and rows.size - 1 >= 324
 }
 
@@ -106,7 +91,7 @@ test "a request that would end the film if he went straight for it is rung later
 
   var film = film_at(ringing, print, changes)
   expect film.ask(named(digits), ringing).is_accepted()
-  rows = ending(film)
+  rows = rows_of(finished(film))
   expect rows.has(digits) and rows.size - 1 >= least
 }
 
@@ -120,7 +105,7 @@ test "he says that he's keeping a request for the ending just when he doesn't se
   var film = film_at(ringing, print, changes: 160)
   expect film.ask(named(digits), ringing) == :accepted(answer)
   expect film.ask(named(digits), ringing) == :accepted_again(answer)
-  rows = ending(film)
+  rows = rows_of(finished(film))
   expect rows[rows.size - 4..].has(digits) == is_late
 }
 
@@ -129,14 +114,14 @@ test "a call brings forward a request that he was keeping for the ending" {
   var film = film_at(102, print: 936, changes: 360)
   expect film.ask(named("214365"), 102) == :accepted(:for_the_ending)
     and film.call_home(102) == :homeward(named("214365"))
-  rows = ending(film)
+  rows = rows_of(finished(film))
   expect rows.find("214365") == 115 and rows.size - 1 == 116
 }
 
 test "a call keeps the frames and takes that are composed, and the rest are shot as ever" {
   var film = film_at(10), untouched = film_at(10)
   expect film.call_home(10) == :homeward(none) and film.call == Timing { asked_at: 10, last: 16 }
-  film.compose_until(tempo.hour)
+  film = finished(film)
   expect film.frames()[..=16] == untouched.frames() and film.closing_frame() == 19
   expect film.shots[..untouched.shots.size] == untouched.shots
   expect film.shots.last()?.orders == film.frames()[17..]
@@ -149,7 +134,7 @@ test "a second call changes nothing, even once home is composed" {
   ringing = each(10, 14, 19)
   film.compose_until(tempo.frame_start(ringing))
   expect film.call_home(ringing) is none and film.call?.asked_at == 10
-  expect ending(film).size - 1 == 19
+  expect rows_of(finished(film)).size - 1 == 19
 }
 
 test "once home is composed, a call only names its frame" {
@@ -177,6 +162,6 @@ test "a request that's open at the call is still rung" {
   var film = film_at(10)
   expect film.ask(named(digits), 10).is_accepted()
     and film.call_home(10) == :homeward(named(digits))
-  rows = ending(film)
+  rows = rows_of(finished(film))
   expect rows.find(digits) == frame and rows.size - 1 == closing
 }

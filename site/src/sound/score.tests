@@ -1,8 +1,4 @@
-fn whole_film() -> Film {
-  var film = Film(1, 60)
-  film.compose_until(1000.0)
-  film
-}
+import ../show/films { whole_film }
 
 fn part_for(instrument: Instrument, film: Film, from: F64, to: F64) -> List<Note> {
   notes_between(film, from, to).filter(note => note.instrument == instrument)
@@ -11,14 +7,13 @@ fn part_for(instrument: Instrument, film: Film, from: F64, to: F64) -> List<Note
 test "no note is lost or doubled by composing and cueing a little at a time" {
   set_time_limit(120s)
   (changes, step_count) = each((60, 400), (360, 2000))
-  var film = Film(1, changes), whole = Film(1, changes), notes = List<Note>()
-  whole.compose_until(1000.0)
+  var film = Film(1, changes), notes = List<Note>()
   for step in 0..step_count {
     film.compose_until(F64(step + 1) * 0.4)
     notes.append(notes_between(film, F64(step) * 0.4, F64(step + 1) * 0.4))
   }
 
-  expect notes == notes_between(whole, 0.0, 1000.0)
+  expect notes == notes_between(whole_film(1, changes), 0.0, tempo.hour)
 }
 
 test "the handbells ring each take's orders, faintly, while it's being tried" {
@@ -58,6 +53,6 @@ test "nothing else plays during the closing scale, and then the piano has only t
   before = notes_between(film, frame_start(closing), last_strike)
   expect before.map(note => note.pitch) == [72, 70, 68, 67, 65]
 
-  after = part_for(:piano, film, last_strike, 1000.0)
+  after = part_for(:piano, film, last_strike, tempo.hour)
   expect Set.of(after.map(note => (note.pitch - 63).floor_mod(12))) == Set.of([0, 4, 7])
 }
