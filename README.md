@@ -1,240 +1,210 @@
 # The Perils of Six Bells
 
-Six bells ring down the scale, trade places, and have to find their way back without ringing any
-order twice. The piece is composed as you listen, and the search is staged as a silent melodrama.
-Every sound is synthesized and every picture is drawn by the page.
+This web page composes a piece for six church bells as you listen, and shows the search as a silent
+melodrama. It synthesizes every sound and draws every picture itself.
 
-It's written in Stet, whose pages are experimental. It has only been tried in Chromium.
+An *order* is one round of all six bells, and a *change* leads from one order to the next. The bells
+start from the plain scale 123456, which is called *home*. They trade places, and have to get home
+again without ringing any other order twice. That last scale is their rescue.
 
-    stet run --watch    # serves it at http://127.0.0.1:8080
-    stet release        # writes the site to site/dist
+## Run it and watch a film
 
-## Watching it
+You need Stet, whose pages are experimental. This one has only been tried in Chromium.
 
-Choose a length, turn your sound on, and press **Roll the film**.
+    stet run --watch
 
-- Each frame is one order, read from top to bottom. The bright one is being rung.
-- To its right, the conductor tries the next four frames on handbells. If a take runs into an old
-  order, that frame rises as a villain, and the take burns.
-- The twelve doors are the changes that could come next, and a door is lit while its order is
-  unused. As they go dark the piano tightens, and when one is left, a card gasps.
-- Click a ringer, or press 1 to 6, to bring that bell forward and trace its zigzag. P pauses.
-- At The End, **Play** and P do what **Watch again** does.
-- If you have to leave, press **That's all!** to hear the rescue as soon as it can come.
-- With forced colors, the film and the doors keep their own, and the controls follow the theme.
-- The address names the film, as in `?print=1&length=short`, so it can be seen again.
+Open <http://127.0.0.1:8080/?print=77&length=short&requests=654321.10.16>, turn your sound on, and
+press **Roll the film**. About two minutes later, The End says:
 
-## Requests
+    Home in 61 changes, with 12 takes burned.
+    Back Rounds at frame 22
 
-While a film is rolling or paused, type any order under the screen, or press Queens (135246), Kings
-(531246), Tittums (142536) or Back Rounds (654321). After a call of "That's all!" the conductor
-refuses every order, and gives the call as his reason. Otherwise he gives the first answer that fits:
+A *print* is the number from which a piece is composed. That address shows print 77, and replays a
+viewer's request for the order 654321, which ringers call Back Rounds. If you leave off all that
+follows the last slash, you get a random print, and can choose a film of 2, 5 or 12 minutes.
 
-1. Refused, with a hint, if it isn't the six bells once each (ignoring spaces), or is the plain scale.
-2. Refused if another request is open. One is open from being accepted until its frame is in the gate.
-   Asking again for the open one changes nothing, even in a replay, and he repeats that it's accepted.
-3. Refused if it has been rung or is being rung. He names the frame.
-4. Accepted if it's among the frames already composed. The piece stays as it was.
-5. Refused as too late if home is already composed.
-6. Refused as walled off if no way leads from the last composed frame, through it, and on to home.
-7. Accepted, even if it spoils his plot. If he's keeping it for the ending, he says so.
+- Each *frame* of the film strip is one order, read from top to bottom. The bright one is being
+  rung, and is said to be *in the gate*.
+- To its right, the conductor tries the next four frames on handbells. That's a *take*. If it runs
+  into an old order, that frame rises as a *villain*, and the take burns.
+- The twelve *doors* under the screen are the changes that could come next. As their orders are used
+  up, they go dark and the piano tightens. When one is left, a title card *gasps*, "Only one way out!"
+- Click a ringer, or press 1 to 6, to bring that bell forward and trace its zigzag. P plays and pauses.
+- While a film is rolling or paused, you can make a *request*. Type any order, or press Queens
+  (135246), Kings (531246), Tittums (142536) or Back Rounds. You can also press **That's all!** to
+  *call* the bells home early.
 
-A refusal changes nothing else, and an accepted request is always rung before home. What has been
-composed stays. From there, the film's length comes before going straight. He takes a shortest way to
-the order whenever one leaves room for about the planned length, which means nine tenths of it or more.
-Otherwise he goes round, even if that keeps the order for the ending. He refuses nothing to protect the
-length, and still seeks his gasp.
+## What is proved, and what is only tested
 
-An open request is posted on the screen. When it's rung it gets a title card, unless the gasp needs
-that frame, and a mark on the strip and the overview. From that frame on, an answer that he'll find a
-way to it, that he's keeping it, or that it comes first, says instead that it was rung, and in which
-frame. The End lists the requests.
+The compiler proves that every piece keeps the rules of ringing and gets home, that its dead ends
+and gasps are real, and that the conductor rings every request that he accepts. The proofs cover the
+film as it's composed, the *score* that lists its notes, and the choice of title card.
 
-The address records each accepted request, so opening it, or **Watch again**, gives the same frames,
-takes and requests on any device. If a new request of your own is accepted during a replay, the recorded
-ones that are still to be made are dropped. One that's garbled, or that he'd refuse, is ignored. A new
-film starts with none, and so does the same print at another length.
-
-In `&requests=654321.10.16`, Back Rounds was asked for at frame 10, when the film was composed up to
-frame 16. A device composes further ahead the more its sound lags. So on a friend's, a poster may go
-up sooner or later by the difference, and a request counts as made from then.
-
-## That's all!
-
-While a film is rolling or paused, **That's all!** calls the bells home. The frames and takes that
-have been composed stay, and the bells keep their pace. From there the conductor gets home in as few
-changes as he can, and gives up his plot, the planned length and his hunt for a gasp. His takes are
-shown and heard as ever, and the film ends with the full rescue.
-
-- He answers at once, and the page scrolls if it must to show both that and the film. In a low window,
-  his answer takes the heading's place, until the viewer asks for an order or another film is threaded.
-- A sign says "Homeward!" until home is in the gate. The End adds "Called home at frame 10", naming the
-  frame being rung at the call.
-- If home is already composed, he names its frame and nothing else changes. That isn't a call, so
-  requests are answered as before.
-- A second press changes nothing in the film, or in his last answer.
-- A request that he has accepted is still rung. He takes the shortest way home that goes through it,
-  even if that isn't the shortest way to it.
-
-The address records the call as it does a request, as in `&call=10.16`, so opening it, or **Watch
-again**, gives the same film. His answer to a replayed call replaces any older one. In a replay, your
-own call or new request drops whatever was recorded and is still to come, including a call, unless he
-refuses it. A new film starts uncalled, and so does the same print at another length.
-
-## Limits
-
-- **A request can still end a film early,** if he finds no way that leaves room, and he accepts it all
-  the same. Of 41,000 films with one random request, none fell over a tenth short, and nor did any of
-  18,000 with several requests near home. Of about 7,900 that were asked again and again for orders that
-  were nearly walled off, three did. Each ended with its last request, straight after it was made.
-- **An address from an older version of the page** still opens, but its film may differ after the first
-  request. He may then refuse a later one, which is ignored.
-- **The conductor is forgetful on purpose.** Each dead end is a take that he made and had to throw
-  away, but the same search sees every old frame in order to keep a way home.
-- **The gasp and the length are sought, and not promised.** All of 170,000 prints gasped. About one
-  12-minute print in 8,000 is over a tenth short, and the worst found lasts nine minutes (No. 12623).
-  The longest 2-minute one lasts 2:31 (No. 42869).
-- **The film doesn't wait for its sound.** If the sound card is interrupted, or the device sleeps, the
-  bells that it missed are left out.
-- **Each request adds up to 15 characters to the address.** A host that allows 8 KB has room for
-  about 500.
-
-## How it composes
-
-In each scene the conductor shoots takes until one can be kept, and all of them are shown. He has
-time for three hasty takes, in which he only remembers the newest frames and that scene's villains.
-If they all burn, he checks every old frame as he makes the fourth. A whole way home is always held
-in reserve, and is only replaced by another that keeps the rules.
-
-There are 720 orders, so a short piece would never run low by chance. The conductor therefore picks
-his last three changes at the start, and spends the piece using up the orders around them. The
-trouble is sought, but it's real: "Only one way out!" means that eleven of the twelve possible
-changes lead to orders that have been rung. If that hasn't happened by the end, he looks for another
-tight corner before he goes home.
-
-A request's way is put in the reserve as soon as it's accepted, and from then on no future that
-leaves it out can replace that. To choose the way, he counts the orders that would still lie on some way
-home. If that leaves too little room, he finds which orders of the way are to blame, and goes round
-them. If no way will do, he searches in the same manner from home, and makes the request part of his
-last changes. If a way spoils his last three changes, he picks three others. For the rest of the piece,
-he shuns any door that would lose him his room.
-
-After a call he always picks a door that's nearest to home, and an old frame that looks like a short
-cut still burns a take. If he owes a request, he first finds the two ways to it, from the last frame
-and from home, that don't cross and are shortest together.
-
-## The rules, and how they're checked
-
-**Proved of every piece:**
-
-- Every order has each bell once, and no bell moves more than one place between orders.
-- The piece opens with the plain scale. Only that order ever returns, and its return ends the piece.
-- Each scene adds at least one order and alters none before it, and the piece is home within 720
-  changes. That holds whatever the search proposes. Composing a scene never hangs or panics.
-- Each dead end goes on from the piece by legal changes, and stops at its first repeat. Its villain
-  is the frame that really had that order, and all that frame's bells are due before the take begins.
-- The twelve doors are exactly the legal changes, and one counts as a way out just when its order is
-  unused or is home.
-- The card only says "Only one way out!" when just one order could come next, and says it on each
-  frame where that has become so. The tension is at its height just while there's one way out.
-
-**Proved of every request:**
-
-- What's typed is read as an order just when it's the six bells once each, ignoring spaces.
-- Until he's called home, the conductor gives the first of answers 2 to 7 that fits, and refuses the
-  plain scale. His reason is true when he gives it, and so is any frame that he names in it. "Walled
-  off" means that no piece which keeps the rules could go on through that order.
-- Until he's called home, asking again for an open request is accepted, and changes nothing in the film.
-- A refusal changes nothing in the film. No answer changes a frame or a take that's been composed,
-  and a request that's already composed leaves the rest of the piece as it was too.
-- An accepted request is rung before home, and all that's proved of a piece still holds.
-- Whatever requests or call are replayed, composing provides every frame that's due. It never hangs,
-  and can only panic if one of the two checks below fails.
-- "By request:" only shows on a frame that was asked for, and always does unless the gasp has it.
-
-**Proved of every call of "That's all!":**
-
-- It changes no frame or take that's been composed, and takes back no request. All that's proved of a
-  piece, a request and the timetable still holds, so an accepted request is rung before home.
-- It counts just when it's the first, and home isn't composed yet. Otherwise the film is left as it
-  was, and any frame that he names as home is home.
-- After it he refuses every order, and gives the call as his reason. He never gives that reason before.
-- A replay can't undo it, or have a request accepted after it.
-
-That a call gets the bells home any sooner is only tested.
-
-**Proved of every film's timetable:**
-
-- Composing up to a moment provides every frame that's due by then, and each is on the strip in time.
-- Each tower bell is due between 0.28 and 0.6 seconds after the one before. The score, which lists the
-  notes to play, has each of them at its own time and pitch, and has no other tower bell.
-- The takes, burned or kept, come one at a time and in order. Each is over before the frames that it
-  tried for are due.
-- A kept take is just what's rung. If a scene has to use the reserve instead, that's marked, so that
-  the caption can say so.
-
-**Checked each time, and not proved.** If either check failed, the page would panic and stop:
-
-- He finds a way through any request that he hasn't called walled off.
-- If he still owes a request at "That's all!", he finds a way home through it again.
-
-**Where the proofs stop.** They cover the film as it's composed, its score and the choice of card.
-
-- They don't cover the projector's clock, reading and writing the address, the words of an answer, the
-  drawings or the speaker. Nor do they say that composing is quick enough to keep up with the bells.
-- Only composing and replaying are proved not to hang or panic, apart from those two checks.
-- They promise no length and no drama. They'd allow a piece of two changes with no villain or gasp, a
-  request that cut a film short or was kept waiting for no reason, or no tension until the last way out.
-- They'd allow a score that had a bell twice.
-- Those about the score and the cards cover a film's first hour. No film lasts as long as 23 minutes.
-
-**Only tested:**
-
-- The search always finds a take to keep, so none is given up and the reserve is never needed. That's
-  tried on generated prints of all three lengths, as is choosing a plot without a panic.
-- A piece comes down to one way out, and a short one meets villains and grows tense on the way.
-- He takes a shortest way to a request whenever one leaves room, and a film keeps about its planned
-  length however often it's heckled. He measures room as a search of every path does, on small maps.
-  The first check above has never failed, in tests or in the 67,000 films under Limits.
-- A request that he says he's keeping for the ending is rung there, and a call brings it forward.
-- After a call, no way home is shorter than his, with or without a request to ring. That's compared
-  with a search of every path, at many points in forty short prints.
-- The address shows the same frames, takes, requests and call at any lag, and six prints without
-  requests or a call are the films that they always were. A script makes over a hundred requests of
-  one 12-minute film, with and without a call, and then opens its address.
-- His answer says that a request was rung, and in which frame, once it has been. Under random presses,
-  in a new film or a replay, it never disagrees with the poster or the sign.
-- At The End, no button or key but New film and Roll another changes the address.
-- The projector cues each note once and in time, through pauses, and to the end of a 12-minute film.
-- The frames, takes, villains, cards, posters, signs, stars, zigzags and figures that are drawn
-  match the film. A script watches whole films on both layouts, to see that no villain, card, poster
-  or sign is covered up, and that the sign keeps clear of the strip and the overview.
-- The handbells, the fire and the tremolo follow the takes and the tension.
-- The sound itself. The scripts in site/test record the built page through Chromium's Web Audio, and
-  pick the bells out of the samples. They hear a whole short film, a pause, a new film, the volume, a
-  followed bell, a hidden tab, a device that sleeps, a sound card that's late or interrupted, and
-  headphones that lag by up to two seconds. The sound is rendered offline on a clock of their own, so
-  no test hears a real sound card.
-- The instruments' tuning, the films' lengths, the controls, and the layout on three screens. A film
-  that's rolled is in sight, in fifty sizes of window, and so are his answer, the sign and the rescue
-  after a call.
-- With forced colors, light and dark, a script measures the contrast of the doors and the words in
-  pictures of the page. That's Chromium's imitation of a contrast theme, and not Windows itself.
-
-To check it all, run these. The scripts need `chromium` on the PATH.
+They promise no length and no drama, so those are only tested. So are the address, the words of an
+answer, the page's clock, the drawings and the sound, and that composing keeps up with the bells.
+Each rule below says which kind it is. These commands check them all, and need `chromium` on the PATH:
 
     stet prove --thorough
     stet test --thorough --scripts
 
+`stet release` writes the finished site to site/dist.
+
+## The rules
+
+### The piece
+
+These are proved, whatever is requested or called:
+
+- Every order has each bell once, and no bell moves more than one place in a change.
+- The piece opens with home. Only that order ever returns, and its return ends the piece, within 720
+  changes.
+- The piece is composed a *scene* of takes at a time. Each scene adds at least one frame, and no
+  scene, request or call alters a frame or a take that has been composed.
+- Each burned take goes on from the piece by legal changes, and stops at its first repeat. Its villain
+  is the frame that really had that order, and all that frame's bells are due before the take begins.
+- The takes, burned or kept, come one at a time and in order. Each is over before the frames that it
+  tried for are due.
+- A kept take is just what's rung. A whole way home is held in reserve, and if a scene has to use that
+  instead, it's marked, so that the caption can say so.
+- The doors are exactly the legal changes, and one is a way out just when its order is unused or is home.
+- The card gasps only when just one order could come next, and does so on each frame where that has
+  become true. The tension is at its height just while there's one way out.
+- Composing up to a moment provides every frame that's due by then, and each is on the strip in time.
+- Each tower bell is due between 0.28 and 0.6 seconds after the one before. The score has each at its
+  own time and pitch, and has no other tower bell.
+- Composing a scene never hangs or panics. Nor does a replay, unless one of the two checks under
+  Limits fails.
+
+These are only tested:
+
+- The search always finds a take to keep, so the reserve is never needed.
+- A film lasts about as long as was chosen, and comes down to one way out. A short one meets villains
+  and grows tense on the way.
+- Each note is played once and in time, through pauses, in a hidden tab, and on headphones that lag by
+  up to two seconds. The bells are in tune, and the handbells, the fire and the piano follow the takes
+  and the tension.
+
+### Requests
+
+A request is *open* from being accepted until its frame is in the gate. The conductor gives the first
+of these answers that fits:
+
+1. He refuses with a hint if what's typed isn't the six bells once each, ignoring spaces.
+2. He refuses if he has been called home, and gives the call as his reason, even for the open request.
+3. He refuses the plain scale, with a hint.
+4. If the order is the open request, he repeats that it's accepted.
+5. He refuses if another request is open.
+6. He refuses if the order has been rung or is being rung, and names the frame.
+7. He accepts if it's among the frames already composed, and the rest of the piece stays as it was.
+8. He refuses it as too late if home is already composed.
+9. He refuses it as walled off if no piece that keeps the rules could go on through it.
+10. Otherwise he accepts, even if that spoils the ending that he had planned.
+
+These are proved:
+
+- What's typed is read as an order just as answer 1 says. Of the other answers he gives the first that
+  fits, and his reason is true when he gives it, as is any frame that he names.
+- A refusal changes nothing in the film, and nor does asking again for the open request.
+- An accepted request is rung before home.
+- The card "By request:" only shows on a frame that was asked for, and always does unless the gasp
+  has that frame.
+
+These are only tested:
+
+- The film's length comes before going straight. He takes a shortest way to the order whenever one
+  leaves room for at least nine tenths of the planned length. Otherwise he goes round, or keeps the
+  order for the ending and says so. He refuses nothing to protect the length, and still seeks his gasp.
+- An open request has a poster on the screen. Once rung, it's marked on the strip and on the overview
+  below that, and The End lists it.
+- From the frame that rings a request, an answer that he'll find a way to it, that he's keeping it,
+  or that it comes first, says instead that it was rung, and in which frame. An answer that it's
+  already composed stays up. His answer never disagrees with the poster, or with the sign of a call.
+
+### That's all!
+
+These are proved:
+
+- A press counts as a call just when it's the first, and home isn't composed yet. Any other press
+  leaves the film as it was, so requests are answered as before. If home is composed and there has
+  been no call, he names home's frame.
+- A call takes back no request. A replay can't undo a call, or have a request accepted after it.
+
+These are only tested:
+
+- From the last composed frame, he gets home in as few changes as he can, and gives up his planned
+  ending, the length and the gasp. If he owes a request, even one kept for the ending, he takes the
+  shortest way home through it, which may not be the shortest way to it.
+- The bells keep their pace, his takes are shown and heard as ever, and the film ends with the full
+  rescue.
+- He answers at once, and the page scrolls if it must to show both his answer and the film. In a low
+  window his answer takes the heading's place, until the viewer asks for an order, or starts this film
+  or another afresh. A second press leaves his last answer as it was.
+- A sign says "Homeward!" until home is in the gate. The End adds "Called home at frame 10", naming
+  the frame that was being rung at the call.
+
+### The address and the page
+
+These are all only tested:
+
+- The address records the print, the length, each accepted request and any call. Opening it, or
+  pressing **Watch again**, replays the same frames, takes, requests and call on any device.
+- In `&requests=654321.10.16` or `&call=10.16`, frame 10 was in the gate, and the film was composed up
+  to frame 16. A device composes further ahead the more its sound lags. So on a friend's, a poster may
+  go up sooner or later by the difference, and the request counts as made from then.
+- A recorded request or call is ignored if it's garbled, or if he'd now refuse it. His answer to a
+  replayed call replaces any older one.
+- In a replay, your own call or newly accepted request drops all that's recorded and still to come.
+  A refusal drops nothing, and nor does asking again.
+- A new film starts with no request or call, and so does the same print at another length.
+- At The End, **Play** and P do what **Watch again** does. No button or key but **New film** and
+  **Roll another** changes the address.
+- All that's drawn matches the film. No villain, card, poster or sign is covered up, and the sign
+  keeps clear of the strip and the overview. Rolling a film brings it into sight.
+- With forced colors, the film and the doors keep their own, and the controls follow the theme.
+
+## Limits
+
+- **Two things are checked each time, and not proved.** He finds a way through any request that isn't
+  walled off, and if he still owes it at a call, he finds one again. If either check failed, the page
+  would panic and stop. The first has never failed, in the tests or in the 67,000 films that follow.
+- **A request can still end a film early,** if he finds no way that leaves room. Of 41,000 films with
+  one random request, none fell over a tenth short, and nor did any of 18,000 with several requests
+  near home. Of about 7,900 that were asked again and again for orders that were nearly walled off,
+  three did. Each ended with its last request, straight after it was made.
+- **The gasp and the length are sought, and not promised.** All of 170,000 prints gasped. About one
+  12-minute print in 8,000 is over a tenth short, and the worst found lasts nine minutes (No. 12623).
+  The longest 2-minute one lasts 2:31 (No. 42869).
+- **The proofs leave some things open.** They'd allow a piece of two changes, a request that was kept
+  waiting for no reason, no tension until the last way out, or a score that had a bell twice. Those
+  about the score and the cards cover a film's first hour, though no film lasts 23 minutes. Only
+  composing scenes and replaying are proved not to panic. Setting up a new piece is only tested.
+- **The conductor is forgetful on purpose.** Each dead end is a take that he made and had to throw
+  away, but the same search sees every old frame in order to keep a way home.
+- **The film doesn't wait for its sound.** If the sound card is interrupted, or the device sleeps, the
+  bells that it missed are left out.
+- **An address from an older version of the page** still opens. Its film is the same up to its first
+  request, but may differ after that.
+- **Each request adds up to 15 characters to the address.** A host that allows 8 KB has room for
+  about 500.
+- **No test uses a real sound card or contrast theme.** The scripts in site/test record Chromium's Web
+  Audio offline, and measure contrast in Chromium's imitation of a theme.
+
 ## The code
 
-| In site/src | |
+In each scene the conductor has time for three hasty takes, in which he only remembers the newest
+frames and that scene's villains. If they all burn, he checks every old frame as he makes the fourth.
+
+There are 720 orders, so a short piece would never run low by chance. He therefore has a *plot*: he
+picks his last three changes at the start, and spends the piece using up the orders around them. If
+he hasn't been cornered by the end, he looks for another tight corner before he goes home.
+
+| In site/src | What it has |
 |-|-|
-| ringing/ | The rules and the search. Start with touch.stet |
-| show/ | When each bell, take and title card comes, and requests, the call and their replay. Its claims start in film.stet |
-| sound/ | The instruments, the score, and the speaker that plays it |
-| picture/ | The drawings |
-| projector.stet | The page's state and its clock |
+| ringing/ | The rules are in touch.stet, which is the place to start. The search is in conductor.stet, and plan.stet leads to his plot and his way to a request. |
+| show/ | This times each bell, take and card, and answers and replays requests and the call. Its claims start in film.stet. |
+| sound/ | This has the instruments, the score, and the speaker that plays it. |
+| picture/ | This has the drawings. |
+| projector.stet | This has the page's state and its clock. controls.stet starts and stops it, and address.stet reads and writes the address. |
 
 The controls use Stet's look, icons and shortcuts. The shortcuts' palette and help sheet are left
 out, since the program notes give all the keys in a sentence. Requests don't use the combobox, since
