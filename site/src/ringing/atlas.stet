@@ -94,7 +94,7 @@ pub fn Distances.from(self, order: Order) -> Int? { @by_number[number_of(order)]
 // The distances to whichever of `goals` has the most unblocked orders in its reach.
 //
 // Reach is a rougher measure than room, since it counts the orders down a blind alley too. The
-// story has always steered by it, so steering by Rooms would change the film at every address that
+// story has always steered by it, so steering by Rooms could change the films whose addresses
 // people have kept. Room is only measured once there's been a request, when reach isn't enough.
 pub fn widest_reach(goals: [Order], blocked: [Order]) -> Distances {
   is_blocked = flags_of(blocked)
